@@ -1,0 +1,71 @@
+const sample = """
+  CGATS.17
+  # Print studio
+  STUDENT "Ana ""Nita"" Ruiz"  # first year
+  instrument i1 Pro
+  NUMBER_OF_FIELDS 3
+  BEGIN_DATA_FORMAT
+  SAMPLE_NAME
+  lab_l\tLAB_A
+  END_DATA_FORMAT
+  NUMBER_OF_SETS 2
+  BEGIN_DATA
+  "patch #1"\t050.10  -0.00
+
+  A#2 +1e1 3,5 # smudged
+  END_DATA
+  """
+
+const format = "BEGIN_DATA_FORMAT A B END_DATA_FORMAT\n"
+
+fn problem_in(text: Str) -> Text {
+  _ = parse(text) catch e { return "{e.line}: {e.message}" }
+  "none"
+}
+
+test "keywords, columns and rows are read, whatever ends the lines" {
+  document = parse(sample.replace("\n", each("\n", "\r\n", "\r")))
+  expect document.tables.size == 1
+  found = document.tables[0]
+  expect found.keyword("STUDENT")?.value == `Ana "Nita" Ruiz`
+  expect found.keyword("INSTRUMENT")?.value == "i1 Pro"
+  expect found.columns == ["SAMPLE_NAME", "LAB_L", "LAB_A"]
+  expect found.rows == [
+    Row { line: 12, cells: [`"patch #1"`, "050.10", "-0.00"], comment: "" },
+    Row { line: 14, cells: ["A#2", "+1e1", "3,5"], comment: "# smudged" },
+  ]
+}
+
+test "each table of a joined file has its own keywords and columns" {
+  tables = parse("{sample}\n\u{feff}{format}BEGIN_DATA\n1 2\nEND_DATA\n# the end\n").tables
+  expect tables.map(found => found.columns.size) == [3, 2]
+  expect tables[1].keyword("STUDENT") is none
+}
+
+test "a file that was cut short is refused" {
+  for size in 0..sample.size { expect parse(sample[..size]) fails Problem { .. } }
+  expect problem_in("{sample}\nSTUDENT Ben") == "16: the file ends where BEGIN_DATA is expected"
+  expect problem_in("{format}BEGIN_DATA\n1 2") == "3: the file ends where END_DATA is expected"
+}
+
+test "a table that contradicts its declarations is refused" {
+  expect problem_in(sample.replace("SETS 2", "SETS 3"))
+    == "10: NUMBER_OF_SETS is 3, but the table has 2 rows"
+  expect problem_in(sample.replace("FIELDS 3", "FIELDS many"))
+    == "5: NUMBER_OF_FIELDS is many, but the table has 3 columns"
+  expect problem_in("NUMBER_OF_SETS 7\n{sample}")
+    == "11: NUMBER_OF_SETS has another value on line 1"
+  expect problem_in("{format}BEGIN_DATA\n1\nEND_DATA")
+    == "3: the row has 1 value, but the table has 2 columns"
+}
+
+test "a malformed table is refused" {
+  expect problem_in(`STUDENT "Ana`) == "1: a quote is never closed"
+  expect problem_in("BEGIN_DATA_FORMAT A a") == "1: the column A is declared twice"
+  expect problem_in("BEGIN_DATA_FORMAT A\nBEGIN_DATA")
+    == "2: the column list has to end with END_DATA_FORMAT"
+  expect problem_in("{format}{format}") == "2: the table already has a column list"
+  expect problem_in("BEGIN_DATA") == "1: no columns are declared before BEGIN_DATA"
+  expect problem_in("{format}BEGIN_DATA 1 2") == "2: BEGIN_DATA has to be alone on its line"
+  expect problem_in("{format}1 2\nEND_DATA") == "3: END_DATA has nothing to end"
+}
