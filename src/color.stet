@@ -1,0 +1,49 @@
+// CIELAB colors, and how far apart they look.
+
+// Six places are more than a meter resolves. They're exact, so a step that's just at a tolerance
+// isn't pushed over it by rounding.
+pub type Units = Decimal(6)
+
+// Real colors are within about 150 of zero. Meters do give a lightness a little outside 0 to 100.
+pub type Coordinate = Units where -1000 <= it <= 1000
+
+// No two colors within those bounds are further apart than this.
+pub type Distance = Units where 0 <= it <= 4000
+
+pub data Lab { lightness: Coordinate, a: Coordinate, b: Coordinate }
+
+// Accepts a decimal comma too, which some meters write in some countries.
+pub fn parse_coordinate(text: Str) -> Coordinate? {
+  number = try text.replace(",", ".").to_float()
+  Coordinate.of(try Units.from_float(number, :half_even))
+}
+
+// How vivid the color is: its distance from gray, rounded down to six places.
+pub fn Lab.chroma(self) -> Units {
+  spec squared = @a.units * @a.units + @b.units * @b.units
+  claim 0 <= result <= 1500
+  claim result.units * result.units <= squared < (result.units + 1) * (result.units + 1)
+
+  Units.units((@a.units * @a.units + @b.units * @b.units).isqrt())
+}
+
+// The CIE 1994 color difference, with the weights for graphic arts. It forgives a loss of chroma
+// more the more vivid the reference is, so a dull red stays nearer to red than to gray.
+pub fn distance(reference: Lab, sample: Lab) -> Distance {
+  chroma = F64(reference.chroma())
+  lightness_gap = F64(reference.lightness - sample.lightness)
+  chroma_gap = chroma - F64(sample.chroma())
+  flat_squared = F64(reference.a - sample.a).powi(2) + F64(reference.b - sample.b).powi(2)
+
+  // Rounding can take this just below zero when the hues are the same.
+  hue_squared = max(flat_squared - chroma_gap.powi(2), 0.0)
+  squared = lightness_gap.powi(2)
+    + (chroma_gap / (1.0 + 0.045 * chroma)).powi(2)
+    + hue_squared / (1.0 + 0.015 * chroma).powi(2)
+  millionths = (squared.sqrt() * 1e6).round().to_int(0, 4_000_000_000)
+    else panic("coordinates are bounded, so their distance is")
+  Units.units(millionths)
+}
+
+// Shows a computed value to two places. Measured values are shown by their own text instead.
+pub fn rounded(value: Units) -> Text { F64(value).to_fixed(2) }
