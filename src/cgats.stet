@@ -172,5 +172,9 @@ pub fn parse(text: Str) -> Document {
     }
   }
 
+  if reader.done.all(found => found.rows.is_empty()) {
+    fail Problem { line: reader.done[0].line, message: "the file has no rows" }
+  }
+
   Document { lines, line_ending, tables: reader.done }
 }

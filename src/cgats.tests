@@ -67,5 +67,6 @@ test "a malformed table is refused" {
   expect problem_in("{format}{format}") == "2: the table already has a column list"
   expect problem_in("BEGIN_DATA") == "1: no columns are declared before BEGIN_DATA"
   expect problem_in("{format}BEGIN_DATA 1 2") == "2: BEGIN_DATA has to be alone on its line"
+  expect problem_in("{format}BEGIN_DATA\nEND_DATA") == "2: the file has no rows"
   expect problem_in("{format}1 2\nEND_DATA") == "3: END_DATA has nothing to end"
 }

@@ -1,0 +1,6 @@
+// Builders for the files that several modules' tests use.
+
+// The first row is on line 3.
+pub fn table_text(columns: Str, rows: Str) -> Text {
+  "BEGIN_DATA_FORMAT {columns} END_DATA_FORMAT\nBEGIN_DATA\n{rows}\nEND_DATA\n"
+}
