@@ -1,0 +1,98 @@
+// Divides a measurement file's rows into the strips that were scanned.
+import unicode
+import ./cgats { Document, Table }
+import ./color { Lab }
+import ./patches { Patch }
+
+// The columns that may say where a patch is, most specific first.
+pub const position_columns: List<Text> = ["SAMPLE_LOC", "SAMPLE_NAME", "SAMPLE_ID"]
+
+// Each is empty if the file doesn't give it.
+pub data Labels { student: Text, scale: Text, strip: Text }
+
+// `table_index` says which of the file's tables it's in.
+pub data Strip { table_index: Int, labels: Labels, patches: List<Patch> }
+
+pub fn Strip.colors(self) -> List<Lab> {
+  claim result.size == @patches.size
+
+  @patches.map(patch => patch.color)
+}
+
+pub fn Strip.first_line(self) -> Int { @patches[0].row.line }
+
+pub fn Strip.last_line(self) -> Int { @patches[@patches.size - 1].row.line }
+
+// Labels that differ only in case are the same label.
+fn Labels.key(self) -> List<Text> {
+  [@student, @scale, @strip].map(name => unicode.name_key(name))
+}
+
+// "B7" is patch 7 of strip B, and "7" is patch 7 of a strip with no name.
+type Position { strip: Text, number: Int }
+
+// A color's name, such as Munsell's "5R 4/12" or "N2.5", isn't a position.
+fn parse_position(text: Str) -> Position? {
+  if text.has('/') or text.has('.') { return none }
+  digits_start = (text.bytes.find_last_where(byte => not byte.is_digit()) else -1) + 1
+  number = try text[digits_start..].to_int()
+  Position { strip: text[..digits_start].trim_chars(ascii_set(" -_:")), number }
+}
+
+// Returns a position for each row, or none if no column gives them all one. A column that names
+// strips is preferred to one that only counts.
+fn read_positions(source: Table) -> List<Position>? {
+  var counted: List<Position>? = none
+  for name in position_columns {
+    column = source.column(name) else continue
+    positions = source.rows.filter_map(row => parse_position(cgats.unquoted(row.cells[column])))
+    if positions.size < source.rows.size { continue }
+    if positions.all(position => not position.strip.is_empty()) { return positions }
+    if counted is none and positions.all(position => position.strip.is_empty()) {
+      counted = positions
+    }
+  }
+
+  counted
+}
+
+// Whether the last of these positions goes on from the others. A strip may count up or down.
+fn counts_on(positions: [Position]) -> Bool {
+  match positions.last_items(3).map(position => position.number) {
+    [first, second, third] => first < second < third or first > second > third
+    [first, second] => first != second
+    else => true
+  }
+}
+
+// A strip ends with its table, where a label changes, or where the patch numbers start again.
+fn strips_in(source: Table, table_index: Int) -> List<Strip> {
+  students = patches.labels(source, "STUDENT")
+  scales = patches.labels(source, "SCALE")
+  names = patches.labels(source, "STRIP")
+  positions = read_positions(source)
+  var found = List<Strip>(), start = 0
+  for at, patch in patches.read_all(source) {
+    var labels = Labels { student: students[at], scale: scales[at], strip: names[at] }
+    var starts_again = at == 0
+    if positions is some(known) {
+      if labels.strip.is_empty() { labels.strip = known[at].strip }
+      if not counts_on(known[start..at + 1]) { starts_again = true }
+    }
+
+    if starts_again or labels.key() != found[found.size - 1].labels.key() {
+      found.push(Strip { table_index, labels, patches: [] })
+      start = at
+    }
+
+    found[found.size - 1].patches.push(patch)
+  }
+
+  found
+}
+
+pub fn read_strips(document: Document) -> List<Strip> {
+  var found = List<Strip>()
+  for table_index, source in document.tables { found.append(strips_in(source, table_index)) }
+  found
+}

@@ -1,0 +1,46 @@
+import ./samples { table_text }
+
+// Gives each row the same color.
+fn labeled(columns: Str, rows: [Str]) -> Text {
+  table_text("{columns} LAB_L LAB_A LAB_B", rows.map(row => "{row} 50 0 0").join("\n"))
+}
+
+// Each strip as student/name/size.
+fn outline(text: Str) -> Text {
+  found = read_strips(cgats.parse(text))
+  found.map(strip => "{strip.labels.student}/{strip.labels.strip}/{strip.patches.size}").join(" ")
+}
+
+test "patch names give strips, and a name that starts again gives another scan" {
+  column = each("SAMPLE_LOC", "SAMPLE_NAME", "SAMPLE_ID")
+  expect outline(labeled(column, ["A9", "A10", "B1", "B2", "B1", "b2", "\"Red 1\"", "Red-2"]))
+    == "/A/2 /B/2 /B/2 /Red/2"
+}
+
+test "patch names are preferred to numbers, whichever column has them" {
+  expect outline(labeled("SAMPLE_NAME SAMPLE_ID", ["1 A1", "2 B1"])) == "/A/1 /B/1"
+  expect outline(labeled("SAMPLE_NAME SAMPLE_ID", ["A1 1", "B1 2"])) == "/A/1 /B/1"
+}
+
+test "plain numbers divide strips only where they start again" {
+  expect outline(labeled("SAMPLE_ID", ["1", "2", "4", "1", "2"])) == "//3 //2"
+}
+
+test "names that aren't all positions divide nothing" {
+  expect outline(labeled("SAMPLE_NAME", ["black", "gray2", "gray1", "white"])) == "//4"
+  expect outline(labeled("SAMPLE_NAME", [`"5R 4/8"`, `"5R 5/12"`, `"5R 6/10"`])) == "//3"
+}
+
+test "a strip's numbers may count down" {
+  expect outline(labeled("SAMPLE_NAME", ["N9", "N5", "N1", "N9", "N5", "N1"])) == "/N/3 /N/3"
+}
+
+test "a change of student, strip or scale begins a strip" {
+  rows = ["Ana 1 x", "ANA 1 x", "Ana 2 x", "Ben 2 x", "Ben 2 y", "Ana 1 x"]
+  expect outline(labeled("STUDENT STRIP SCALE", rows)) == "Ana/1/2 Ana/2/1 Ben/2/1 Ben/2/1 Ana/1/1"
+}
+
+test "a keyword labels the rows of its own table that have no label" {
+  first = labeled("STUDENT", [`""`, "Ben"])
+  expect outline("STUDENT Ana\n{first}{first}") == "Ana//1 Ben//1 //1 Ben//1"
+}
