@@ -1,0 +1,170 @@
+// Decides which scale a strip was painted for, and which way round it was scanned.
+import ./color { Lab, Units }
+
+// A strip that's further than this from a scale, on average, isn't an attempt at it.
+const match_limit: Units = 20
+
+// How much more a strip has to resemble a scale of another length to be taken for a miscount.
+const miscount_margin: Units = 5
+
+// A strip that fits better backward by no more than this isn't worth a warning.
+const doubt_margin: Units = 1
+
+// `average` is the mean distance from a step's target to its patch.
+pub data Fit { scale: Int, average: Units }
+
+// A reversed strip's patches are graded, and written, last to first. Each case with a value holds
+// the average of the direction that was turned down.
+pub type Direction =
+  | as_scanned
+  | doubtful(backward: Units)  // It's left as scanned, since backward is only a little better.
+  | reversed(forward: Units)
+
+pub type Verdict = matched(Fit, Direction) | miscounted(scale: Int) | unrecognized
+
+fn mean(distances: [Units]) -> Units {
+  require distances.size > 0
+
+  distances.sum().div(distances.size, :half_even)
+}
+
+fn average_distance(targets: [Lab], colors: [Lab]) -> Units {
+  // This is what keeps a strip from being stretched or cut to fit.
+  proved require targets.size == colors.size
+
+  mean(List.filled_by(targets.size, step => color.distance(targets[step], colors[step])))
+}
+
+// The nearest scale to these colors in this order, of those with a step for each of them.
+fn best_fit(scales: [List<Lab>], colors: [Lab]) -> Fit? {
+  claim (result is none) == scales.all(targets => targets.size != colors.size)
+  claim if result is some(fit) {
+    0 <= fit.scale < scales.size
+      and scales[fit.scale].size == colors.size
+      and fit.average == average_distance(scales[fit.scale], colors)
+  }
+
+  claim if result is some(fit) {
+    every targets in scales {
+      if targets.size == colors.size { fit.average <= average_distance(targets, colors) }
+    }
+  }
+
+  var best: Fit? = none
+  for scale, targets in scales {
+    if targets.size != colors.size { continue }
+    average = average_distance(targets, colors)
+    if best is some(fit) and fit.average <= average { continue }
+    best = Fit { scale, average }
+  }
+
+  best
+}
+
+// The ratio keeps a badly painted strip as it is, and the margin a nearly symmetric one.
+fn is_clearly_better(backward: Units, forward: Units) -> Bool {
+  backward * 3 <= forward * 2 and forward - backward >= 2
+}
+
+// The two directions compete over all the scales. So if the assignment has a scale and its mirror
+// image, a strip is taken as scanned.
+fn orient(scales: [List<Lab>], colors: [Lab]) -> (Fit, Direction)? {
+  forward = try best_fit(scales, colors)
+  backward = try best_fit(scales, colors.reversed())
+  if is_clearly_better(backward.average, forward.average) {
+    (backward, :reversed(forward.average))
+  } else if backward.average < forward.average - doubt_margin {
+    (forward, :doubtful(backward.average))
+  } else {
+    (forward, :as_scanned)
+  }
+}
+
+// How unlike a scale some colors are, whatever their order and number: the average distance from
+// a patch to its nearest target, or from a target to its nearest patch, whichever is more. It only
+// serves to name the scale of a strip that won't be graded.
+fn unlikeness(targets: [Lab], colors: [Lab]) -> Units {
+  from_patches =
+    colors.filter_map(patch => targets.map(target => color.distance(target, patch)).min())
+  from_targets =
+    targets.filter_map(target => colors.map(patch => color.distance(target, patch)).min())
+  max(mean(from_patches), mean(from_targets))
+}
+
+// A strip that lost a patch may happen to be as long as some other scale. This finds the scale of
+// another length that it's more like than `rival`, the best of its own length.
+fn miscounted_scale(scales: [List<Lab>], colors: [Lab], rival: Int?) -> Int? {
+  claim if result is some(scale) {
+    0 <= scale < scales.size and scales[scale].size != colors.size
+  }
+
+  scale = try scales.find_min_by(targets => unlikeness(targets, colors))
+  if scales[scale].size == colors.size { return none }
+  distance = unlikeness(scales[scale], colors)
+  if distance > match_limit { return none }
+  if rival is some(other) and unlikeness(scales[other], colors) - distance < miscount_margin {
+    return none
+  }
+
+  scale
+}
+
+// The rule as README.md words it: at most two thirds as far, and at least 2 units nearer.
+spec fn clearly_beats(backward: Units, forward: Units) -> Bool {
+  3 * backward.units <= 2 * forward.units and backward.units + 2_000_000 <= forward.units
+}
+
+// Matches a strip by its colors alone. `scales` has each scale's targets.
+pub fn recognize(scales: [List<Lab>], colors: [Lab]) -> Verdict {
+  // Patches are only ever paired with steps one to one.
+  claim if result is :matched(fit, _) {
+    0 <= fit.scale < scales.size and scales[fit.scale].size == colors.size
+  }
+
+  claim if result is :miscounted(scale) {
+    0 <= scale < scales.size and scales[scale].size != colors.size
+  }
+
+  // A strip is reversed only if that's clearly better than every way to take it as scanned.
+  claim if result is :matched(fit, :reversed(_)) {
+    fit.average == average_distance(scales[fit.scale], colors.reversed())
+      and every targets in scales {
+        if targets.size == colors.size {
+          clearly_beats(fit.average, average_distance(targets, colors))
+        }
+      }
+  }
+
+  // One that fits some scale to within 2 units as it stands is never reversed.
+  claim every targets in scales {
+    if targets.size == colors.size and average_distance(targets, colors) < 2 {
+      result is not :matched(_, :reversed(_))
+    }
+  }
+
+  oriented = orient(scales, colors)
+  var near: (Fit, Direction)? = none
+  if oriented is some((fit, _)) and fit.average <= match_limit { near = oriented }
+  if miscounted_scale(scales, colors, near.map(((fit, _)) => fit.scale)) is some(scale) {
+    return :miscounted(scale)
+  }
+
+  (fit, direction) = near else return :unrecognized
+  :matched(fit, direction)
+}
+
+// Matches a strip that's labeled with its scale, however far from it the colors are.
+pub fn compare_with(scales: [List<Lab>], scale: Int, colors: [Lab]) -> Verdict {
+  require 0 <= scale < scales.size
+  claim (result is :matched(_, _)) == (scales[scale].size == colors.size)
+  claim if result is :matched(fit, _) { fit.scale == scale } else { result == :miscounted(scale) }
+  claim if result is :matched(_, direction) {
+    (direction is :reversed(_)) == clearly_beats(
+      average_distance(scales[scale], colors.reversed()),
+      average_distance(scales[scale], colors),
+    )
+  }
+
+  (fit, direction) = orient(scales[scale..scale + 1], colors) else return :miscounted(scale)
+  :matched(Fit { ..fit, scale }, direction)
+}
