@@ -19,9 +19,11 @@ pub fn Strip.colors(self) -> List<Lab> {
   @patches.map(patch => patch.color)
 }
 
-pub fn Strip.first_line(self) -> Int { @patches[0].row.line }
-
-pub fn Strip.last_line(self) -> Int { @patches[@patches.size - 1].row.line }
+pub fn Strip.line_range(self) -> Text {
+  first = @patches[0].row.line
+  last = @patches[@patches.size - 1].row.line
+  if first == last { "line {first}" } else { "lines {first}-{last}" }
+}
 
 // Labels that differ only in case are the same label.
 fn Labels.key(self) -> List<Text> {
