@@ -1,9 +1,10 @@
-// swatch ASSIGNMENT MEASUREMENTS
+// swatch ASSIGNMENT MEASUREMENTS --out FILE
 import cli
 import io
 import system
 import ./assignment
 import ./cgats { Document, Problem }
+import ./corrected
 import ./grading { Tolerance, Tolerances }
 import ./report
 import ./scans
@@ -13,6 +14,7 @@ import ./strips
 data Options {
   assignment: cli.File,
   measurements: cli.File,
+  out: cli.File,             // where to write the corrected measurements
   lightness: Tolerance = 3,  // how much lighter or darker than its target a step may be
   chroma: Tolerance = 5,     // how much duller than its target a step may be
 }
@@ -20,6 +22,7 @@ data Options {
 Options is cli.Cli {
   assignment as "ASSIGNMENT",
   measurements as "MEASUREMENTS",
+  out as "-o --out FILE",
   lightness as "--lightness UNITS",
   chroma as "--chroma UNITS"
 }
@@ -36,8 +39,25 @@ fn read_document(file: cli.File) -> Document {
   cgats.parse(text) catch problem { fail located(file, problem) }
 }
 
+fn check_out_is_no_input(options: Options) {
+  for input in [options.assignment, options.measurements] {
+    is_input = io.is_same_file(options.out.path(), input.path()) catch e {
+      fail Failure { message: "{e}" }
+    }
+
+    if is_input {
+      fail Failure { message: "--out would overwrite {input.text()}" }
+    }
+  }
+}
+
 // Returns whether every strip could be graded.
 fn run(options: Options) -> Bool {
+  // No correction is saved unless the report that tells of it has been printed.
+  claim before io.save(_, _, _) { io.write_stdout returned _ }
+  claim before io.save(_, _, _) { check_out_is_no_input returned _ }
+
+  check_out_is_no_input(options)
   targets = read_document(options.assignment)
   scales = assignment.read_scales(targets) catch problem {
     fail located(options.assignment, problem)
@@ -49,7 +69,11 @@ fn run(options: Options) -> Bool {
 
   allowed = Tolerances { lightness: options.lightness, chroma: options.chroma }
   io.write_stdout(report.write(scales, reviewed, allowed)) catch e {
-    fail Failure { message: "the report is incomplete: {e}" }
+    fail Failure { message: "the report is incomplete, so nothing was saved: {e}" }
+  }
+
+  io.save(options.out.path(), corrected.write(measured, reviewed)) catch e {
+    fail Failure { message: "the corrected file couldn't be saved: {e}" }
   }
 
   reviewed.all(scan => scan.verdict is :matched(_, _))

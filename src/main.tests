@@ -1,5 +1,7 @@
 // These tests run the real main on a simulated machine.
-import server/scenarios { CommandResult, run_command }
+import server/scenarios {
+  CommandResult, check_all_or_nothing, check_concurrent, read_file, run_command, start_command,
+}
 import ./samples { table_text }
 
 const targets = table_text(
@@ -7,7 +9,7 @@ const targets = table_text(
   "Gray 20 0 0\nGray 50 0 0\nGray 80 0 0\nRed 30 40 30\nRed 50 48 36\nRed 70 24 18",
 )
 
-const command = "targets scans"
+const command = "targets scans --out fixed"
 
 fn measured(rows: Str) -> Text { table_text("STUDENT SAMPLE_ID LAB_L LAB_A LAB_B", rows) }
 
@@ -101,5 +103,48 @@ test "a file that can't be used is named, with the line at fault" with scenarios
       == refusal("scans:4: LAB_L is ?, which isn't a number from -1000 to 1000")
     expect run_command(command.replace("targets", "nothing"))
       == refusal("\"nothing\": no such file or folder")
+    expect read_file("fixed") is none
   })
+}
+
+test "the corrected file is saved, and needs no more correcting" with scenarios {
+  with_scans(class, () => {
+    _ = run_command(command)
+    expect read_file("fixed")?.contains("Ana A1 24.50 0 0\nAna A2 50.0 0 0\nAna A3 79.10 0 0\n")
+      == true
+    expect not run_command("targets fixed -o again").stdout.contains("Reversed")
+    expect read_file("again") == read_file("fixed")
+  })
+}
+
+test "an input is never overwritten" with scenarios {
+  input = each("targets", "scans")
+  with_scans(class, () => {
+    expect run_command("targets scans -o ./{input}") == refusal("--out would overwrite {input}")
+    expect read_file("targets") == targets and read_file("scans") == class
+  })
+}
+
+test "nothing is saved if the report can't be printed" with scenarios {
+  with_scans(class, () => {
+    process = start_command(command)
+    process.close_output()
+    expect process.wait_for_exit(1m) == 2
+    expect read_file("fixed") is none
+  })
+}
+
+test "a file that can't be saved is an error" with scenarios {
+  with_scans(class, () => {
+    outcome = run_command("targets scans -o nowhere/fixed")
+    expect outcome.exit_code == 2 and outcome.stderr.contains("couldn't be saved")
+  })
+}
+
+test "whatever fails, the corrected file is whole or not there" with scenarios {
+  with_scans(class, () => check_all_or_nothing(command))
+}
+
+test "two runs with one output act as if one ran after the other" with scenarios {
+  with_scans(class, () => check_concurrent(command, "targets targets --out fixed"))
 }

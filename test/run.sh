@@ -3,5 +3,6 @@
 set -eu
 examples=$(dirname "$0")/../examples
 
-"$PROGRAM" "$examples/assignment.txt" "$examples/assignment.txt" > report
+"$PROGRAM" "$examples/assignment.txt" "$examples/assignment.txt" -o fixed > report
 test "$(grep -c 'No step is too light' report)" = 2
+cmp "$examples/assignment.txt" fixed
