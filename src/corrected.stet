@@ -1,6 +1,6 @@
 // Writes the corrected measurement file. It's the meter's own text with some lines changed, and no
 // value in it is ever printed from a number.
-import ./cgats { Document, Row }
+import ./cgats { Document, Row, Table }
 import ./scans { Scan }
 import ./strips { Strip }
 
@@ -37,14 +37,38 @@ fn reverse_strip(edit lines: List<List<Text>>, document: Document, strip: Strip)
     lines[row.line - 1] = [cells.join(separator)]
   }
 
-  note = "# swatch: scanned backward, so the readings of the next {rows.size} rows were reversed"
+  note = "{strips.note_prefix} scanned backward, so the readings of the next {rows.size} rows were reversed"
   lines[rows[0].line - 1].insert(0, note)
+}
+
+fn leave_out(edit lines: List<List<Text>>, strip: Strip) {
+  for patch in strip.patches { lines[patch.row.line - 1] = [] }
+  rows = strip.patches.size.with_noun("row", "rows")
+  note = "{strips.note_prefix} left out a scan of {rows}, which a later scan repeats"
+  lines[strip.patches[0].row.line - 1] = [note]
+}
+
+fn declare_row_count(edit lines: List<List<Text>>, source: Table, count: Int) {
+  for keyword in source.keywords {
+    if keyword.name == "NUMBER_OF_SETS" { lines[keyword.line - 1] = ["NUMBER_OF_SETS {count}"] }
+  }
 }
 
 pub fn write(document: Document, all: [Scan]) -> Text {
   var lines: List<List<Text>> = document.lines.map(line => [line])
+  var left_out = Map<Int, Int>()  // How many rows each table loses.
   for scan in all {
-    if scan.is_reversed() { reverse_strip(edit lines, document, scan.strip) }
+    if scan.replaced_by is not none {
+      leave_out(edit lines, scan.strip)
+      left_out.get_or_insert(scan.strip.table_index, 0) += scan.strip.patches.size
+    } else if scan.is_reversed() {
+      reverse_strip(edit lines, document, scan.strip)
+    }
+  }
+
+  for index, count in left_out {
+    source = document.tables[index]
+    declare_row_count(edit lines, source, source.rows.size - count)
   }
 
   var text = ""

@@ -74,6 +74,40 @@ test "a strip that can't be graded is reported, and the exit code is 1" with sce
   })
 }
 
+test "repeated scans are reported, and strips that differ are each graded" with scenarios {
+  rows = """
+    Ana A1 20 0 0
+    Ana A2 80 0 0
+    Ana A1 81 0 0
+    Ana A2 51 0 0
+    Ana A3 21 0 0
+    Ana A1 20 0 0
+    Ana A2 50 0 0
+    Ana A3 80 0 0
+    Ana B1 20 0 0
+    Ana B2 40 0 0
+    Ana B3 80 0 0
+    """
+  stdout = """
+    Ana
+      Gray: strip A on lines 3-4
+        Not graded: it has 2 patches for 3 steps. Another scan of this scale was graded.
+      Gray: strip A on lines 5-7
+        Left out, as it was scanned backward, and repeated by strip A on lines 8-10.
+      Gray: strip A on lines 8-10
+        One of 2 strips for this scale that differ, so each is kept.
+        No step is too light, too dark or too dull.
+      Gray: strip B on lines 11-13
+        One of 2 strips for this scale that differ, so each is kept.
+        Step 2 is too dark: lightness 40, target 50.
+      Red: no strip found
+
+    """
+  with_scans(measured(rows), () => {
+    expect run_command(command) == CommandResult { exit_code: 1, stdout }
+  })
+}
+
 test "a strip whose direction is unclear is graded as scanned, with a warning" with scenarios {
   with_scans(measured("Ana 1 52 0 0\nAna 2 50 0 0\nAna 3 48 0 0"), () => {
     expect run_command(command).stdout.contains("Unknown scale")

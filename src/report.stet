@@ -9,7 +9,7 @@ import ./scans { Scan }
 import ./strips { Strip }
 
 fn describe(strip: Strip) -> Text {
-  name = if strip.labels.strip.is_empty() { "strip" } else { "strip {strip.labels.strip}" }
+  name = if strip.labels.strip.is_empty() { "the strip" } else { "strip {strip.labels.strip}" }
   "{name} on {strip.line_range()}"
 }
 
@@ -61,30 +61,58 @@ fn unrecognized_line(strip: Strip) -> Text {
   }
 }
 
-fn scan_lines(scales: [Scale], scan: Scan, allowed: Tolerances) -> List<Text> {
-  (title, details): (Text, List<Text>) = match scan.verdict {
-    :matched(fit, direction) => {
-      scale = scales[fit.scale]
-      (scale.name, direction_lines(fit, direction) + grade_lines(scale, scan, allowed))
-    }
-    :miscounted(index) => {
-      scale = scales[index]
-      steps = scale.steps.size.with_noun("step", "steps")
-      (scale.name, ["Not graded: it has {patch_count(scan.strip)} for {steps}. Scan it again."])
-    }
-    :unrecognized => ("Unknown scale", [unrecognized_line(scan.strip)])
-  }
+fn miscounted_line(scale: Scale, strip: Strip, has_graded_scan: Bool) -> Text {
+  steps = scale.steps.size.with_noun("step", "steps")
+  advice = if has_graded_scan { "Another scan of this scale was graded." } else { "Scan it again." }
+  "Not graded: it has {patch_count(strip)} for {steps}. {advice}"
+}
 
-  ["  {title}: {describe(scan.strip)}"] + details.map(line => "    {line}")
+fn repeat_line(scan: Scan, later: Scan) -> Text {
+  way = if scan.is_reversed() { "scanned backward, and " } else { "" }
+  "Left out, as it was {way}repeated by {describe(later.strip)}."
+}
+
+// `graded` has, for each scale, how many of this student's scans are graded against it.
+fn detail_lines(
+  scales: [Scale],
+  all: [Scan],
+  scan: Scan,
+  graded: [Int],
+  allowed: Tolerances,
+) -> List<Text> {
+  if scan.replaced_by is some(later) { return [repeat_line(scan, all[later])] }
+
+  match scan.verdict {
+    :matched(fit, direction) => {
+      var lines = direction_lines(fit, direction)
+      if graded[fit.scale] > 1 {
+        lines.push("One of {graded[fit.scale]} strips for this scale that differ, so each is kept.")
+      }
+
+      lines + grade_lines(scales[fit.scale], scan, allowed)
+    }
+    :miscounted(scale) => [miscounted_line(scales[scale], scan.strip, graded[scale] > 0)]
+    :unrecognized => [unrecognized_line(scan.strip)]
+  }
 }
 
 // `own` has the positions of one student's scans.
 fn student_lines(scales: [Scale], all: [Scan], own: [Int], allowed: Tolerances) -> List<Text> {
+  graded = List.filled_by(scales.size, scale => {
+    own.count(at => all[at].scale() == scale and all[at].is_graded())
+  })
+
   name = all[own[0]].strip.labels.student
   var lines: List<Text> = [if name.is_empty() { "Unnamed student" } else { name }]
-  for at in own { lines.append(scan_lines(scales, all[at], allowed)) }
+  for at in own {
+    scan = all[at]
+    title = if scan.scale() is some(scale) { scales[scale].name } else { "Unknown scale" }
+    lines.push("  {title}: {describe(scan.strip)}")
+    for line in detail_lines(scales, all, scan, graded, allowed) { lines.push("    {line}") }
+  }
+
   for index, scale in scales {
-    if not own.any(at => all[at].is_of(index)) { lines.push("  {scale.name}: no strip found") }
+    if not own.any(at => all[at].scale() == index) { lines.push("  {scale.name}: no strip found") }
   }
 
   lines

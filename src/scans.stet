@@ -5,20 +5,24 @@ import ./assignment { Scale }
 import ./color { Lab }
 import ./matching { Verdict }
 import ./patches { Patch }
+import ./repeats { Reading }
 import ./strips { Strip }
 
-pub data Scan { strip: Strip, verdict: Verdict }
+// `replaced_by` is the position of the later scan of the same paint that counts in its place.
+pub data Scan { strip: Strip, verdict: Verdict, replaced_by: Int? = none }
 
 pub fn Scan.student_key(self) -> Text { unicode.name_key(@strip.labels.student) }
 
 pub fn Scan.is_reversed(self) -> Bool { @verdict is :matched(_, :reversed(_)) }
 
-// Whether it's taken for an attempt at this scale, graded or not.
-pub fn Scan.is_of(self, scale: Int) -> Bool {
+pub fn Scan.is_graded(self) -> Bool { @verdict is :matched(_, _) and @replaced_by is none }
+
+// The scale that it's taken for an attempt at, whether or not it's graded.
+pub fn Scan.scale(self) -> Int? {
   match @verdict {
-    :matched(fit, _) => fit.scale == scale
-    :miscounted(likely) => likely == scale
-    :unrecognized => false
+    :matched(fit, _) => fit.scale
+    :miscounted(likely) => likely
+    :unrecognized => none
   }
 }
 
@@ -27,6 +31,12 @@ pub fn Scan.patch_for(self, step: Int) -> read Patch {
   require 0 <= step < @strip.patches.size
 
   @strip.patches[if @is_reversed() { @strip.patches.size - 1 - step } else { step }]
+}
+
+fn Scan.reading(self) -> Reading? {
+  :matched(fit, _) = @verdict else return none
+  colors = List.filled_by(@strip.patches.size, step => @patch_for(step).color)
+  Reading { student: @student_key(), scale: fit.scale, colors }
 }
 
 fn verdict_for(strip: Strip, scales: [Scale], targets: [List<Lab>]) -> Verdict {
@@ -38,5 +48,8 @@ fn verdict_for(strip: Strip, scales: [Scale], targets: [List<Lab>]) -> Verdict {
 // Returns the scans in the order of the file.
 pub fn review(scales: [Scale], found: [Strip]) -> List<Scan> {
   targets = scales.map(scale => scale.targets())
-  found.map(strip => Scan { strip, verdict: verdict_for(strip, scales, targets) })
+  var all = found.map(strip => Scan { strip, verdict: verdict_for(strip, scales, targets) })
+  replacements = repeats.replacements(all.map(scan => scan.reading()))
+  for at, replacement in replacements { all[at].replaced_by = replacement }
+  all
 }

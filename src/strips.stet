@@ -1,11 +1,15 @@
 // Divides a measurement file's rows into the strips that were scanned.
 import unicode
-import ./cgats { Document, Table }
+import ./cgats { Document, Row, Table }
 import ./color { Lab }
 import ./patches { Patch }
 
 // The columns that may say where a patch is, most specific first.
 pub const position_columns: List<Text> = ["SAMPLE_LOC", "SAMPLE_NAME", "SAMPLE_ID"]
+
+// Begins each comment that the corrected file gains. Such a comment also divides strips, or else
+// the two on either side of a scan that was left out could be read back as one.
+pub const note_prefix = "# swatch:"
 
 // Each is empty if the file doesn't give it.
 pub data Labels { student: Text, scale: Text, strip: Text }
@@ -67,8 +71,14 @@ fn counts_on(positions: [Position]) -> Bool {
   }
 }
 
-// A strip ends with its table, where a label changes, or where the patch numbers start again.
-fn strips_in(source: Table, table_index: Int) -> List<Strip> {
+fn has_note_between(document: Document, above: Row, below: Row) -> Bool {
+  document.lines[above.line..below.line - 1].any(line => line.starts_with(note_prefix))
+}
+
+// A strip ends with its table, at a note, where a label changes, or where the patch numbers start
+// again.
+fn strips_in(document: Document, table_index: Int) -> List<Strip> {
+  source = document.tables[table_index]
   students = patches.labels(source, "STUDENT")
   scales = patches.labels(source, "SCALE")
   names = patches.labels(source, "STRIP")
@@ -76,7 +86,7 @@ fn strips_in(source: Table, table_index: Int) -> List<Strip> {
   var found = List<Strip>(), start = 0
   for at, patch in patches.read_all(source) {
     var labels = Labels { student: students[at], scale: scales[at], strip: names[at] }
-    var starts_again = at == 0
+    var starts_again = at == 0 or has_note_between(document, source.rows[at - 1], patch.row)
     if positions is some(known) {
       if labels.strip.is_empty() { labels.strip = known[at].strip }
       if not counts_on(known[start..at + 1]) { starts_again = true }
@@ -95,6 +105,6 @@ fn strips_in(source: Table, table_index: Int) -> List<Strip> {
 
 pub fn read_strips(document: Document) -> List<Strip> {
   var found = List<Strip>()
-  for table_index, source in document.tables { found.append(strips_in(source, table_index)) }
+  for table_index in 0..document.tables.size { found.append(strips_in(document, table_index)) }
   found
 }

@@ -1,0 +1,72 @@
+// Recognizes the scans that read the same painted strip again.
+import ./color { Lab, Units }
+
+// Brushwork makes two readings of one patch differ, but not by more than this.
+const repeat_limit: Units = 3
+
+// A scan that was matched to a scale. Its colors are in the order of the steps.
+pub data Reading { student: Text, scale: Int, colors: List<Lab> }
+
+// Every patch has to agree, so a strip with one step repainted isn't a repeat.
+pub fn is_same_paint(earlier: [Lab], later: [Lab]) -> Bool {
+  earlier.size == later.size
+    and every at in 0..later.size { color.distance(later[at], earlier[at]) <= repeat_limit }
+}
+
+fn is_repeated_by(earlier: Reading?, later: Reading?) -> Bool {
+  earlier is some(first)
+    and later is some(second)
+    and first.student == second.student
+    and first.scale == second.scale
+    and is_same_paint(first.colors, second.colors)
+}
+
+// For each scan, returns the position of the scan that replaces it, or none if it's kept. A scan
+// that matched no scale has no reading.
+pub fn replacements(readings: [Reading?]) -> List<Int?> {
+  claim result.size == readings.size
+
+  // Nobody's work is lost: what replaces a scan is a later one that's kept, of the same student
+  // and scale, and it's within 3 units at every patch.
+  claim every at, replacement in result {
+    if replacement is some(later) {
+      at < later < readings.size
+        and result[later] is none
+        and readings[at] is some(dropped)
+        and readings[later] is some(kept)
+        and dropped.student == kept.student
+        and dropped.scale == kept.scale
+        and dropped.colors.size == kept.colors.size
+        and every step, reading in kept.colors {
+          color.distance(reading, dropped.colors[step]) <= 3
+        }
+    }
+  }
+
+  var found: List<Int?> = List.filled(readings.size, none)
+  var kept_by_student = Map<Text, List<Int>>()
+  for at in reverse 0..readings.size {
+    invariant found.size == readings.size and every earlier in 0..at { found[earlier] is none }
+    invariant every _, kept in kept_by_student {
+      every later in kept { at <= later < readings.size and found[later] is none }
+    }
+
+    invariant every index, replacement in found {
+      if replacement is some(later) {
+        index < later < readings.size
+          and found[later] is none
+          and is_repeated_by(readings[index], readings[later])
+      }
+    }
+
+    reading = readings[at] else continue
+    edit kept = kept_by_student.get_or_insert(reading.student, [])
+    if kept.last_where(later => is_repeated_by(readings[at], readings[later])) is some(later) {
+      found[at] = later
+    } else {
+      kept.push(at)
+    }
+  }
+
+  found
+}
