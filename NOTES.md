@@ -17,7 +17,7 @@ The brief gives no sample file and no numbers, so these are decisions for the ow
 1. My strip is reversed only when that fits clearly better.
 2. If my strip was reversed or a scan was left out, I'm told.
 3. Every measured value in the corrected file has the digits that the meter wrote.
-4. A strip with the wrong number of patches is never stretched, cut or graded to fit.
+4. A strip with the wrong number of patches is never stretched or trimmed to fit, and isn't graded.
 5. A scan is left out only when a later scan of mine, with nearly the same readings, is kept.
 6. I'm told that a step is too light, too dark or too dull exactly when it is.
 7. The meter's file and the assignment are never overwritten.

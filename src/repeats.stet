@@ -8,12 +8,12 @@ const repeat_limit: Units = 3
 pub data Reading { student: Text, scale: Int, colors: List<Lab> }
 
 // Every patch has to agree, so a strip with one step repainted isn't a repeat.
-pub fn is_same_paint(earlier: [Lab], later: [Lab]) -> Bool {
+fn is_same_paint(earlier: [Lab], later: [Lab]) -> Bool {
   earlier.size == later.size
     and every at in 0..later.size { color.distance(later[at], earlier[at]) <= repeat_limit }
 }
 
-fn is_repeated_by(earlier: Reading?, later: Reading?) -> Bool {
+pub fn is_repeated_by(earlier: Reading?, later: Reading?) -> Bool {
   earlier is some(first)
     and later is some(second)
     and first.student == second.student

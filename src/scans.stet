@@ -45,10 +45,34 @@ fn verdict_for(strip: Strip, scales: [Scale], targets: [List<Lab>]) -> Verdict {
   matching.compare_with(targets, scale, strip.colors())
 }
 
+// A meter that numbers its rows straight through doesn't show where a second pass begins. This
+// returns the passes, but only if they're all whole scans of the same paint.
+fn repeated_passes(strip: Strip, size: Int, scales: [Scale], targets: [List<Lab>]) -> List<Scan>? {
+  if size < 2 or size >= strip.patches.size or strip.patches.size % size != 0 { return none }
+  passes = strip.patches.chunks(size).map(patches => {
+    pass = Strip { table_index: strip.table_index, labels: strip.labels, patches }
+    Scan { strip: pass, verdict: verdict_for(pass, scales, targets) }
+  })
+
+  last = passes[passes.size - 1].reading()
+  if passes.all(pass => repeats.is_repeated_by(pass.reading(), last)) { passes } else { none }
+}
+
+fn scans_of(strip: Strip, scales: [Scale], targets: [List<Lab>]) -> List<Scan> {
+  verdict = verdict_for(strip, scales, targets)
+  if verdict is not :matched(_, _) {
+    for steps in targets {
+      if repeated_passes(strip, steps.size, scales, targets) is some(passes) { return passes }
+    }
+  }
+
+  [Scan { strip, verdict }]
+}
+
 // Returns the scans in the order of the file.
 pub fn review(scales: [Scale], found: [Strip]) -> List<Scan> {
   targets = scales.map(scale => scale.targets())
-  var all = found.map(strip => Scan { strip, verdict: verdict_for(strip, scales, targets) })
+  var all = found.flat_map(strip => scans_of(strip, scales, targets))
   replacements = repeats.replacements(all.map(scan => scan.reading()))
   for at, replacement in replacements { all[at].replaced_by = replacement }
   all
