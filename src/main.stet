@@ -5,6 +5,7 @@ import system
 import ./assignment
 import ./cgats { Document, Problem }
 import ./corrected
+import ./encoding { Encoding }
 import ./grading { Tolerance, Tolerances }
 import ./report
 import ./scans
@@ -34,9 +35,13 @@ fn located(file: cli.File, problem: Problem) -> Failure {
   Failure { message: "{file.text()}:{problem.line}: {problem.message}" }
 }
 
-fn read_document(file: cli.File) -> Document {
-  text = io.read_text(file.path()) catch e { fail Failure { message: "{e}" } }
-  cgats.parse(text) catch problem { fail located(file, problem) }
+fn read_document(file: cli.File) -> (Document, Encoding) {
+  bytes = io.read(file.path()) catch e { fail Failure { message: "{e}" } }
+  (text, written_in) = encoding.decode(bytes)
+    else fail Failure { message: "{file.text()} isn't text in UTF-8 or Latin-1" }
+
+  document = cgats.parse(text) catch problem { fail located(file, problem) }
+  (document, written_in)
 }
 
 fn check_out_is_no_input(options: Options) {
@@ -58,12 +63,12 @@ fn run(options: Options) -> Bool {
   claim before io.save(_, _, _) { check_out_is_no_input returned _ }
 
   check_out_is_no_input(options)
-  targets = read_document(options.assignment)
+  (targets, _) = read_document(options.assignment)
   scales = assignment.read_scales(targets) catch problem {
     fail located(options.assignment, problem)
   }
 
-  measured = read_document(options.measurements)
+  (measured, written_in) = read_document(options.measurements)
   found = strips.read_strips(measured) catch problem { fail located(options.measurements, problem) }
   reviewed = scans.review(scales, found)
 
@@ -72,7 +77,8 @@ fn run(options: Options) -> Bool {
     fail Failure { message: "the report is incomplete, so nothing was saved: {e}" }
   }
 
-  io.save(options.out.path(), corrected.write(measured, reviewed)) catch e {
+  contents = encoding.encode(corrected.write(measured, reviewed), written_in)
+  io.save(options.out.path(), contents) catch e {
     fail Failure { message: "the corrected file couldn't be saved: {e}" }
   }
 

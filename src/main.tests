@@ -1,6 +1,7 @@
 // These tests run the real main on a simulated machine.
 import server/scenarios {
-  CommandResult, check_all_or_nothing, check_concurrent, read_file, run_command, start_command,
+  CommandResult, check_all_or_nothing, check_concurrent, read_file, read_file_bytes, run_command,
+  start_command, write_file,
 }
 import ./samples { table_text }
 
@@ -148,6 +149,16 @@ test "the corrected file is saved, and needs no more correcting" with scenarios 
       == true
     expect not run_command("targets fixed -o again").stdout.contains("Reversed")
     expect read_file("again") == read_file("fixed")
+  })
+}
+
+test "a Latin-1 file keeps its bytes, and a UTF-16 one is refused" with scenarios {
+  latin1 = concat(["STUDENT Zo", [0xeb], "\n", measured(`"" 1 50 0 0`)])
+  with_scans(latin1, () => {
+    expect run_command(command).stdout.starts_with("Zoë\n")
+    expect read_file_bytes("fixed") == latin1
+    write_file("scans", [0xff, 0xfe, 'C', 0])
+    expect run_command(command) == refusal("scans isn't text in UTF-8 or Latin-1")
   })
 }
 
