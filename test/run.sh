@@ -1,8 +1,17 @@
 #!/bin/sh
-# Runs the built program, $PROGRAM, on the files in examples/.
+# Runs the built program, $PROGRAM, on README.md's example.
 set -eu
 examples=$(dirname "$0")/../examples
 
-"$PROGRAM" "$examples/assignment.txt" "$examples/assignment.txt" -o fixed > report
-test "$(grep -c 'No step is too light' report)" = 2
-cmp "$examples/assignment.txt" fixed
+"$PROGRAM" "$examples/assignment.txt" "$examples/measurements.txt" --out corrected > report
+diff "$examples/report.txt" report
+diff "$examples/corrected.txt" corrected
+
+# A link is only another name for an input.
+cp "$examples/measurements.txt" measurements
+ln -s measurements link
+code=0
+"$PROGRAM" "$examples/assignment.txt" measurements --out link 2> error || code=$?
+test "$code" = 2
+grep -q 'would overwrite' error
+cmp "$examples/measurements.txt" measurements
