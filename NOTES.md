@@ -6,7 +6,8 @@ The brief gives no sample file and no numbers, so these are decisions for the ow
 - **Which files does the meter write?** Keyword lines, a declared column list and rows are taken to
   be CGATS.17 (IT8) text, with CIELAB values in LAB_L, LAB_A and LAB_B.
 - **How does it mark strips and students?** By columns, keywords or patch names such as A1, as
-  README.md lists. Rows with no such marks are never cut up by guessing.
+  README.md lists. Different strips with no such marks between them are taken for one,
+  which then has the wrong number of patches.
 - **What is "clearly better"?** Backward, the average color difference has to be at most two thirds
   of what it is as scanned, and at least 2 units less.
 - **How far off is too far?** More than 3 units of lightness, or 5 of chroma, unless options say
@@ -21,3 +22,23 @@ The brief gives no sample file and no numbers, so these are decisions for the ow
 5. A scan is left out only when a later scan of mine, with nearly the same readings, is kept.
 6. I'm told that a step is too light, too dark or too dull exactly when it is.
 7. The meter's file and the assignment are never overwritten.
+
+## Other rules
+- Names of students, scales, strips, columns and keywords are compared without regard to case.
+- Strips with no STUDENT label all count as one student's. A keyword covers only its own table.
+- A strip's rows have to be together, in the order that they were scanned. Their numbers may count
+  up or down, and don't reorder them.
+- A run of rows is divided into passes, with nothing to mark them, only if it matches no scale whole
+  and every pass is a complete scan that the last one repeats.
+- A strip that's as long as one scale, but 5 units more like a scale of another length, is reported
+  as a miscount of that one. A SCALE label overrides this, and the limit of 20.
+- A strip that fits more than 1 unit better backward, but not clearly better, is graded as scanned,
+  with a warning.
+- A scale that a student has no strip for is reported, and doesn't change the exit code.
+- Reversing moves a row's whole reading, with its comment and any unknown columns. SAMPLE_ID,
+  SAMPLE_NAME, SAMPLE_LOC, STUDENT, SCALE, STRIP, STEP, RGB_* and CMYK_* stay in place.
+- The corrected file keeps every other line, and corrects NUMBER_OF_SETS. It has one kind of line
+  ending, and no byte order mark. Its `# swatch:` comments divide strips when it's read again.
+- Files are UTF-8, or else Latin-1. A number may have a decimal comma or an exponent, has to be from
+  -1000 to 1000, and is compared to six places.
+- A file is refused whole if it's cut short, has no rows, or contradicts its own declared counts.
