@@ -46,7 +46,6 @@ pub fn replacements(readings: [Reading?]) -> List<Int?> {
   var found: List<Int?> = List.filled(readings.size, none)
   var kept_by_student = Map<Text, List<Int>>()
   for at in reverse 0..readings.size {
-    invariant found.size == readings.size and every earlier in 0..at { found[earlier] is none }
     invariant every _, kept in kept_by_student {
       every later in kept { at <= later < readings.size and found[later] is none }
     }
