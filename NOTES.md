@@ -42,3 +42,4 @@ The brief gives no sample file and no numbers, so these are decisions for the ow
 - Files are UTF-8, or else Latin-1. A number may have a decimal comma or an exponent, has to be from
   -1000 to 1000, and is compared to six places.
 - A file is refused whole if it's cut short, has no rows, or contradicts its own declared counts.
+- If the report can't be printed in full, as when a pipe closes early, no file is saved.

@@ -51,7 +51,8 @@ Differences are CIE 1994 color differences, in which 1 is barely visible.
   the file as it was.
 
 ## What's proved, and what's tested
-Proved, for every input, with the color difference formula taken as given:
+Proved, for every input, of the functions that decide. They take the color difference formula and
+its average as given.
 - A strip is only matched to a scale that has exactly one step for each patch.
 - A strip is only marked as reversed if that's clearly better, by the rule above, than taking it as
   scanned for any scale that it could be matched to.
@@ -62,7 +63,8 @@ Proved, for every input, with the color difference formula taken as given:
 
 Checked on every run: the output isn't one of the inputs.
 
-Only tested: reading the files and dividing them into strips, the color difference formula, that the
-right scale and every backward strip and repeat are found, and that the report and the corrected
-file show what was marked, with the meter's digits. The tests include a model of a whole class,
-power cuts while saving, and a file of 100,000 rows. No file from a real meter was at hand.
+Only tested: reading the files into the strips and readings that those functions are given, the
+color difference formula, that the right scale and every backward strip and repeat are found, and
+that the report and the corrected file show what was marked, with the meter's digits. The tests
+include a model of a whole class, power cuts while saving, and a file of 100,000 rows. No file from
+a real meter was at hand.
