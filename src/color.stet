@@ -30,6 +30,8 @@ pub fn Lab.chroma(self) -> Units {
 // The CIE 1994 color difference, with the weights for graphic arts. It forgives a loss of chroma
 // more the more vivid the reference is, so a dull red stays nearer to red than to gray.
 pub fn distance(reference: Lab, sample: Lab) -> Distance {
+  claim if sample == reference { result == 0 }
+
   chroma = F64(reference.chroma())
   lightness_gap = F64(reference.lightness - sample.lightness)
   chroma_gap = chroma - F64(sample.chroma())

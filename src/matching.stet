@@ -25,12 +25,18 @@ pub type Verdict = matched(Fit, Direction) | miscounted(scale: Int) | unrecogniz
 fn mean(distances: [Units]) -> Units {
   require distances.size > 0
 
+  // It's within half a millionth of the exact mean.
+  spec total = distances.sum(distance => distance.units)
+  claim -distances.size <= 2 * (result.units * distances.size - total) <= distances.size
+
   distances.sum().div(distances.size, :half_even)
 }
 
 fn average_distance(targets: [Lab], colors: [Lab]) -> Units {
   // This is what keeps a strip from being stretched or cut to fit.
   proved require targets.size == colors.size
+  claim result >= 0
+  claim if colors == targets { result == 0 }
 
   mean(List.filled_by(targets.size, step => color.distance(targets[step], colors[step])))
 }
@@ -84,6 +90,8 @@ fn orient(scales: [List<Lab>], colors: [Lab]) -> (Fit, Direction)? {
 // a patch to its nearest target, or from a target to its nearest patch, whichever is more. It only
 // serves to name the scale of a strip that won't be graded.
 fn unlikeness(targets: [Lab], colors: [Lab]) -> Units {
+  claim result >= 0
+
   from_patches =
     colors.filter_map(patch => targets.map(target => color.distance(target, patch)).min())
   from_targets =
@@ -140,6 +148,61 @@ pub fn recognize(scales: [List<Lab>], colors: [Lab]) -> Verdict {
     if targets.size == colors.size and average_distance(targets, colors) < 2 {
       result is not :matched(_, :reversed(_))
     }
+  }
+
+  // A strip that isn't reversed goes with its nearest scale, and no scale fits it clearly better
+  // backward.
+  claim if result is :matched(fit, :as_scanned | :doubtful(_)) {
+    fit.average == average_distance(scales[fit.scale], colors) and every targets in scales {
+      if targets.size == colors.size {
+        fit.average <= average_distance(targets, colors)
+          and not clearly_beats(average_distance(targets, colors.reversed()), fit.average)
+      }
+    }
+  }
+
+  // It gets no warning only if backward is at most 1 unit better.
+  claim if result is :matched(fit, :as_scanned) {
+    every targets in scales {
+      if targets.size == colors.size {
+        fit.average <= average_distance(targets, colors.reversed()) + 1
+      }
+    }
+  }
+
+  // A reversed one goes with the scale that's then nearest.
+  claim if result is :matched(fit, :reversed(_)) {
+    every targets in scales {
+      if targets.size == colors.size { fit.average <= average_distance(targets, colors.reversed()) }
+    }
+  }
+
+  // It's matched only if its nearest scale is within 20. Then it always is, unless it's at least
+  // 5 units more like a scale of another length.
+  claim if best_fit(scales, colors) is some(forward)
+      and best_fit(scales, colors.reversed()) is some(backward) {
+    nearest = if clearly_beats(backward.average, forward.average) { backward } else { forward }
+    match result {
+      :matched(fit, _) => fit == nearest and nearest.average <= 20
+      :unrecognized => nearest.average > 20
+      :miscounted(other) => nearest.average > 20
+        or unlikeness(scales[other], colors) + 5 <= unlikeness(scales[nearest.scale], colors)
+    }
+  }
+
+  // A strip that lost or gained a patch isn't passed off as a scale that it's much less like.
+  claim every likely in scales {
+    distance = unlikeness(likely, colors)
+    has_no_rival = every targets in scales {
+      if targets.size == colors.size { unlikeness(targets, colors) >= distance + 5 }
+    }
+
+    if distance <= 20 and has_no_rival { result is :miscounted(_) }
+  }
+
+  // Nobody is told that perfect work looks like no scale, whichever way they scanned it.
+  claim every targets in scales {
+    if colors == targets or colors.reversed() == targets { result is not :unrecognized }
   }
 
   oriented = orient(scales, colors)

@@ -63,3 +63,11 @@ test "a strip like no scale is unrecognized, unless it's labeled" {
     == :matched(Fit { scale: 1, average: 20.01 }, :as_scanned)
   expect compare_with([stray[..3], gray], 1, stray[..3]) == :miscounted(1)
 }
+
+test "a miscount has to be 5 units more alike, and within 20" {
+  short = grays([10, 30, 70, 90])  // It's 4 from the gray scale, which it lacks a step of.
+  expect recognize([grays([19, 39, 79, 99]), gray], short) == :miscounted(1)
+  expect recognize([grays([19, 39, 79, 98.9]), gray], short) is :matched(Fit { scale: 0, .. }, _)
+  expect recognize([grays([50, 50])], grays([70])) == :miscounted(0)
+  expect recognize([grays([50, 50])], grays([70.01])) == :unrecognized
+}
