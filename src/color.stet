@@ -27,21 +27,32 @@ pub fn Lab.chroma(self) -> Units {
   Units.units((@a.units * @a.units + @b.units * @b.units).isqrt())
 }
 
+// The prover follows rounding through a product, but not through `powi`.
+fn square(value: F64) -> F64 { value * value }
+
 // The CIE 1994 color difference, with the weights for graphic arts. It forgives a loss of chroma
 // more the more vivid the reference is, so a dull red stays nearer to red than to gray.
 pub fn distance(reference: Lab, sample: Lab) -> Distance {
+  claim never panics
   claim if sample == reference { result == 0 }
 
   chroma = F64(reference.chroma())
   lightness_gap = F64(reference.lightness - sample.lightness)
   chroma_gap = chroma - F64(sample.chroma())
-  flat_squared = F64(reference.a - sample.a).powi(2) + F64(reference.b - sample.b).powi(2)
+  flat_squared = square(F64(reference.a - sample.a)) + square(F64(reference.b - sample.b))
 
   // Rounding can take this just below zero when the hues are the same.
-  hue_squared = max(flat_squared - chroma_gap.powi(2), 0.0)
-  squared = lightness_gap.powi(2)
-    + (chroma_gap / (1.0 + 0.045 * chroma)).powi(2)
-    + hue_squared / (1.0 + 0.015 * chroma).powi(2)
+  hue_squared = max(flat_squared - square(chroma_gap), 0.0)
+  squared = square(lightness_gap)
+    + square(chroma_gap / (1.0 + 0.045 * chroma))
+    + hue_squared / square(1.0 + 0.015 * chroma)
+  prove 0.0 <= chroma <= 1501.0
+  prove -2001.0 <= lightness_gap <= 2001.0
+  prove -1502.0 <= chroma_gap <= 1502.0
+  prove 0.0 <= flat_squared <= 8.1e6
+  prove 0.0 <= hue_squared <= 8.2e6
+  prove 0.0 <= squared <= 1.5e7
+  prove 0.0 <= (squared.sqrt() * 1e6).round() <= 3.9e9
   millionths = (squared.sqrt() * 1e6).round().to_int(0, 4_000_000_000)
     else panic("coordinates are bounded, so their distance is")
   Units.units(millionths)

@@ -9,6 +9,8 @@ pub data Reading { student: Text, scale: Int, colors: List<Lab> }
 
 // Every patch has to agree, so a strip with one step repainted isn't a repeat.
 fn is_same_paint(earlier: [Lab], later: [Lab]) -> Bool {
+  claim never panics
+
   earlier.size == later.size
     and every at in 0..later.size { color.distance(later[at], earlier[at]) <= repeat_limit }
 }
@@ -43,6 +45,22 @@ pub fn replacements(readings: [Reading?]) -> List<Int?> {
     }
   }
 
+  // No repeat is missed: any two kept scans of one student and scale differ by more than 3 units
+  // at some patch.
+  claim every later in 0..readings.size {
+    every at in 0..later {
+      if result[at] is none
+          and result[later] is none
+          and readings[at] is some(first)
+          and readings[later] is some(second)
+          and first.student == second.student
+          and first.scale == second.scale
+          and first.colors.size == second.colors.size {
+        any step, reading in second.colors { color.distance(reading, first.colors[step]) > 3 }
+      }
+    }
+  }
+
   var found: List<Int?> = List.filled(readings.size, none)
   var kept_by_student = Map<Text, List<Int>>()
   for at in reverse 0..readings.size {
@@ -55,6 +73,21 @@ pub fn replacements(readings: [Reading?]) -> List<Int?> {
         index < later < readings.size
           and found[later] is none
           and is_repeated_by(readings[index], readings[later])
+      }
+    }
+
+    invariant every index in 0..at { found[index] is none }
+    invariant every later in at..readings.size {
+      if found[later] is none and readings[later] is some(second) {
+        kept_by_student.get(second.student) is some(kept) and kept.has(later)
+      }
+    }
+
+    invariant every later in at..readings.size {
+      every index in at..later {
+        if found[index] is none and found[later] is none {
+          not is_repeated_by(readings[index], readings[later])
+        }
       }
     }
 
