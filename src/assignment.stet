@@ -8,6 +8,7 @@ pub data Scale { name: Text, steps: List<Patch> }
 
 pub fn Scale.targets(self) -> List<Lab> {
   claim result.size == @steps.size
+  claim every at, step in @steps { result[at] == step.color }
 
   @steps.map(step => step.color)
 }

@@ -6,7 +6,7 @@ import ./color { Lab }
 import ./matching { Verdict }
 import ./patches { Patch }
 import ./repeats { Reading }
-import ./strips { Strip }
+import ./strips { Labels, Strip }
 
 // `replaced_by` is the position of the later scan of the same paint that counts in its place.
 pub data Scan { strip: Strip, verdict: Verdict, replaced_by: Int? = none }
@@ -33,32 +33,104 @@ pub fn Scan.patch_for(self, step: Int) -> read Patch {
   @strip.patches[if @is_reversed() { @strip.patches.size - 1 - step } else { step }]
 }
 
+// The scan's own patches, in the order of the steps.
+pub spec fn Scan.painted(self) -> [Patch] {
+  if @verdict is :matched(_, :reversed(_)) { @strip.patches.reversed() } else { @strip.patches }
+}
+
+// They're one student's scans for one scale, and are within 3 units at every step.
+pub spec fn is_repeat(earlier: Scan, later: Scan) -> Bool {
+  earlier.verdict is :matched(first, _)
+    and later.verdict is :matched(second, _)
+    and first.scale == second.scale
+    and unicode.name_key(earlier.strip.labels.student)
+      == unicode.name_key(later.strip.labels.student)
+    and earlier.painted().size == later.painted().size
+    and every step, patch in later.painted() {
+      color.distance(patch.color, earlier.painted()[step].color) <= 3
+    }
+}
+
 fn Scan.reading(self) -> Reading? {
+  claim (result is not none) == (@verdict is :matched(_, _))
+  claim if result is some(reading) and @verdict is :matched(fit, _) {
+    reading.student == unicode.name_key(@strip.labels.student)
+      and reading.scale == fit.scale
+      and reading.colors == @painted().map(patch => patch.color)
+  }
+
   :matched(fit, _) = @verdict else return none
   colors = List.filled_by(@strip.patches.size, step => @patch_for(step).color)
   Reading { student: @student_key(), scale: fit.scale, colors }
 }
 
 fn verdict_for(strip: Strip, scales: [Scale], targets: [List<Lab>]) -> Verdict {
+  claim if result is :matched(fit, _) {
+    0 <= fit.scale < targets.size and targets[fit.scale].size == strip.patches.size
+  }
+
+  spec colors = strip.patches.map(patch => patch.color)
+  claim if strip.labels.scale.is_empty() {
+    result == matching.recognize(targets, colors)
+  } else if assignment.find_scale(scales, strip.labels.scale) is some(named) {
+    result == matching.compare_with(targets, named, colors)
+  } else {
+    result == :unrecognized
+  }
+
   if strip.labels.scale.is_empty() { return matching.recognize(targets, strip.colors()) }
   scale = assignment.find_scale(scales, strip.labels.scale) else return :unrecognized
   matching.compare_with(targets, scale, strip.colors())
 }
 
+pub spec fn labeled_patches(all: [Scan]) -> List<(Int, Labels, Patch)> {
+  all.flat_map(scan => scan.strip.labeled_patches())
+}
+
+// Its verdict is the one for its own strip, and only pairs patches with steps one to one.
+spec fn is_judged(scan: Scan, scales: [Scale], targets: [List<Lab>]) -> Bool {
+  verdict_for(scan.strip, scales, targets) returns _
+    and scan.verdict == verdict_for(scan.strip, scales, targets)
+    and if scan.verdict is :matched(fit, _) {
+      0 <= fit.scale < targets.size and targets[fit.scale].size == scan.strip.patches.size
+    }
+}
+
 // A meter that numbers its rows straight through doesn't show where a second pass begins. This
 // returns the passes, but only if they're all whole scans of the same paint.
 fn repeated_passes(strip: Strip, size: Int, scales: [Scale], targets: [List<Lab>]) -> List<Scan>? {
+  claim if result is some(found) { labeled_patches(found) == strip.labeled_patches() }
+  claim if result is some(found) {
+    every pass in found { is_judged(pass, scales, targets) }
+  }
+
+  claim if result is some(found) {
+    every pass in found { is_repeat(pass, found[found.size - 1]) }
+  }
+
   if size < 2 or size >= strip.patches.size or strip.patches.size % size != 0 { return none }
-  passes = strip.patches.chunks(size).map(patches => {
-    pass = Strip { table_index: strip.table_index, labels: strip.labels, patches }
-    Scan { strip: pass, verdict: verdict_for(pass, scales, targets) }
-  })
+  parts = strip.divided(size)
+  passes = parts.map(part => Scan { strip: part, verdict: verdict_for(part, scales, targets) })
+  proof flat_map_same(
+    passes,
+    pass => pass.strip.labeled_patches(),
+    parts,
+    part => part.labeled_patches(),
+  )
 
   last = passes[passes.size - 1].reading()
   if passes.all(pass => repeats.is_repeated_by(pass.reading(), last)) { passes } else { none }
 }
 
 fn scans_of(strip: Strip, scales: [Scale], targets: [List<Lab>]) -> List<Scan> {
+  claim labeled_patches(result) == strip.labeled_patches()
+  claim every scan in result { is_judged(scan, scales, targets) }
+
+  // A strip stays whole, unless it matches no scale whole and its last pass repeats every other.
+  claim (result is [only] and only.strip == strip)
+    or (verdict_for(strip, scales, targets) is not :matched(_, _)
+      and every pass in result { is_repeat(pass, result[result.size - 1]) })
+
   verdict = verdict_for(strip, scales, targets)
   if verdict is not :matched(_, _) {
     for steps in targets {
@@ -69,11 +141,72 @@ fn scans_of(strip: Strip, scales: [Scale], targets: [List<Lab>]) -> List<Scan> {
   [Scan { strip, verdict }]
 }
 
+// A scan is left out exactly when a later one that's kept repeats it.
+pub spec fn has_repeats_marked(all: [Scan]) -> Bool {
+  every at, scan in all {
+    match scan.replaced_by {
+      some(later) =>
+        at < later < all.size and all[later].replaced_by is none and is_repeat(scan, all[later])
+      none => every later in at + 1..all.size {
+        if all[later].replaced_by is none { not is_repeat(scan, all[later]) }
+      }
+    }
+  }
+}
+
+fn mark_repeats(edit all: List<Scan>) {
+  claim all.size == old all.size
+  claim every at, scan in all {
+    scan.strip == (old all)[at].strip and scan.verdict == (old all)[at].verdict
+  }
+
+  claim has_repeats_marked(all)
+
+  readings = all.map(scan => scan.reading())
+  replacements = repeats.replacements(readings)
+  prove every at, scan in all {
+    if replacements[at] is some(later) { is_repeat(scan, all[later]) }
+  }
+
+  prove every later, kept in all {
+    every at in 0..later {
+      if replacements[at] is none and replacements[later] is none { not is_repeat(all[at], kept) }
+    }
+  }
+
+  for at, replacement in replacements {
+    invariant all.size == old all.size
+    invariant every index, scan in all {
+      scan.strip == (old all)[index].strip and scan.verdict == (old all)[index].verdict
+    }
+
+    invariant every index in 0..at { all[index].replaced_by == replacements[index] }
+
+    all[at].replaced_by = replacement
+  }
+}
+
 // Returns the scans in the order of the file.
 pub fn review(scales: [Scale], found: [Strip]) -> List<Scan> {
+  // Every patch is in just one scan, in its order and with its labels.
+  claim labeled_patches(result) == found.flat_map(strip => strip.labeled_patches())
+
+  // Each is judged by its own colors.
+  claim every scan in result {
+    is_judged(scan, scales, scales.map(scale => scale.targets()))
+  }
+
+  claim has_repeats_marked(result)
+
   targets = scales.map(scale => scale.targets())
-  var all = found.flat_map(strip => scans_of(strip, scales, targets))
-  replacements = repeats.replacements(all.map(scan => scan.reading()))
-  for at, replacement in replacements { all[at].replaced_by = replacement }
+  var all = List<Scan>()
+  for at, strip in found {
+    invariant labeled_patches(all) == found[..at].flat_map(done => done.labeled_patches())
+    invariant every scan in all { is_judged(scan, scales, targets) }
+
+    all.append(scans_of(strip, scales, targets))
+  }
+
+  mark_repeats(edit all)
   all
 }

@@ -19,8 +19,32 @@ pub data Strip { table_index: Int, labels: Labels, patches: List<Patch> }
 
 pub fn Strip.colors(self) -> List<Lab> {
   claim result.size == @patches.size
+  claim every at, patch in @patches { result[at] == patch.color }
 
   @patches.map(patch => patch.color)
+}
+
+// Each patch, with the table that it's in and the labels that say whose it is.
+pub spec fn Strip.labeled_patches(self) -> List<(Int, Labels, Patch)> {
+  @patches.map(patch => (@table_index, @labels, patch))
+}
+
+// Cuts it into strips of `size` patches each.
+pub fn Strip.divided(self, size: Int) -> List<Strip> {
+  require size > 0
+  claim result.flat_map(part => part.labeled_patches()) == @labeled_patches()
+
+  var parts = List<Strip>(), start = 0
+  while start < @patches.size {
+    invariant 0 <= start <= @patches.size
+    invariant parts.flat_map(part => part.labeled_patches()) == @labeled_patches()[..start]
+
+    patches = @patches[start..].first_items(size)
+    parts.push(Strip { table_index: @table_index, labels: @labels, patches })
+    start += patches.size
+  }
+
+  parts
 }
 
 pub fn Strip.line_range(self) -> Text {
