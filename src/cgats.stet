@@ -14,6 +14,25 @@ pub data Table { line: Int, keywords: List<Keyword>, columns: List<Text>, rows: 
 
 pub data Document { lines: List<Text>, line_ending: Text, tables: List<Table> }
 
+pub spec fn all_rows(tables: [Table]) -> List<Row> { tables.flat_map(source => source.rows) }
+
+pub spec fn all_keywords(tables: [Table]) -> List<Keyword> {
+  tables.flat_map(source => source.keywords)
+}
+
+// The rows are in the order of their lines, and each has its line to itself.
+pub spec fn have_own_lines(rows: [Row], keywords: [Keyword]) -> Bool {
+  every at, row in rows {
+    every earlier in 0..at { rows[earlier].line < row.line }
+      and every keyword in keywords { keyword.line != row.line }
+  }
+}
+
+// The row is what the line with its number says.
+pub spec fn Row.is_read_from(self, lines: [Text]) -> Bool {
+  1 <= @line <= lines.size and split_line(@line, lines[@line - 1]) returns row and row == self
+}
+
 const blanks = ascii_set(" \t")
 
 // Returns the position just after the quote that closes the one at `start`. Two quotes in a row
@@ -86,7 +105,13 @@ type Reader { part: Part = :between_tables, current: Table = empty_table(), done
 
 fn empty_table() -> Table { Table { line: 0, keywords: [], columns: [], rows: [] } }
 
+spec fn Reader.rows(self) -> List<Row> { all_rows(@done) + @current.rows }
+
+spec fn Reader.keywords(self) -> List<Keyword> { all_keywords(@done) + @current.keywords }
+
 fn Reader.read_columns(edit self, line: Int, names: [Text]) {
+  claim @rows() == (old self).rows() and @keywords() == (old self).keywords()
+
   @part = :columns
   for at, written in names {
     name = unquoted(written).upper_ascii()
@@ -103,6 +128,9 @@ fn Reader.read_columns(edit self, line: Int, names: [Text]) {
 }
 
 fn Reader.read_keyword(edit self, line: Int, name: Str, values: [Text]) {
+  claim @rows() == (old self).rows()
+  claim every keyword in @keywords() { keyword.line == line or (old self).keywords().has(keyword) }
+
   @part = :keywords
   match name {
     "BEGIN_DATA_FORMAT" => {
@@ -133,6 +161,9 @@ fn Reader.read_keyword(edit self, line: Int, name: Str, values: [Text]) {
 }
 
 fn Reader.read_row(edit self, take row: Row) {
+  claim @rows() == (old self).rows() or @rows() == (old self).rows() + [old row]
+  claim @keywords() == (old self).keywords()
+
   if row.cells is [only] and only.equals_no_case_ascii("END_DATA") {
     @current.check_count("NUMBER_OF_FIELDS", @current.columns.size, "column")
     @current.check_count("NUMBER_OF_SETS", @current.rows.size, "row")
@@ -148,6 +179,14 @@ fn Reader.read_row(edit self, take row: Row) {
 }
 
 pub fn parse(text: Str) -> Document {
+  claim if succeeds {
+    have_own_lines(all_rows(result.tables), all_keywords(result.tables))
+  }
+
+  claim if succeeds {
+    every row in all_rows(result.tables) { row.is_read_from(result.lines) }
+  }
+
   line_ending = if text.contains("\r\n") { "\r\n" } else { "\n" }
   unix_text = text.replace("\r\n", "\n").replace("\r", "\n")
 
@@ -155,6 +194,10 @@ pub fn parse(text: Str) -> Document {
   lines: List<Text> = unix_text.lines().map(line => copy line.trim_prefix("\u{feff}"))
   var reader = Reader {}
   for index, line in lines {
+    invariant every row in reader.rows() { row.line <= index and row.is_read_from(lines) }
+    invariant every keyword in reader.keywords() { keyword.line <= index }
+    invariant have_own_lines(reader.rows(), reader.keywords())
+
     row = split_line(index + 1, line)
     first = row.cells.first() else continue
     match reader.part {

@@ -16,8 +16,28 @@ fn coordinate(source: Table, row: Row, column: Int) -> Coordinate {
   }
 }
 
+// The row's cell under the column of this name reads as `value`.
+spec fn has_value(source: Table, row: Row, name: Str, value: Coordinate) -> Bool {
+  any column, declared in source.columns {
+    declared == name
+      and row.cells.get(column) is some(cell)
+      and color.parse_coordinate(cgats.unquoted(cell)) == value
+  }
+}
+
 // Returns a patch for each row.
 pub fn read_all(source: Table) -> List<Patch> {
+  claim if succeeds { result.map(patch => patch.row) == source.rows }
+
+  // A patch's color comes from its own row, in whatever order the columns were declared.
+  claim if succeeds {
+    every patch in result {
+      has_value(source, patch.row, "LAB_L", patch.color.lightness)
+        and has_value(source, patch.row, "LAB_A", patch.color.a)
+        and has_value(source, patch.row, "LAB_B", patch.color.b)
+    }
+  }
+
   lightness = required_column(source, "LAB_L")
   a = required_column(source, "LAB_A")
   b = required_column(source, "LAB_B")

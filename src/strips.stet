@@ -24,9 +24,18 @@ pub fn Strip.colors(self) -> List<Lab> {
   @patches.map(patch => patch.color)
 }
 
+pub spec fn Strip.rows(self) -> List<Row> { @patches.map(patch => patch.row) }
+
 // Each patch, with the table that it's in and the labels that say whose it is.
 pub spec fn Strip.labeled_patches(self) -> List<(Int, Labels, Patch)> {
   @patches.map(patch => (@table_index, @labels, patch))
+}
+
+// Its rows are in the table that it names, so that table's columns are theirs.
+pub spec fn Strip.is_in(self, document: Document) -> Bool {
+  every patch in @patches {
+    document.tables.get(@table_index) is some(source) and source.rows.has(patch.row)
+  }
 }
 
 // Cuts it into strips of `size` patches each.
@@ -99,9 +108,29 @@ fn has_note_between(document: Document, above: Row, below: Row) -> Bool {
   document.lines[above.line..below.line - 1].any(line => line.starts_with(note_prefix))
 }
 
+fn add_to_last(edit found: List<Strip>, take patch: Patch) {
+  claim found.flat_map(strip => strip.rows())
+    == (old found).flat_map(strip => strip.rows()) + [old patch.row]
+
+  last = found.size - 1
+  found[last].patches.push(patch)
+  prove found[..last] == (old found)[..last]
+  prove found[last].rows() == (old found)[last].rows() + [old patch.row]
+  prove found == found[..last] + [found[last]]
+  prove old found == found[..last] + [(old found)[last]]
+}
+
 // A strip ends with its table, at a note, where a label changes, or where the patch numbers start
 // again.
 fn strips_in(document: Document, table_index: Int) -> List<Strip> {
+  claim if succeeds {
+    result.flat_map(strip => strip.rows()) == document.tables[table_index].rows
+  }
+
+  claim if succeeds {
+    every strip in result { strip.is_in(document) }
+  }
+
   source = document.tables[table_index]
   students = patches.labels(source, "STUDENT")
   scales = patches.labels(source, "SCALE")
@@ -109,6 +138,9 @@ fn strips_in(document: Document, table_index: Int) -> List<Strip> {
   positions = read_positions(source)
   var found = List<Strip>(), start = 0
   for at, patch in patches.read_all(source) {
+    invariant found.flat_map(strip => strip.rows()) == source.rows[..at]
+    invariant every strip in found { strip.table_index == table_index and strip.is_in(document) }
+
     var labels = Labels { student: students[at], scale: scales[at], strip: names[at] }
     var starts_again = at == 0 or has_note_between(document, source.rows[at - 1], patch.row)
     if positions is some(known) {
@@ -121,14 +153,32 @@ fn strips_in(document: Document, table_index: Int) -> List<Strip> {
       start = at
     }
 
-    found[found.size - 1].patches.push(patch)
+    prove patch.row == source.rows[at]
+    prove found.flat_map(strip => strip.rows()) == source.rows[..at]
+    add_to_last(edit found, patch)
   }
 
   found
 }
 
 pub fn read_strips(document: Document) -> List<Strip> {
+  // Every row of the file is in just one strip, in its order.
+  claim if succeeds {
+    result.flat_map(strip => strip.rows()) == cgats.all_rows(document.tables)
+  }
+
+  claim if succeeds {
+    every strip in result { strip.is_in(document) }
+  }
+
   var found = List<Strip>()
-  for table_index in 0..document.tables.size { found.append(strips_in(document, table_index)) }
+  for table_index in 0..document.tables.size {
+    invariant found.flat_map(strip => strip.rows())
+      == cgats.all_rows(document.tables[..table_index])
+    invariant every strip in found { strip.is_in(document) }
+
+    found.append(strips_in(document, table_index))
+  }
+
   found
 }
