@@ -6,6 +6,8 @@ import ./strips { Strip }
 
 // These say where a patch is or what was meant to be there, and so aren't part of its reading.
 fn stays_in_place(column: Str) -> Bool {
+  claim result == names_the_place(column)
+
   strips.position_columns.has(column)
     or column is "STUDENT" | "SCALE" | "STRIP" | "STEP"
     or column.starts_with("RGB_")
@@ -15,6 +17,7 @@ fn stays_in_place(column: Str) -> Bool {
 // Returns the cells of one row of a strip whose readings are put last to first.
 fn reversed_cells(rows: [Row], at: Int, stays: [Bool]) -> List<Text> {
   require 0 <= at < rows.size
+  require rows[at].cells.size == stays.size and rows[rows.size - 1 - at].cells.size == stays.size
   claim result.size == stays.size
   claim every column in 0..stays.size {
     result[column] == rows[if stays[column] { at } else { rows.size - 1 - at }].cells[column]
@@ -25,20 +28,78 @@ fn reversed_cells(rows: [Row], at: Int, stays: [Bool]) -> List<Text> {
   List.filled_by(stays.size, column => if stays[column] { own[column] } else { opposite[column] })
 }
 
-// `lines` has what to write in place of each line of the meter's file.
-fn reverse_strip(edit lines: List<List<Text>>, document: Document, strip: Strip) {
-  stays = document.tables[strip.table_index].columns.map(column => stays_in_place(column))
+// The columns that NOTES.md says stay in place.
+spec fn names_the_place(column: Str) -> Bool {
+  column is "SAMPLE_ID" | "SAMPLE_NAME" | "SAMPLE_LOC" | "STUDENT" | "SCALE" | "STRIP" | "STEP"
+    or column.starts_with("RGB_")
+    or column.starts_with("CMYK_")
+}
+
+// The cells of `own`, once it has the reading of `opposite`.
+spec fn exchanged(columns: [Text], own: Row, opposite: Row) -> List<Text> {
+  require own.cells.size == columns.size and opposite.cells.size == columns.size
+  claim result.size == columns.size
+
+  // No color is mixed from two readings, and no patch changes hands.
+  claim every at, name in columns {
+    if name is "LAB_L" | "LAB_A" | "LAB_B" { result[at] == opposite.cells[at] }
+  }
+
+  claim every at, name in columns {
+    if name == "STUDENT" { result[at] == own.cells[at] }
+  }
+
+  range_list(0, columns.size).map(at => {
+    if names_the_place(columns[at]) { own.cells[at] } else { opposite.cells[at] }
+  })
+}
+
+// The line has just those cells, and then the reading's comment.
+spec fn is_exchanged(line: Str, columns: [Text], own: Row, opposite: Row) -> Bool {
+  opaque
+  if own.cells.size != columns.size or opposite.cells.size != columns.size { return false }
+  cells = exchanged(columns, own, opposite)
+  words = if opposite.comment.is_empty() { cells } else { cells + [opposite.comment] }
+  line == words.join(" ") or line == words.join("\t")
+}
+
+// Returns a line for each of the strip's rows, with the readings last to first.
+fn reversed_lines(document: Document, strip: Strip) -> List<Text> {
+  require 0 <= strip.table_index < document.tables.size
+  claim result.size == strip.patches.size
+  claim every at, patch in strip.patches {
+    opposite = strip.patches[strip.patches.size - 1 - at]
+    is_exchanged(result[at], document.tables[strip.table_index].columns, patch.row, opposite.row)
+  }
+
+  columns = document.tables[strip.table_index].columns
+  stays = columns.map(column => stays_in_place(column))
   rows = strip.patches.map(patch => patch.row)
+  var lines = List<Text>()
   for at, row in rows {
+    invariant lines.size == at
+    invariant every done, line in lines {
+      is_exchanged(line, columns, rows[done], rows[rows.size - 1 - done])
+    }
+
     var cells = reversed_cells(rows, at, stays)
+    prove cells == exchanged(columns, row, rows[rows.size - 1 - at])
     comment = rows[rows.size - 1 - at].comment
     if not comment.is_empty() { cells.push(comment) }
     separator = if document.lines[row.line - 1].has('\t') { "\t" } else { " " }
-    lines[row.line - 1] = [cells.join(separator)]
+    line = cells.join(separator)
+    prove is_exchanged(line, columns, row, rows[rows.size - 1 - at])
+    lines.push(line)
   }
 
-  note = "{strips.note_prefix} scanned backward, so the readings of the next {rows.size} rows were reversed"
-  lines[rows[0].line - 1].insert(0, note)
+  lines
+}
+
+// `lines` has what to write in place of each line of the meter's file.
+fn reverse_strip(edit lines: List<List<Text>>, document: Document, strip: Strip) {
+  for at, line in reversed_lines(document, strip) { lines[strip.patches[at].row.line - 1] = [line] }
+  note = "{strips.note_prefix} scanned backward, so the readings of the next {strip.patches.size} rows were reversed"
+  lines[strip.patches[0].row.line - 1].insert(0, note)
 }
 
 fn leave_out(edit lines: List<List<Text>>, strip: Strip) {

@@ -51,3 +51,21 @@ test "the strips on either side of one that was left out stay apart" {
   text = correct(table_text("STRIP LAB_L LAB_A LAB_B", [short, whole, short, whole].join("\n")))
   expect strips.read_strips(cgats.parse(text)).map(strip => strip.patches.size) == [2, 2, 3]
 }
+
+// Some text that a meter might write, as one cell.
+fn as_cell(text: Str) -> Text {
+  inside = text.replace("\n", "\t").replace("\r", "#")
+  is_bare = not inside.is_empty() and inside.find_in(ascii_set(" \t\"#")) is none
+  if is_bare { inside } else { "\"" + inside.replace("\"", "\"\"") + "\"" }
+}
+
+test "a reversed row reads back as the cells that were moved" (dark: Text, light: Text) {
+  notes = [as_cell(dark), `""`, as_cell(light)]
+  scanned = "A1 80.0 0 0 {notes[2]} # \"wet\nA2\t50 0 0 {notes[1]}\nA3 020 0 0 {notes[0]}"
+  text = correct(table_text("SAMPLE_ID LAB_L LAB_A LAB_B NOTE", scanned))
+  expect cgats.parse(text).tables[0].rows == [
+    Row { line: 4, cells: ["A1", "020", "0", "0", notes[0]], comment: "" },
+    Row { line: 5, cells: ["A2", "50", "0", "0", notes[1]], comment: "" },
+    Row { line: 6, cells: ["A3", "80.0", "0", "0", notes[2]], comment: "# \"wet" },
+  ]
+}
