@@ -95,45 +95,165 @@ fn reversed_lines(document: Document, strip: Strip) -> List<Text> {
   lines
 }
 
-// `lines` has what to write in place of each line of the meter's file.
-fn reverse_strip(edit lines: List<List<Text>>, document: Document, strip: Strip) {
-  for at, line in reversed_lines(document, strip) { lines[strip.patches[at].row.line - 1] = [line] }
-  note = "{strips.note_prefix} scanned backward, so the readings of the next {strip.patches.size} rows were reversed"
-  lines[strip.patches[0].row.line - 1].insert(0, note)
+// What stands in place of the scan's row at this position is just what its verdict calls for.
+spec fn is_row_corrected(written: [Text], document: Document, scan: Scan, at: Int) -> Bool {
+  patches = scan.strip.patches
+  own = patches.get(at) else return false
+  notes = if at == 0 { 1 } else { 0 }
+  if scan.replaced_by is not none {
+    written.size == notes and every note in written { note.starts_with("# swatch: left out") }
+  } else if scan.verdict is :matched(_, :reversed(_)) {
+    written.size == notes + 1
+      and (at > 0 or written[0].starts_with("# swatch: scanned backward"))
+      and document.tables.get(scan.strip.table_index) is some(source)
+      and is_exchanged(written[notes], source.columns, own.row, patches[patches.size - 1 - at].row)
+  } else {
+    document.lines.get(own.row.line - 1) is some(original) and written == [original]
+  }
 }
 
-fn leave_out(edit lines: List<List<Text>>, strip: Strip) {
-  for patch in strip.patches { lines[patch.row.line - 1] = [] }
-  rows = strip.patches.size.with_noun("row", "rows")
-  note = "{strips.note_prefix} left out a scan of {rows}, which a later scan repeats"
-  lines[strip.patches[0].row.line - 1] = [note]
+// Returns what to write in place of each row of a scan that's left out or reversed.
+fn changed_rows(document: Document, scan: Scan) -> List<List<Text>> {
+  require scan.is_changed()
+  claim result.size == scan.strip.patches.size
+  claim every at, written in result { is_row_corrected(written, document, scan, at) }
+
+  count = scan.strip.patches.size
+  if scan.replaced_by is not none {
+    var rows = List.filled(count, List<Text>())
+    counted = count.with_noun("row", "rows")
+    rows[0].push("{strips.note_prefix} left out a scan of {counted}, which a later scan repeats")
+    return rows
+  }
+
+  var rows: List<List<Text>> = reversed_lines(document, scan.strip).map(line => [line])
+  note =
+    "{strips.note_prefix} scanned backward, so the readings of the next {count} rows were reversed"
+  rows[0].insert(0, note)
+  rows
+}
+
+fn put_rows(edit lines: List<List<Text>>, strip: Strip, rows: [List<Text>]) {
+  proved require strip.is_in_order()
+  require rows.size == strip.patches.size
+  claim lines.size == old lines.size
+  claim every at, patch in strip.patches { lines.get(patch.row.line - 1) == rows[at] }
+  claim every index, written in lines { written == (old lines)[index] or strip.has_line(index + 1) }
+
+  for at, patch in strip.patches { lines[patch.row.line - 1] = rows[at] }
+}
+
+spec fn declares_row_count(source: Table, line: Int) -> Bool {
+  any keyword in source.keywords { keyword.name == "NUMBER_OF_SETS" and keyword.line == line }
 }
 
 fn declare_row_count(edit lines: List<List<Text>>, source: Table, count: Int) {
+  claim lines.size == old lines.size
+  claim every index, written in lines {
+    written == (old lines)[index] or declares_row_count(source, index + 1)
+  }
+
   for keyword in source.keywords {
     if keyword.name == "NUMBER_OF_SETS" { lines[keyword.line - 1] = ["NUMBER_OF_SETS {count}"] }
   }
 }
 
-pub fn write(document: Document, all: [Scan]) -> Text {
+spec fn is_scan_corrected(lines: [List<Text>], document: Document, scan: Scan) -> Bool {
+  every at, patch in scan.strip.patches {
+    lines.get(patch.row.line - 1) is some(written) and is_row_corrected(written, document, scan, at)
+  }
+}
+
+fn with_rows_corrected(document: Document, all: [Scan]) -> List<List<Text>> {
+  proved require scans.are_from(all, document)
+  claim result.size == document.lines.size
+  claim every scan in all { is_scan_corrected(result, document, scan) }
+  claim every index, original in document.lines {
+    result[index] == [original]
+      or any scan in all { scan.is_changed() and scan.strip.has_line(index + 1) }
+  }
+
   var lines: List<List<Text>> = document.lines.map(line => [line])
-  var left_out = Map<Int, Int>()  // How many rows each table loses.
-  for scan in all {
-    if scan.replaced_by is not none {
-      leave_out(edit lines, scan.strip)
-      left_out.get_or_insert(scan.strip.table_index, 0) += scan.strip.patches.size
-    } else if scan.is_reversed() {
-      reverse_strip(edit lines, document, scan.strip)
+  for at, scan in all {
+    invariant lines.size == document.lines.size
+    invariant every done in 0..at { is_scan_corrected(lines, document, all[done]) }
+    invariant every index, original in document.lines {
+      lines[index] == [original] or any done in 0..at {
+        all[done].is_changed() and all[done].strip.has_line(index + 1)
+      }
+    }
+
+    if scan.is_changed() {
+      put_rows(edit lines, scan.strip, changed_rows(document, scan))
     }
   }
 
-  for index, count in left_out {
-    source = document.tables[index]
-    declare_row_count(edit lines, source, source.rows.size - count)
+  lines
+}
+
+// The line is NUMBER_OF_SETS, in a table that loses rows.
+spec fn is_stale_count(document: Document, all: [Scan], line: Int) -> Bool {
+  any scan in all {
+    scan.replaced_by is not none
+      and document.tables.get(scan.strip.table_index) is some(source)
+      and declares_row_count(source, line)
+  }
+}
+
+fn correct_counts(edit lines: List<List<Text>>, document: Document, all: [Scan]) {
+  claim lines.size == old lines.size
+  claim every index, written in lines {
+    written == (old lines)[index] or is_stale_count(document, all, index + 1)
   }
 
+  var left_out = Map<Int, Int>()  // How many rows each table loses.
+  for scan in all {
+    invariant every index, _ in left_out {
+      any other in all {
+        other.replaced_by is not none and other.strip.table_index == index
+      }
+    }
+
+    if scan.replaced_by is none { continue }
+    left_out.get_or_insert(scan.strip.table_index, 0) += scan.strip.patches.size
+  }
+
+  for table_index, count in left_out {
+    invariant lines.size == old lines.size
+    invariant every index, written in lines {
+      written == (old lines)[index] or is_stale_count(document, all, index + 1)
+    }
+
+    source = document.tables[table_index]
+    declare_row_count(edit lines, source, source.rows.size - count)
+  }
+}
+
+// Returns what to write in place of each line of the meter's file.
+pub fn new_lines(document: Document, all: [Scan]) -> List<List<Text>> {
+  proved require scans.are_from(all, document)
+  claim result.size == document.lines.size
+  claim every scan in all { is_scan_corrected(result, document, scan) }
+
+  // Every other line is left alone.
+  claim every index, original in document.lines {
+    result[index] == [original]
+      or is_stale_count(document, all, index + 1)
+      or any scan in all { scan.is_changed() and scan.strip.has_line(index + 1) }
+  }
+
+  var lines = with_rows_corrected(document, all)
+  correct_counts(edit lines, document, all)
+  lines
+}
+
+pub fn write(document: Document, all: [Scan]) -> Text {
+  proved require scans.are_from(all, document)
+  claim result == new_lines(document, all)
+    .flat_map(lines => lines.flat_map(line => line.bytes + document.line_ending.bytes))
+
   var text = ""
-  for replacements in lines {
+  for replacements in new_lines(document, all) {
     for line in replacements { text.add("{line}{document.line_ending}") }
   }
 

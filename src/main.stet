@@ -2,6 +2,7 @@
 import cli
 import io
 import system
+import ./agreement
 import ./assignment
 import ./cgats { Document, Problem }
 import ./corrected
@@ -71,6 +72,7 @@ fn run(options: Options) -> Bool {
   (measured, written_in) = read_document(options.measurements)
   found = strips.read_strips(measured) catch problem { fail located(options.measurements, problem) }
   reviewed = scans.review(scales, found)
+  proof agreement.scans_are_from_file(measured, found, reviewed)
 
   allowed = Tolerances { lightness: options.lightness, chroma: options.chroma }
   io.write_stdout(report.write(scales, reviewed, allowed)) catch e {

@@ -2,6 +2,7 @@
 // made from the same scans, so they can't disagree.
 import unicode
 import ./assignment { Scale }
+import ./cgats { Document }
 import ./color { Lab }
 import ./matching { Verdict }
 import ./patches { Patch }
@@ -14,6 +15,9 @@ pub data Scan { strip: Strip, verdict: Verdict, replaced_by: Int? = none }
 pub fn Scan.student_key(self) -> Text { unicode.name_key(@strip.labels.student) }
 
 pub fn Scan.is_reversed(self) -> Bool { @verdict is :matched(_, :reversed(_)) }
+
+// Whether its rows differ in the corrected file.
+pub fn Scan.is_changed(self) -> Bool { @replaced_by is not none or @is_reversed() }
 
 pub fn Scan.is_graded(self) -> Bool { @verdict is :matched(_, _) and @replaced_by is none }
 
@@ -209,4 +213,17 @@ pub fn review(scales: [Scale], found: [Strip]) -> List<Scan> {
 
   mark_repeats(edit all)
   all
+}
+
+// Each patch is a row of its scan's table, on a line that no other patch or keyword is on.
+pub spec fn are_from(all: [Scan], document: Document) -> Bool {
+  every at, scan in all {
+    scan.strip.is_in(document) and scan.strip.is_in_order() and every patch in scan.strip.patches {
+      patch.row.is_read_from(document.lines)
+        and every earlier in 0..at { not all[earlier].strip.has_line(patch.row.line) }
+        and every source in document.tables {
+          every keyword in source.keywords { keyword.line != patch.row.line }
+        }
+    }
+  }
 }

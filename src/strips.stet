@@ -38,6 +38,16 @@ pub spec fn Strip.is_in(self, document: Document) -> Bool {
   }
 }
 
+pub spec fn Strip.has_line(self, line: Int) -> Bool {
+  any patch in @patches { patch.row.line == line }
+}
+
+pub spec fn Strip.is_in_order(self) -> Bool {
+  every at, patch in @patches {
+    every earlier in 0..at { @patches[earlier].row.line < patch.row.line }
+  }
+}
+
 // Cuts it into strips of `size` patches each.
 pub fn Strip.divided(self, size: Int) -> List<Strip> {
   require size > 0

@@ -1,0 +1,73 @@
+// Proofs that join the stages up, from the meter's file to the two outputs. Nothing here runs.
+import ./cgats { Document, Keyword, all_keywords, all_rows, have_own_lines }
+import ./scans { Scan }
+import ./strips { Strip }
+
+// What the reader and the review guarantee is what the writer needs.
+pub proof fn scans_are_from_file(document: Document, found: [Strip], all: [Scan]) {
+  require have_own_lines(all_rows(document.tables), all_keywords(document.tables))
+  require every row in all_rows(document.tables) { row.is_read_from(document.lines) }
+  require found.flat_map(strip => strip.rows()) == all_rows(document.tables)
+  require every strip in found { strip.is_in(document) }
+  require scans.labeled_patches(all) == found.flat_map(strip => strip.labeled_patches())
+  claim all.flat_map(scan => scan.strip.rows()) == all_rows(document.tables)
+  claim scans.are_from(all, document)
+
+  parts = all.map(scan => scan.strip)
+  flat_map_same(all, scan => scan.strip.labeled_patches(), parts, part => part.labeled_patches())
+  flat_map_same(all, scan => scan.strip.rows(), parts, part => part.rows())
+  labeled_patches_have_the_rows(found)
+  labeled_patches_have_the_rows(parts)
+  labeled_patches_have_the_tables(found, document)
+  labeled_patches_have_the_tables(parts, document)
+  strips_have_own_lines(parts, all_keywords(document.tables))
+  prove every part in parts {
+    every patch in part.patches { all_rows(document.tables).has(patch.row) }
+  }
+
+  prove every source in document.tables {
+    every keyword in source.keywords { all_keywords(document.tables).has(keyword) }
+  }
+}
+
+proof fn labeled_patches_have_the_rows(found: [Strip]) {
+  claim found.flat_map(strip => strip.labeled_patches()).map(labeled => labeled.2.row)
+    == found.flat_map(strip => strip.rows())
+
+  if found.size > 0 { labeled_patches_have_the_rows(found[..found.size - 1]) }
+}
+
+proof fn labeled_patches_have_the_tables(found: [Strip], document: Document) {
+  claim (every strip in found { strip.is_in(document) })
+    == every labeled in found.flat_map(strip => strip.labeled_patches()) {
+      document.tables.get(labeled.0) is some(source) and source.rows.has(labeled.2.row)
+    }
+
+  if found.size > 0 {
+    labeled_patches_have_the_tables(found[..found.size - 1], document)
+  }
+}
+
+proof fn strips_have_own_lines(found: [Strip], keywords: [Keyword]) {
+  require have_own_lines(found.flat_map(strip => strip.rows()), keywords)
+  claim every strip in found {
+    every patch in strip.patches { found.flat_map(each => each.rows()).has(patch.row) }
+  }
+
+  claim every strip in found { strip.is_in_order() }
+  claim every at, strip in found {
+    every patch in strip.patches {
+      every earlier in 0..at { not found[earlier].has_line(patch.row.line) }
+    }
+  }
+
+  if found.last() is some(last) {
+    others = found[..found.size - 1]
+    above = others.flat_map(strip => strip.rows())
+    rows = found.flat_map(strip => strip.rows())
+    prove rows == above + last.rows()
+    prove every at, row in above { rows[at] == row }
+    prove every at, patch in last.patches { rows[above.size + at] == patch.row }
+    strips_have_own_lines(others, keywords)
+  }
+}
