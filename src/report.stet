@@ -80,6 +80,15 @@ fn detail_lines(
   graded: [Int],
   allowed: Tolerances,
 ) -> List<Text> {
+  claim result.size > 0
+  claim if scan.replaced_by is not none {
+    result[0].starts_with("Left out, ")
+  } else if scan.verdict is :matched(_, :reversed(_)) {
+    result[0].starts_with("Reversed, ")
+  } else if scan.verdict is not :matched(_, _) {
+    result.size == 1 and result[0].starts_with("Not graded: ")
+  }
+
   if scan.replaced_by is some(later) { return [repeat_line(scan, all[later])] }
 
   match scan.verdict {
@@ -96,40 +105,148 @@ fn detail_lines(
   }
 }
 
+// The line says so, if the scan was left out, reversed or not graded.
+spec fn tells_outcome(line: Str, scan: Scan) -> Bool {
+  if scan.replaced_by is not none {
+    line.starts_with("    Left out, ")
+  } else if scan.verdict is :matched(_, :reversed(_)) {
+    line.starts_with("    Reversed, ")
+  } else if scan.verdict is not :matched(_, _) {
+    line.starts_with("    Not graded: ")
+  } else {
+    true
+  }
+}
+
+// One line gives the scan's place in the meter's file, and the next tells what became of it.
+pub spec fn tells_of(lines: [Text], scan: Scan) -> Bool {
+  any at in 1..lines.size {
+    is_heading(lines[at - 1], scan.strip) and tells_outcome(lines[at], scan)
+  }
+}
+
+spec fn is_heading(line: Str, strip: Strip) -> Bool {
+  if strip.patches.is_empty() { return false }
+  first = strip.patches[0].row.line
+  last = strip.patches[strip.patches.size - 1].row.line
+  if first == last {
+    line.ends_with("line {first}")
+  } else {
+    line.ends_with("lines {first}-{last}")
+  }
+}
+
+proof fn still_tells_of(above: [Text], below: [Text], scan: Scan) {
+  claim if tells_of(above, scan) or tells_of(below, scan) { tells_of(above + below, scan) }
+
+  prove every at, line in above { (above + below)[at] == line }
+  prove every at, line in below { (above + below)[above.size + at] == line }
+}
+
+fn scan_lines(
+  scales: [Scale],
+  all: [Scan],
+  scan: Scan,
+  graded: [Int],
+  allowed: Tolerances,
+) -> List<Text> {
+  claim tells_of(result, scan)
+
+  title = if scan.scale() is some(scale) { scales[scale].name } else { "Unknown scale" }
+  var lines: List<Text> = ["  {title}: {describe(scan.strip)}"]
+  lines.append(detail_lines(scales, all, scan, graded, allowed).map(line => "    {line}"))
+  prove is_heading(lines[0], scan.strip)
+  prove lines.size > 1 and tells_outcome(lines[1], scan)
+  lines
+}
+
 // `own` has the positions of one student's scans.
 fn student_lines(scales: [Scale], all: [Scan], own: [Int], allowed: Tolerances) -> List<Text> {
+  claim every at, scan in all {
+    if own.has(at) { tells_of(result, scan) }
+  }
+
   graded = List.filled_by(scales.size, scale => {
     own.count(at => all[at].scale() == scale and all[at].is_graded())
   })
 
   name = all[own[0]].strip.labels.student
   var lines: List<Text> = [if name.is_empty() { "Unnamed student" } else { name }]
-  for at in own {
-    scan = all[at]
-    title = if scan.scale() is some(scale) { scales[scale].name } else { "Unknown scale" }
-    lines.push("  {title}: {describe(scan.strip)}")
-    for line in detail_lines(scales, all, scan, graded, allowed) { lines.push("    {line}") }
+  for done, at in own {
+    invariant every index, scan in all {
+      if own[..done].has(index) { tells_of(lines, scan) }
+    }
+
+    more = scan_lines(scales, all, all[at], graded, allowed)
+    proof nothing_untold(lines, more, all)
+    lines.append(more)
   }
 
+  var missing = List<Text>()
   for index, scale in scales {
-    if not own.any(at => all[at].scale() == index) { lines.push("  {scale.name}: no strip found") }
+    if not own.any(at => all[at].scale() == index) {
+      missing.push("  {scale.name}: no strip found")
+    }
+  }
+
+  proof nothing_untold(lines, missing, all)
+  lines + missing
+}
+
+proof fn nothing_untold(above: [Text], below: [Text], all: [Scan]) {
+  claim every scan in all {
+    if tells_of(above, scan) or tells_of(below, scan) { tells_of(above + below, scan) }
+  } by {
+    still_tells_of(above, below, scan)
+  }
+}
+
+// Students, and each one's strips, come in the order of the file.
+pub fn all_lines(scales: [Scale], all: [Scan], allowed: Tolerances) -> List<Text> {
+  claim every scan in all { tells_of(result, scan) }
+
+  groups = by_student(all)
+  var lines = List<Text>()
+  for done, own in groups {
+    invariant every index, scan in all {
+      every group in 0..done {
+        if groups[group].has(index) { tells_of(lines, scan) }
+      }
+    }
+
+    proof nothing_untold(lines, [""], all)
+    if done > 0 { lines.push("") }
+    more = student_lines(scales, all, own, allowed)
+    proof nothing_untold(lines, more, all)
+    lines.append(more)
   }
 
   lines
 }
 
-// Students, and each one's strips, come in the order of the file.
-pub fn write(scales: [Scale], all: [Scan], allowed: Tolerances) -> Text {
-  var by_student = Map<Text, List<Int>>()
-  for at, scan in all { by_student.get_or_insert(scan.student_key(), []).push(at) }
-
-  var text = ""
-  for _, own in by_student {
-    if not text.is_empty() { text.add("\n") }
-    for line in student_lines(scales, all, own, allowed) {
-      text.add("{printf.replace_control_chars(line)}\n")
-    }
+// Returns the positions of each student's scans.
+fn by_student(all: [Scan]) -> List<List<Int>> {
+  claim every at, _ in all {
+    any own in result { own.has(at) }
   }
 
+  var found = Map<Text, List<Int>>()
+  for at, scan in all {
+    invariant every done in 0..at {
+      found.get(all[done].student_key()) is some(own) and own.has(done)
+    }
+
+    found.get_or_insert(scan.student_key(), []).push(at)
+  }
+
+  found.values()
+}
+
+pub fn write(scales: [Scale], all: [Scan], allowed: Tolerances) -> Text {
+  claim result == all_lines(scales, all, allowed)
+    .flat_map(line => "{printf.replace_control_chars(line)}\n".bytes)
+
+  var text = ""
+  for line in all_lines(scales, all, allowed) { text.add("{printf.replace_control_chars(line)}\n") }
   text
 }
