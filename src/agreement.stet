@@ -1,7 +1,42 @@
 // Proofs that join the stages up, from the meter's file to the two outputs. Nothing here runs.
+import ./assignment { Scale }
 import ./cgats { Document, Keyword, all_keywords, all_rows, have_own_lines }
+import ./corrected
+import ./grading { Tolerances }
+import ./report
 import ./scans { Scan }
 import ./strips { Strip }
+
+// The report names a range of lines that has this one, and goes on to say `outcome`.
+spec fn reports(told: [Text], line: Int, outcome: Str) -> Bool {
+  any at in 1..told.size {
+    told[at].starts_with(outcome) and any first: Int {
+      any last: Int {
+        first <= line <= last and report.names_lines(told[at - 1], first, last)
+      }
+    }
+  }
+}
+
+// No line of the meter's file changes, but for a row count, unless the report says that it was
+// reversed or left out. main.run proves that these are the two outputs, and meets the `require`.
+pub proof fn every_change_is_reported(
+  document: Document,
+  scales: [Scale],
+  all: [Scan],
+  allowed: Tolerances,
+) {
+  require scans.are_from(all, document)
+  claim if corrected.new_lines(document, all) returns written
+      and report.all_lines(scales, all, allowed) returns told {
+    every index, original in document.lines {
+      written[index] == [original]
+        or corrected.is_stale_count(document, all, index + 1)
+        or reports(told, index + 1, "    Reversed, ")
+        or reports(told, index + 1, "    Left out, ")
+    }
+  }
+}
 
 // What the reader and the review guarantee is what the writer needs.
 pub proof fn scans_are_from_file(document: Document, found: [Strip], all: [Scan]) {

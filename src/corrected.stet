@@ -192,7 +192,7 @@ fn with_rows_corrected(document: Document, all: [Scan]) -> List<List<Text>> {
 }
 
 // The line is NUMBER_OF_SETS, in a table that loses rows.
-spec fn is_stale_count(document: Document, all: [Scan], line: Int) -> Bool {
+pub spec fn is_stale_count(document: Document, all: [Scan], line: Int) -> Bool {
   any scan in all {
     scan.replaced_by is not none
       and document.tables.get(scan.strip.table_index) is some(source)

@@ -63,6 +63,32 @@ fn run(options: Options) -> Bool {
   claim before io.save(_, _, _) { io.write_stdout returned _ }
   claim before io.save(_, _, _) { check_out_is_no_input returned _ }
 
+  // What's saved and what was printed are made from the same scans, of the meter's file.
+  claim before io.save(_, saved, _) {
+    last read_document(file) returned (document, written_as)
+      and file.path() == options.measurements.path()
+      and last strips.read_strips(divided) returned strips_read
+      and divided == document
+      and last scans.review(given_scales, given_strips) returned all
+      and given_strips == strips_read
+      and scans.are_from(all, document)
+      and saved == encoding.encode(corrected.write(document, all), written_as)
+      and last io.write_stdout(printed) returned _
+      and printed == report.write(given_scales, all, Tolerances {
+        lightness: options.lightness,
+        chroma: options.chroma,
+      })
+  }
+
+  // The strips are compared with the assignment's scales.
+  claim before scans.review(given_scales, _) {
+    last assignment.read_scales(source) returned scales_read
+      and given_scales == scales_read
+      and any read_document(file) returned (document, _) {
+        file.path() == options.assignment.path() and document == source
+      }
+  }
+
   check_out_is_no_input(options)
   (targets, _) = read_document(options.assignment)
   scales = assignment.read_scales(targets) catch problem {

@@ -127,8 +127,10 @@ pub spec fn tells_of(lines: [Text], scan: Scan) -> Bool {
 
 spec fn is_heading(line: Str, strip: Strip) -> Bool {
   if strip.patches.is_empty() { return false }
-  first = strip.patches[0].row.line
-  last = strip.patches[strip.patches.size - 1].row.line
+  names_lines(line, strip.patches[0].row.line, strip.patches[strip.patches.size - 1].row.line)
+}
+
+pub spec fn names_lines(line: Str, first: Int, last: Int) -> Bool {
   if first == last {
     line.ends_with("line {first}")
   } else {
