@@ -29,6 +29,9 @@ Options is cli.Cli {
   chroma as "--chroma UNITS"
 }
 
+// Only `run` changes a file, and only by io.save, which its claims are about.
+claim never uses files except [run]
+
 // Ends the run, with a message for the user.
 type Failure { message: Text }
 
@@ -61,7 +64,19 @@ fn check_out_is_no_input(options: Options) {
 fn run(options: Options) -> Bool {
   // No correction is saved unless the report that tells of it has been printed.
   claim before io.save(_, _, _) { io.write_stdout returned _ }
+
+  // The only file written is --out, once the system has said that it's neither input.
+  claim never uses files except [files.read, io.save]
   claim before io.save(_, _, _) { check_out_is_no_input returned _ }
+  claim before io.save(out, _, _) {
+    out == options.out.path()
+      and any io.is_same_file(first, second) returned is_same {
+        first == out and second == options.assignment.path() and not is_same
+      }
+      and any io.is_same_file(first, second) returned is_same {
+        first == out and second == options.measurements.path() and not is_same
+      }
+  }
 
   // What's saved and what was printed are made from the same scans, of the meter's file.
   claim before io.save(_, saved, _) {
