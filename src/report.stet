@@ -1,12 +1,14 @@
 // Words the results for each student.
 import printf
 import ./assignment { Scale }
-import ./color { rounded }
+import ./color { Lab, rounded }
 import ./grading { Fault, Tolerances }
 import ./matching { Direction, Fit }
 import ./patches { Patch }
 import ./scans { Scan }
 import ./strips { Strip }
+
+const no_faults = "No step is too light, too dark or too dull."
 
 fn describe(strip: Strip) -> Text {
   name = if strip.labels.strip.is_empty() { "the strip" } else { "strip {strip.labels.strip}" }
@@ -24,18 +26,72 @@ fn fault_text(fault: Fault, target: Patch, painted: Patch) -> Text {
   }
 }
 
-fn grade_lines(scale: Scale, scan: Scan, allowed: Tolerances) -> List<Text> {
-  require scale.steps.size == scan.strip.patches.size
+spec fn has_fault(target: Lab, painted: Lab, fault: Fault, allowed: Tolerances) -> Bool {
+  match fault {
+    :too_light => painted.lightness > target.lightness + allowed.lightness
+    :too_dark => painted.lightness < target.lightness - allowed.lightness
+    :too_dull => painted.chroma() < target.chroma() - allowed.chroma
+  }
+}
 
-  var lines = List<Text>()
-  for step, target in scale.steps {
-    painted = scan.patch_for(step)
-    for fault in grading.faults(target.color, painted.color, allowed) {
-      lines.push("Step {step + 1} is {fault_text(fault, target, painted)}.")
+// Students count steps from 1.
+spec fn tells_fault(line: Str, step: Int, fault: Fault) -> Bool {
+  opaque
+  match fault {
+    :too_light => line.starts_with("Step {step + 1} is too light: ")
+    :too_dark => line.starts_with("Step {step + 1} is too dark: ")
+    :too_dull => line.starts_with("Step {step + 1} is too dull: ")
+  }
+}
+
+fn step_lines(step: Int, target: Patch, painted: Patch, allowed: Tolerances) -> List<Text> {
+  claim every fault: Fault {
+    if has_fault(target.color, painted.color, fault, allowed) {
+      any line in result { tells_fault(line, step, fault) }
     }
   }
 
-  if lines.is_empty() { ["No step is too light, too dark or too dull."] } else { lines }
+  claim every line in result {
+    any fault: Fault {
+      has_fault(target.color, painted.color, fault, allowed) and tells_fault(line, step, fault)
+    }
+  }
+
+  faults = grading.faults(target.color, painted.color, allowed)
+  lines: List<Text> =
+    faults.map(fault => "Step {step + 1} is {fault_text(fault, target, painted)}.")
+  prove every at, fault in faults { tells_fault(lines[at], step, fault) }
+  lines
+}
+
+fn grade_lines(scale: Scale, scan: Scan, allowed: Tolerances) -> List<Text> {
+  require scale.steps.size == scan.strip.patches.size
+
+  // Each fault of the patch that was painted for a step is told.
+  claim every step, target in scale.steps {
+    every fault: Fault {
+      if has_fault(target.color, scan.painted()[step].color, fault, allowed) {
+        any line in result { tells_fault(line, step, fault) }
+      }
+    }
+  }
+
+  // Nothing else is.
+  claim result == [no_faults] or every line in result {
+    any step, target in scale.steps {
+      any fault: Fault {
+        has_fault(target.color, scan.painted()[step].color, fault, allowed)
+          and tells_fault(line, step, fault)
+      }
+    }
+  }
+
+  var lines = List<Text>()
+  for step, target in scale.steps {
+    lines.append(step_lines(step, target, scan.patch_for(step), allowed))
+  }
+
+  if lines.is_empty() { [no_faults] } else { lines }
 }
 
 fn direction_lines(fit: Fit, direction: Direction) -> List<Text> {
@@ -87,6 +143,11 @@ fn detail_lines(
     result[0].starts_with("Reversed, ")
   } else if scan.verdict is not :matched(_, _) {
     result.size == 1 and result[0].starts_with("Not graded: ")
+  }
+
+  claim if scan.replaced_by is none and scan.verdict is :matched(fit, _) {
+    grades = grade_lines(scales[fit.scale], scan, allowed)
+    grades.size <= result.size and result[result.size - grades.size..] == grades
   }
 
   if scan.replaced_by is some(later) { return [repeat_line(scan, all[later])] }
