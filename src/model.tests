@@ -1,17 +1,30 @@
 // Makes up a class whose work is known, and checks that the command finds out just that. The
 // expected answers come from how each strip was made, and use none of the program's rules.
+import random
 import server/scenarios { read_file, run_command }
 import ./main
 import ./samples { table_text }
 
-type Student = ana | ben
-
-table Hue | a: Int {
-  gray    | 0
-  red     | 60
+table Student | label: Str | heading: Str {
+  ana         | "Ana"      | "ana"
+  ben         | "Ben Ruiz" | "ben ruiz"
+  unnamed     | ""         | "unnamed student"
 }
 
-// What the student did to the second of four steps. Any two of these look different.
+// A strip that gains or loses a patch is mostly as long as some other scale.
+table Hue | steps: Int | a: Int | b: Int {
+  gray    | 4          | 0      | 0
+  red     | 4          | 1      | 0
+  green   | 3          | -1     | 0
+  blue    | 5          | 0      | -1
+  yellow  | 6          | 0      | 1
+}
+
+const chroma = 60
+
+fn Hue.lightness(self, step: Int) -> Int { 15 + 75 * step / (@steps - 1) }
+
+// What the student did to the second step. Any two of these look different.
 table Paint | lighter: Int | duller: Int {
   good      | 0            | 0
   light     | 7            | 0
@@ -23,28 +36,134 @@ type Mishap = nothing | skipped_patch | doubled_patch
 
 data Pass { student: Student, hue: Hue, paint: Paint, is_backward: Bool, mishap: Mishap }
 
-const lightnesses = [15, 40, 65, 90]
+// What shows where a strip begins. With the last two, rows are numbered straight through.
+type Marks = names_up | names_down | numbers | strip_column | unmarked
+
+// With `both`, the column is left empty where the keyword says the same.
+type StudentLabel = column | keyword | both | absent
+
+type PositionColumn = sample_name | sample_id | sample_loc
+
+// How the meter was set up for one table.
+data Layout {
+  marks: Marks = :names_up,
+  student_label: StudentLabel = :column,
+  position_column: PositionColumn = :sample_name,
+  column_order: u8? = none,  // The seed that shuffles them.
+  has_scale_column: Bool = false,
+  has_other_columns: Bool = false,
+  has_row_count: Bool = true,
+  has_comments: Bool = false,
+  has_tabs: Bool = false,
+  has_capitals: Bool = false,
+}
+
+// One table of the meter's file.
+data Sheet { layout: Layout, first: Pass, others: List<Pass> }
+
+// The passes, made to fit what this layout can record. With no marks, that's one whole strip.
+fn Sheet.passes(self) -> List<Pass> {
+  drawn: List<Pass> = [@first] + @others
+  drawn.map(pass => {
+    var made = copy pass
+    if @layout.marks == :unmarked {
+      made = Pass { ..@first, is_backward: pass.is_backward, mishap: :nothing }
+    }
+
+    takes_keyword = @layout.student_label == :keyword
+      or (@layout.student_label == :both and made.student == :unnamed)
+    if takes_keyword { made.student = @first.student }
+    if @layout.student_label == :absent { made.student = :unnamed }
+    made
+  })
+}
 
 fn Pass.is_whole(self) -> Bool { @mishap == :nothing }
 
-// In the order of the steps. The trailing digits say which pass and step a value came from.
-fn Pass.readings(self, number: Int) -> List<Text> {
-  var readings = List<Text>()
-  for step, target in lightnesses {
-    lightness = target + if step == 1 { @paint.lighter } else { 0 }
-    a = if step == 1 and @hue == :red { @hue.a - @paint.duller } else { @hue.a }
-    readings.push("{lightness}.0000000{number}{step}0 +{a} -0.00")
-  }
-
-  match @mishap {
-    :nothing => readings
-    :skipped_patch => copy readings[1..]
-    :doubled_patch => readings + [readings[3]]
-  }
+// The step that the meter was on for each row.
+fn Pass.scanned_steps(self) -> List<Int> {
+  var steps = List.filled_by(@hue.steps, step => step)
+  if @mishap == :skipped_patch { _ = steps.remove(0) }
+  if @mishap == :doubled_patch { steps.push(@hue.steps - 1) }
+  if @is_backward { steps.reversed() } else { steps }
 }
 
-fn Pass.rows(self, readings: [Text]) -> List<Text> {
-  List.filled_by(readings.size, at => "{@student.name} A{at + 1} {readings[at]}")
+// A column's name, and a row's text in it.
+type Cell = (Text, Text)
+
+// The trailing digits say which pass and step a value came from.
+fn Pass.reading(self, number: Int, step: Int) -> List<Cell> {
+  lightness = @hue.lightness(step) + if step == 1 { @paint.lighter } else { 0 }
+  painted = chroma - if step == 1 { @paint.duller } else { 0 }
+  digits = "0000000{number}{step}0"
+  [
+    ("LAB_L", "{lightness}.{digits}"),
+    ("LAB_A", "{if @hue.a < 0 { "-" } else { "+" }}{(@hue.a * painted).abs()}.{digits}"),
+    ("LAB_B", "{if @hue.b > 0 { "" } else { "-" }}{(@hue.b * painted).abs()}.{digits}"),
+    ("SPECTRAL_400", "0.{digits}"),
+  ]
+}
+
+fn Layout.quoted(self, label: Str) -> Text {
+  "\"{if @has_capitals { label.upper_ascii() } else { copy label }}\""
+}
+
+// The cells that say where row `at` of a pass is. The table has `rows_above` before that pass.
+fn Sheet.place(self, pass: Pass, rows_above: Int, at: Int) -> List<Cell> {
+  position = match @layout.marks {
+    :names_up => "A{at + 1}"
+    :names_down => "A{pass.scanned_steps().size - at}"
+    :numbers => "{at + 1}"
+    :strip_column | :unmarked => "{rows_above + at + 1}"
+  }
+
+  is_in_keyword = @layout.student_label == :both and pass.student == @first.student
+  [
+    (@layout.position_column.name.upper_ascii(), position),
+    ("STUDENT", @layout.quoted(if is_in_keyword { "" } else { pass.student.label })),
+    ("SCALE", @layout.quoted(pass.hue.name)),
+    ("STRIP", "s{rows_above}"),
+    ("STEP", "{at + 1}"),
+    ("RGB_R", "{at * 40}"),
+    ("CMYK_K", "{at * 10}"),
+  ]
+}
+
+fn Layout.columns(self) -> List<Text> {
+  var columns: List<Text> = [@position_column.name.upper_ascii(), "LAB_L", "LAB_A", "LAB_B"]
+  if @student_label is :column | :both { columns.insert(0, "STUDENT") }
+  if @marks == :strip_column { columns.push("STRIP") }
+  if @has_scale_column { columns.push("SCALE") }
+  if @has_other_columns { columns.append(["STEP", "RGB_R", "CMYK_K", "SPECTRAL_400"]) }
+  if @column_order is some(seed) {
+    var rng = random.new(seed)
+    rng.shuffle(edit columns)
+  }
+
+  columns
+}
+
+// A pass's rows, if the meter went over these steps.
+fn Sheet.rows(self, pass: Pass, number: Int, rows_above: Int, steps: [Int]) -> List<Text> {
+  columns = @layout.columns()
+  List.filled_by(steps.size, at => {
+    cells = Map.of_pairs(@place(pass, rows_above, at) + pass.reading(number, steps[at]))
+    var words = columns.map(name => copy cells[name])
+    if @layout.has_comments { words.push("# read from step {steps[at]}") }
+    words.join(if @layout.has_tabs { "\t" } else { " " })
+  })
+}
+
+// The lines above the rows.
+fn Sheet.head(self, row_count: Int) -> List<Text> {
+  var lines = List<Text>()
+  if @layout.has_comments { lines.append(["CGATS.17", "", "  # Print studio"]) }
+  if @layout.student_label is :keyword | :both {
+    lines.push("STUDENT {@layout.quoted(@first.student.label)}")
+  }
+
+  if @layout.has_row_count { lines.push("NUMBER_OF_SETS {row_count}") }
+  lines + ["BEGIN_DATA_FORMAT {@layout.columns().join(" ")} END_DATA_FORMAT", "BEGIN_DATA"]
 }
 
 fn is_repeated(passes: [Pass], at: Int) -> Bool {
@@ -61,22 +180,68 @@ fn Pass.remarks(self, is_left_out: Bool) -> List<Text> {
   if @is_backward { remarks.push("Reversed") }
   if @paint.lighter > 0 { remarks.push("Step 2 is too light") }
   if @paint.lighter < 0 { remarks.push("Step 2 is too dark") }
-  if @paint.duller > 0 and @hue == :red { remarks.push("Step 2 is too dull") }
+  if @paint.duller > 0 and @hue != :gray { remarks.push("Step 2 is too dull") }
   if @paint == :good { remarks.push("No step is too light") }
   remarks
 }
 
-// The beginnings of the lines under this student's name, with the scale that each is about.
-fn remarks_in(report: Str, student: Student) -> List<Text> {
-  var remarks = List<Text>(), name = "", scale = ""
+// The lines of the meter's file, and what the command should make of them.
+data Class {
+  scanned: List<Text> = [],
+  corrected: List<Text> = [],
+  remarks: List<(Student, Text)> = [],
+}
+
+fn class_of(sheets: [Sheet]) -> Class {
+  passes = sheets.flat_map(sheet => sheet.passes())
+  var class = Class {}, number = 0
+  for sheet in sheets {
+    var scanned = List<Text>(), corrected = List<Text>()
+    for pass in sheet.passes() {
+      steps = pass.scanned_steps()
+      rows = sheet.rows(pass, number, scanned.size, steps)
+      is_left_out = is_repeated(passes, number)
+      if is_left_out {
+        corrected.push("# swatch: left out a scan of {rows.size} rows, which a later scan repeats")
+      } else if pass.is_whole() and pass.is_backward {
+        corrected.push(
+          "# swatch: scanned backward, so the readings of the next {rows.size} rows were reversed"
+        )
+        corrected.append(sheet.rows(pass, number, scanned.size, steps.sorted()))
+      } else {
+        corrected.extend(rows)
+      }
+
+      above = class.scanned.size + sheet.head(0).size + scanned.size
+      for remark in pass.remarks(is_left_out) {
+        about = "{pass.hue.name} on lines {above + 1}-{above + rows.size}"
+        class.remarks.push((pass.student, "{about}: {remark}"))
+      }
+
+      scanned.extend(rows)
+      number += 1
+    }
+
+    kept = corrected.count(line => not line.starts_with("#"))
+    class.scanned.append(sheet.head(scanned.size) + scanned + ["END_DATA"])
+    class.corrected.append(sheet.head(kept) + corrected + ["END_DATA"])
+  }
+
+  class
+}
+
+// The beginnings of the lines under this student's name, with the scale and the lines of the
+// meter's file that each is about.
+fn remarks_in(report: Str, student: Student) -> List<(Student, Text)> {
+  var remarks = List<(Student, Text)>(), name = "", about = ""
   for line in report.lines() {
     beginning = line.cut(':').0.cut(',').0.trim()
     if not line.starts_with(" ") {
-      name = line
+      name = line.lower_ascii()
     } else if not line.starts_with("    ") {
-      scale = beginning
-    } else if name == student.name and not beginning.starts_with("One of") {
-      remarks.push("{scale}: {beginning}")
+      about = "{beginning} on {line.cut_text(" on ").1 else "no lines"}"
+    } else if name == student.heading and not beginning.starts_with("One of") {
+      remarks.push((student, "{about}: {beginning}"))
     }
   }
 
@@ -84,59 +249,48 @@ fn remarks_in(report: Str, student: Student) -> List<Text> {
 }
 
 fn targets() -> Text {
-  rows = Hue.all.flat_map(hue => lightnesses.map(lightness => "{hue.name} {lightness} {hue.a} 0"))
+  rows = Hue.all.flat_map(hue => List.filled_by(hue.steps, step => {
+    "{hue.name} {hue.lightness(step)} {hue.a * chroma} {hue.b * chroma}"
+  }))
+
   table_text("SCALE LAB_L LAB_A LAB_B", rows.join("\n"))
 }
 
-fn measured(rows: [Text]) -> Text {
-  "NUMBER_OF_SETS {rows.size}\n"
-    + table_text("STUDENT SAMPLE_NAME LAB_L LAB_A LAB_B", rows.join("\n"))
-}
-
-test "the report and the corrected file match a model" (first: Pass, others: List<Pass>)
-    with scenarios {
-  passes: List<Pass> = [first] + others
-  var scanned = List<Text>(), expected = List<Text>(), changes = 0
-  for at, pass in passes {
-    readings = pass.readings(at)
-    rows = pass.rows(if pass.is_backward { readings.reversed() } else { readings })
-    scanned.extend(rows)
-    if not pass.is_whole() {
-      expected.extend(rows)
-    } else if is_repeated(passes, at) {
-      changes += 1
-    } else {
-      expected.extend(pass.rows(readings))
-      if pass.is_backward { changes += 1 }
-    }
-  }
-
-  files = [("targets", targets()), ("scans", measured(scanned))]
+fn check_class(sheets: [Sheet], line_ending: Str) {
+  class = class_of(sheets)
+  is_all_whole = sheets.all(sheet => sheet.passes().all(pass => pass.is_whole()))
+  files = [("targets", targets()), ("scans", class.scanned.join(line_ending) + line_ending)]
   scenarios.run(
     main.main,
     autostart: false,
     files: files.map(file => (file.0[..], file.1.bytes)),
     () => {
       outcome = run_command("targets scans -o fixed")
-      expect outcome.exit_code == if passes.all(pass => pass.is_whole()) { 0 } else { 1 }
+      expect outcome.exit_code == if is_all_whole { 0 } else { 1 }
       for student in Student.all {
-        var remarks = List<Text>()
-        for at, pass in passes {
-          if pass.student != student { continue }
-          for remark in pass.remarks(is_repeated(passes, at)) {
-            remarks.push("{pass.hue.name}: {remark}")
-          }
-        }
-
-        expect remarks_in(outcome.stdout, student) == remarks
+        expect remarks_in(outcome.stdout, student)
+          == class.remarks.filter(remark => remark.0 == student)
       }
 
       fixed = read_file("fixed") else panic("the file is saved")
-      expect fixed.lines().filter(line => not line.starts_with("#")) == measured(expected).lines()
-      expect fixed.count("# swatch:") == changes
+      expect fixed == class.corrected.join(line_ending) + line_ending
 
       _ = run_command("targets fixed -o again")
       expect read_file("again") == fixed
     },
   )
+}
+
+test "the report and the corrected file match a model" (first: Pass, others: List<Pass>)
+    with scenarios {
+  check_class([Sheet { layout: Layout {}, first, others }], "\n")
+}
+
+type Sheets = List<Sheet> where 1 <= it.size <= 4
+
+test "they match it for several tables, each laid out its own way" (
+  sheets: Sheets,
+  is_windows: Bool,
+) with scenarios {
+  check_class(sheets, if is_windows { "\r\n" } else { "\n" })
 }
