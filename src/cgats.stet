@@ -7,7 +7,7 @@ pub data Problem { line: Int, message: Text }
 // A cell is as it was written, with any quotes. A comment begins with its #, or is empty.
 pub data Row { line: Int, cells: List<Text>, comment: Text }
 
-pub data Keyword { line: Int, name: Text, value: Text }
+pub data Keyword { line: Int, name: Text, value: Text, comment: Text }
 
 // `line` is where the rows begin, at BEGIN_DATA. Keywords and columns are named in capitals.
 pub data Table { line: Int, keywords: List<Keyword>, columns: List<Text>, rows: List<Row> }
@@ -127,7 +127,7 @@ fn Reader.read_columns(edit self, line: Int, names: [Text]) {
   }
 }
 
-fn Reader.read_keyword(edit self, line: Int, name: Str, values: [Text]) {
+fn Reader.read_keyword(edit self, line: Int, name: Str, values: [Text], comment: Str) {
   claim @rows() == (old self).rows()
   claim every keyword in @keywords() { keyword.line == line or (old self).keywords().has(keyword) }
 
@@ -155,7 +155,7 @@ fn Reader.read_keyword(edit self, line: Int, name: Str, values: [Text]) {
     "END_DATA" | "END_DATA_FORMAT" => fail Problem { line, message: "{name} has nothing to end" }
     else => {
       value = values.map(cell => unquoted(cell)).join(" ")
-      @current.keywords.push(Keyword { line, name, value })
+      @current.keywords.push(Keyword { line, name, value, comment })
     }
   }
 }
@@ -202,7 +202,7 @@ pub fn parse(text: Str) -> Document {
     first = row.cells.first() else continue
     match reader.part {
       :between_tables | :keywords =>
-        reader.read_keyword(row.line, first.upper_ascii(), row.cells[1..])
+        reader.read_keyword(row.line, first.upper_ascii(), row.cells[1..], row.comment)
       :columns => reader.read_columns(row.line, row.cells)
       :rows => reader.read_row(row)
     }

@@ -154,7 +154,10 @@ fn declare_row_count(edit lines: List<List<Text>>, source: Table, count: Int) {
   }
 
   for keyword in source.keywords {
-    if keyword.name == "NUMBER_OF_SETS" { lines[keyword.line - 1] = ["NUMBER_OF_SETS {count}"] }
+    if keyword.name != "NUMBER_OF_SETS" { continue }
+    var line = "NUMBER_OF_SETS {count}"
+    if not keyword.comment.is_empty() { line.add(" {keyword.comment}") }
+    lines[keyword.line - 1] = [line]
   }
 }
 

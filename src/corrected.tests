@@ -69,3 +69,9 @@ test "a reversed row reads back as the cells that were moved" (dark: Text, light
     Row { line: 6, cells: ["A3", "80.0", "0", "0", notes[2]], comment: "# \"wet" },
   ]
 }
+
+test "a corrected row count keeps its comment" {
+  scan = "A1 0 20 0 0 x\nA2 0 50 0 0 x\nA3 0 80 0 0 x"
+  text = correct("NUMBER_OF_SETS 6 # still wet\n" + table_text(columns, "{scan}\n{scan}"))
+  expect text.lines()[0] == "NUMBER_OF_SETS 3 # still wet"
+}

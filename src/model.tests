@@ -162,7 +162,8 @@ fn Sheet.head(self, row_count: Int) -> List<Text> {
     lines.push("STUDENT {@layout.quoted(@first.student.label)}")
   }
 
-  if @layout.has_row_count { lines.push("NUMBER_OF_SETS {row_count}") }
+  comment = if @layout.has_comments { " # from the studio's log" } else { "" }
+  if @layout.has_row_count { lines.push("NUMBER_OF_SETS {row_count}{comment}") }
   lines + ["BEGIN_DATA_FORMAT {@layout.columns().join(" ")} END_DATA_FORMAT", "BEGIN_DATA"]
 }
 
