@@ -57,6 +57,15 @@ test "options set the tolerances" with scenarios {
   })
 }
 
+test "without options, a step may be off by 3 in lightness and 5 in chroma" with scenarios {
+  rows = "Ana A1 33 36 27\nAna A2 47 48 36\nAna A3 70 24 18"
+  with_scans(measured(rows), () => {
+    expect not run_command(command).stdout.contains("Step")
+    write_file("scans", measured("Ana A1 33.01 36 26.99\nAna A2 46.99 48 36\nAna A3 70 24 18"))
+    expect run_command(command).stdout.count("Step") == 3
+  })
+}
+
 test "a strip that can't be graded is reported, and the exit code is 1" with scenarios {
   rows = `A1 "" 20 0 0` + "\n" + `A2 "" 80 0 0` + "\n" + `B1 "" 50 -60 60` + "\nC1 Blue 50 0 0"
   stdout = """
@@ -139,6 +148,24 @@ test "a file that can't be used is named, with the line at fault" with scenarios
     expect run_command(command.replace("targets", "nothing"))
       == refusal("\"nothing\": no such file or folder")
     expect read_file("fixed") is none
+  })
+}
+
+test "a refusal names the input at fault, and leaves an earlier output alone" with scenarios {
+  with_scans(class.trim_suffix("END_DATA\n"), () => {
+    write_file("fixed", "earlier")
+    expect run_command(command) == refusal("scans:11: the file ends where END_DATA is expected")
+    write_file("targets", class)
+    expect run_command(command) == refusal("targets:3: the target has no SCALE name")
+    expect read_file("fixed") == "earlier"
+  })
+}
+
+test "joined files are saved with one kind of line ending, and no byte order mark" with scenarios {
+  (first, second) = (measured("Ana A1 20 0 0"), measured("Ben A1 20 0 0"))
+  with_scans("\u{feff}{first}\u{feff}{second.replace("\n", "\r\n")}", () => {
+    _ = run_command(command)
+    expect read_file("fixed") == (first + second).replace("\n", "\r\n")
   })
 }
 
