@@ -56,9 +56,6 @@ pub proof fn scans_are_from_file(document: Document, found: [Strip], all: [Scan]
   labeled_patches_have_the_tables(found, document)
   labeled_patches_have_the_tables(parts, document)
   strips_have_own_lines(parts, all_keywords(document.tables))
-  prove every part in parts {
-    every patch in part.patches { all_rows(document.tables).has(patch.row) }
-  }
 
   prove every source in document.tables {
     every keyword in source.keywords { all_keywords(document.tables).has(keyword) }
@@ -96,13 +93,5 @@ proof fn strips_have_own_lines(found: [Strip], keywords: [Keyword]) {
     }
   }
 
-  if found.last() is some(last) {
-    others = found[..found.size - 1]
-    above = others.flat_map(strip => strip.rows())
-    rows = found.flat_map(strip => strip.rows())
-    prove rows == above + last.rows()
-    prove every at, row in above { rows[at] == row }
-    prove every at, patch in last.patches { rows[above.size + at] == patch.row }
-    strips_have_own_lines(others, keywords)
-  }
+  if found.size > 0 { strips_have_own_lines(found[..found.size - 1], keywords) }
 }

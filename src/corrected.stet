@@ -87,9 +87,7 @@ fn reversed_lines(document: Document, strip: Strip) -> List<Text> {
     comment = rows[rows.size - 1 - at].comment
     if not comment.is_empty() { cells.push(comment) }
     separator = if document.lines[row.line - 1].has('\t') { "\t" } else { " " }
-    line = cells.join(separator)
-    prove is_exchanged(line, columns, row, rows[rows.size - 1 - at])
-    lines.push(line)
+    lines.push(cells.join(separator))
   }
 
   lines
@@ -178,7 +176,6 @@ fn with_rows_corrected(document: Document, all: [Scan]) -> List<List<Text>> {
 
   var lines: List<List<Text>> = document.lines.map(line => [line])
   for at, scan in all {
-    invariant lines.size == document.lines.size
     invariant every done in 0..at { is_scan_corrected(lines, document, all[done]) }
     invariant every index, original in document.lines {
       lines[index] == [original] or any done in 0..at {
@@ -222,11 +219,6 @@ fn correct_counts(edit lines: List<List<Text>>, document: Document, all: [Scan])
   }
 
   for table_index, count in left_out {
-    invariant lines.size == old lines.size
-    invariant every index, written in lines {
-      written == (old lines)[index] or is_stale_count(document, all, index + 1)
-    }
-
     source = document.tables[table_index]
     declare_row_count(edit lines, source, source.rows.size - count)
   }

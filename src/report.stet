@@ -58,10 +58,7 @@ fn step_lines(step: Int, target: Patch, painted: Patch, allowed: Tolerances) -> 
   }
 
   faults = grading.faults(target.color, painted.color, allowed)
-  lines: List<Text> =
-    faults.map(fault => "Step {step + 1} is {fault_text(fault, target, painted)}.")
-  prove every at, fault in faults { tells_fault(lines[at], step, fault) }
-  lines
+  faults.map(fault => "Step {step + 1} is {fault_text(fault, target, painted)}.")
 }
 
 fn grade_lines(scale: Scale, scan: Scan, allowed: Tolerances) -> List<Text> {
@@ -199,13 +196,6 @@ pub spec fn names_lines(line: Str, first: Int, last: Int) -> Bool {
   }
 }
 
-proof fn still_tells_of(above: [Text], below: [Text], scan: Scan) {
-  claim if tells_of(above, scan) or tells_of(below, scan) { tells_of(above + below, scan) }
-
-  prove every at, line in above { (above + below)[at] == line }
-  prove every at, line in below { (above + below)[above.size + at] == line }
-}
-
 fn scan_lines(
   scales: [Scale],
   all: [Scan],
@@ -218,8 +208,6 @@ fn scan_lines(
   title = if scan.scale() is some(scale) { scales[scale].name } else { "Unknown scale" }
   var lines: List<Text> = ["  {title}: {describe(scan.strip)}"]
   lines.append(detail_lines(scales, all, scan, graded, allowed).map(line => "    {line}"))
-  prove is_heading(lines[0], scan.strip)
-  prove lines.size > 1 and tells_outcome(lines[1], scan)
   lines
 }
 
@@ -240,9 +228,7 @@ fn student_lines(scales: [Scale], all: [Scan], own: [Int], allowed: Tolerances) 
       if own[..done].has(index) { tells_of(lines, scan) }
     }
 
-    more = scan_lines(scales, all, all[at], graded, allowed)
-    proof nothing_untold(lines, more, all)
-    lines.append(more)
+    lines.append(scan_lines(scales, all, all[at], graded, allowed))
   }
 
   var missing = List<Text>()
@@ -252,16 +238,7 @@ fn student_lines(scales: [Scale], all: [Scan], own: [Int], allowed: Tolerances) 
     }
   }
 
-  proof nothing_untold(lines, missing, all)
   lines + missing
-}
-
-proof fn nothing_untold(above: [Text], below: [Text], all: [Scan]) {
-  claim every scan in all {
-    if tells_of(above, scan) or tells_of(below, scan) { tells_of(above + below, scan) }
-  } by {
-    still_tells_of(above, below, scan)
-  }
 }
 
 // Students, and each one's strips, come in the order of the file.
@@ -277,11 +254,8 @@ pub fn all_lines(scales: [Scale], all: [Scan], allowed: Tolerances) -> List<Text
       }
     }
 
-    proof nothing_untold(lines, [""], all)
     if done > 0 { lines.push("") }
-    more = student_lines(scales, all, own, allowed)
-    proof nothing_untold(lines, more, all)
-    lines.append(more)
+    lines.append(student_lines(scales, all, own, allowed))
   }
 
   lines

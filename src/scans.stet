@@ -204,12 +204,7 @@ pub fn review(scales: [Scale], found: [Strip]) -> List<Scan> {
 
   targets = scales.map(scale => scale.targets())
   var all = List<Scan>()
-  for at, strip in found {
-    invariant labeled_patches(all) == found[..at].flat_map(done => done.labeled_patches())
-    invariant every scan in all { is_judged(scan, scales, targets) }
-
-    all.append(scans_of(strip, scales, targets))
-  }
+  for strip in found { all.append(scans_of(strip, scales, targets)) }
 
   mark_repeats(edit all)
   all

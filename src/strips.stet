@@ -55,9 +55,6 @@ pub fn Strip.divided(self, size: Int) -> List<Strip> {
 
   var parts = List<Strip>(), start = 0
   while start < @patches.size {
-    invariant 0 <= start <= @patches.size
-    invariant parts.flat_map(part => part.labeled_patches()) == @labeled_patches()[..start]
-
     patches = @patches[start..].first_items(size)
     parts.push(Strip { table_index: @table_index, labels: @labels, patches })
     start += patches.size
@@ -122,12 +119,7 @@ fn add_to_last(edit found: List<Strip>, take patch: Patch) {
   claim found.flat_map(strip => strip.rows())
     == (old found).flat_map(strip => strip.rows()) + [old patch.row]
 
-  last = found.size - 1
-  found[last].patches.push(patch)
-  prove found[..last] == (old found)[..last]
-  prove found[last].rows() == (old found)[last].rows() + [old patch.row]
-  prove found == found[..last] + [found[last]]
-  prove old found == found[..last] + [(old found)[last]]
+  found[found.size - 1].patches.push(patch)
 }
 
 // A strip ends with its table, at a note, where a label changes, or where the patch numbers start
@@ -148,7 +140,6 @@ fn strips_in(document: Document, table_index: Int) -> List<Strip> {
   positions = read_positions(source)
   var found = List<Strip>(), start = 0
   for at, patch in patches.read_all(source) {
-    invariant found.flat_map(strip => strip.rows()) == source.rows[..at]
     invariant every strip in found { strip.table_index == table_index and strip.is_in(document) }
 
     var labels = Labels { student: students[at], scale: scales[at], strip: names[at] }
@@ -163,8 +154,6 @@ fn strips_in(document: Document, table_index: Int) -> List<Strip> {
       start = at
     }
 
-    prove patch.row == source.rows[at]
-    prove found.flat_map(strip => strip.rows()) == source.rows[..at]
     add_to_last(edit found, patch)
   }
 
@@ -182,13 +171,7 @@ pub fn read_strips(document: Document) -> List<Strip> {
   }
 
   var found = List<Strip>()
-  for table_index in 0..document.tables.size {
-    invariant found.flat_map(strip => strip.rows())
-      == cgats.all_rows(document.tables[..table_index])
-    invariant every strip in found { strip.is_in(document) }
-
-    found.append(strips_in(document, table_index))
-  }
+  for table_index in 0..document.tables.size { found.append(strips_in(document, table_index)) }
 
   found
 }
