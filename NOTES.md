@@ -8,6 +8,12 @@ The brief gives no sample file and no numbers, so these are decisions for the ow
 - **How does it mark strips and students?** By columns, keywords or patch names such as A1, as
   README.md lists. Different strips with no such marks between them are taken for one,
   which then has the wrong number of patches.
+- **Does a patch's number say which step it is?** It's taken not to, as in Munsell's N9, N5, N1.
+  So if the meter lists a backward scan as A5 to A1, with each name on its true patch, the readings
+  are still reversed, and A5 gets step 1's. Nor is a gap in the numbers taken for a lost patch.
+- **What does a patch number that comes twice in a row mean?** It's taken to begin another scan. So
+  A1 to A5 and then A5 again is a whole strip, which is graded, and a stray patch, which is reported.
+  If A1 follows that, it joins the stray patch, and its own scan is reported as a patch short.
 - **What is "clearly better"?** Backward, the average color difference has to be at most two thirds
   of what it is as scanned, and at least 2 units less.
 - **How far off is too far?** More than 3 units of lightness, or 5 of chroma, unless options say
@@ -37,8 +43,9 @@ The brief gives no sample file and no numbers, so these are decisions for the ow
 - A scale that a student has no strip for is reported, and doesn't change the exit code.
 - Reversing moves a row's whole reading, with its comment and any unknown columns. SAMPLE_ID,
   SAMPLE_NAME, SAMPLE_LOC, STUDENT, SCALE, STRIP, STEP, RGB_* and CMYK_* stay in place.
-- The corrected file keeps every other line, and corrects NUMBER_OF_SETS. It has one kind of line
-  ending, and no byte order mark. Its `# swatch:` comments divide strips when it's read again.
+- The corrected file keeps every other line, and corrects NUMBER_OF_SETS, keeping its comment. It
+  has one kind of line ending, and no byte order mark. Its `# swatch:` comments divide strips when
+  it's read again.
 - Files are UTF-8, or else Latin-1. A number may have a decimal comma or an exponent, has to be from
   -1000 to 1000, and is compared to six places.
 - A file is refused whole if it's cut short, has no rows, or contradicts its own declared counts.

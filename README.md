@@ -51,20 +51,41 @@ Differences are CIE 1994 color differences, in which 1 is barely visible.
   the file as it was.
 
 ## What's proved, and what's tested
-Proved, for every input, of the functions that decide. They take the color difference formula and
-its average as given.
-- A strip is only matched to a scale that has exactly one step for each patch.
-- A strip is only marked as reversed if that's clearly better, by the rule above, than taking it as
-  scanned for any scale that it could be matched to.
-- The cells of a reversed row are copies of the text of that row's cells or its opposite's.
-- A scan is only marked as a repeat under the rule above.
-- A step is marked too light, too dark or too dull exactly when it's past the tolerance.
-- The corrected file is only saved after the report has been printed.
+These are proved for every input, of a run that doesn't crash. Each ends with where its proof stops.
 
-Checked on every run: the output isn't one of the inputs.
+- **Rows.** Every row that's read is in exactly one scan, in order, also where a run is divided into
+  passes. A scan is judged by the colors in its own rows' `LAB_` columns. A run is only divided if it
+  matches no scale whole and its last pass repeats the others. *Only tested:* which lines are rows,
+  reading their cells, numbers and labels, where a strip ends, reading the assignment's scales, and
+  that a run of passes does get divided.
+- **Scale.** A strip is only matched to a scale with exactly one step for each patch. With a `SCALE`
+  label, it's matched to that scale whenever the counts agree. Without one, it's matched to the
+  nearest scale, in the direction that's chosen, exactly when that's within 20, except that it may
+  be called a miscount if it's 5 units more like a scale of another length. Perfect work is never
+  said to look like no scale. *Only tested:* the formulas for the color difference, its average over
+  a strip and "more like", and comparing names.
+- **Direction.** A matched strip is reversed exactly when that's clearly better, by the rule above,
+  than taking it as scanned for any scale that it could be matched to. This takes the same formulas
+  as given.
+- **Repeats.** A scan is left out exactly when the rule above says so, given the color difference
+  and the comparing of names.
+- **The corrected file.** A reversed row has the very text of its opposite's whole reading, all
+  three values together, beside its own names and labels. A scan that's reversed or left out gets a
+  comment that says so. Every other line is unchanged, including a miscounted strip's, but for
+  `NUMBER_OF_SETS` in a table that loses rows. *Only tested:* the new count, the choice of line
+  ending, the encoding, and that the file reads back.
+- **Changes are reported.** Every row that changes is within lines that the report names, and
+  then says were reversed or left out. The file is only saved once that report has been printed.
+  *Only tested:* that this is under the right student's name, the rest of the wording, and the
+  replacing of control characters as it's printed.
+- **Steps.** The remarks for a graded scan call a step too light, too dark or too dull exactly when
+  the patch for that step is past the tolerance. A strip that isn't matched only gets "Not graded".
+  *Only tested:* putting the remarks on steps into the report, the numbers that they quote, and the
+  exit code.
 
-Only tested: reading the files into the strips and readings that those functions are given, the
-color difference formula, that the right scale and every backward strip and repeat are found, and
-that the report and the corrected file show what was marked, with the meter's digits. The tests
-include a model of a whole class, power cuts while saving, and a file of 100,000 rows. No file from
-a real meter was at hand.
+Checked on every run: the output isn't one of the inputs. It's proved that this check passes before
+the save, and that no other file is written.
+
+The tests include a model of a whole class, with several tables, shuffled columns, scales of four
+lengths, and different ways to mark students and strips. They also cut the power while saving, and
+run a file of 100,000 rows. No file from a real meter was at hand.
