@@ -195,6 +195,15 @@ pub fn review(scales: [Scale], found: [Strip]) -> List<Scan> {
   // Every patch is in just one scan, in its order and with its labels.
   claim labeled_patches(result) == found.flat_map(strip => strip.labeled_patches())
 
+  // No strip is cut up, except under the rule on `scans_of`.
+  claim every scan in result {
+    any strip in found {
+      any part in scans_of(strip, scales, scales.map(scale => scale.targets())) {
+        part.strip == scan.strip
+      }
+    }
+  }
+
   // Each is judged by its own colors.
   claim every scan in result {
     is_judged(scan, scales, scales.map(scale => scale.targets()))
