@@ -44,3 +44,9 @@ test "a keyword labels the rows of its own table that have no label" {
   first = labeled("STUDENT", [`""`, "Ben"])
   expect outline("STUDENT Ana\n{first}{first}") == "Ana//1 Ben//1 //1 Ben//1"
 }
+
+test "a stray patch doesn't take the first patch of the scan after it" {
+  expect outline(labeled("SAMPLE_NAME", ["A3", "A1", "A2", "A3", "A4", "A5"])) == "/A/1 /A/5"
+  expect outline(labeled("SAMPLE_NAME", ["A1", "A2", "A3", "A3", "A1", "A2", "A3"]))
+    == "/A/3 /A/1 /A/3"
+}
