@@ -50,3 +50,49 @@ test "a stray patch doesn't take the first patch of the scan after it" {
   expect outline(labeled("SAMPLE_NAME", ["A1", "A2", "A3", "A3", "A1", "A2", "A3"]))
     == "/A/3 /A/1 /A/3"
 }
+
+// The strips of a file whose patches have these numbers. The first is on line 3.
+fn numbered(numbers: [Int]) -> List<Strip> {
+  rows = numbers.map(number => "A{number} 50 0 0").join("\n")
+  read_strips(cgats.parse(table_text("SAMPLE_NAME LAB_L LAB_A LAB_B", rows)))
+}
+
+type Steps = Int where 3 <= it <= 9
+
+// What a student does with the meter, whose numbers may count either way.
+type Attempt = whole(is_down: Bool) | abandoned(is_down: Bool, u8) | one_patch(u8)
+
+fn counted(steps: Steps, is_down: Bool) -> List<Int> {
+  List.filled_by(steps, at => if is_down { steps - at } else { at + 1 })
+}
+
+fn Attempt.numbers(self, steps: Steps) -> List<Int> {
+  match self {
+    :whole(is_down) => counted(steps, is_down)
+    :abandoned(is_down, drawn) => copy counted(steps, is_down)[..1 + drawn % (steps - 1)]
+    :one_patch(drawn) => [1 + drawn % steps]
+  }
+}
+
+test "a whole scan is one strip, whatever was read before and after it" (
+  steps: Steps,
+  first: Attempt,
+  others: List<Attempt>,
+) {
+  attempts: List<Attempt> = [first] + others
+  numbers = attempts.flat_map(attempt => attempt.numbers(steps))
+  found = numbered(numbers)
+
+  // The rows are searched, since pieces can add up to a whole scan. If two whole scans share a
+  // row, the earlier one has it.
+  var at = 0
+  while at < numbers.size {
+    if [true, false].any(is_down => numbers[at..].starts_with(counted(steps, is_down))) {
+      lines = List.filled_by(steps, step => 3 + at + step)
+      expect found.any(strip => strip.patches.map(patch => patch.row.line) == lines)
+      at += steps
+    } else {
+      at += 1
+    }
+  }
+}
