@@ -13,7 +13,6 @@ The brief gives no sample file and no numbers, so these are decisions for the ow
   are still reversed, and A5 gets step 1's. Nor is a gap in the numbers taken for a lost patch.
 - **What does a patch number that comes twice in a row mean?** It's taken to begin another scan. So
   A1 to A5 and then A5 again is a whole strip, which is graded, and a stray patch, which is reported.
-  If A1 follows that, it joins the stray patch, and its own scan is reported as a patch short.
 - **What is "clearly better"?** Backward, the average color difference has to be at most two thirds
   of what it is as scanned, and at least 2 units less.
 - **How far off is too far?** More than 3 units of lightness, or 5 of chroma, unless options say
@@ -34,6 +33,8 @@ The brief gives no sample file and no numbers, so these are decisions for the ow
 - Strips with no STUDENT label all count as one student's. A keyword covers only its own table.
 - A strip's rows have to be together, in the order that they were scanned. Their numbers may count
   up or down, and don't reorder them.
+- Where the count turns round, as at the 1 in 3 1 2 3 4, that patch stays with the earlier scan,
+  unless the later one would be longer and counts evenly from it.
 - A run of rows is divided into passes, with nothing to mark them, only if it matches no scale whole
   and every pass is a complete scan that the last one repeats.
 - A strip that's as long as one scale, but 5 units more like a scale of another length, is reported

@@ -2,6 +2,7 @@
 import unicode
 import ./cgats { Document, Row, Table }
 import ./color { Lab }
+import ./numbering
 import ./patches { Patch }
 
 // The columns that may say where a patch is, most specific first.
@@ -102,24 +103,37 @@ fn read_positions(source: Table) -> List<Position>? {
   counted
 }
 
-// Whether the last of these positions goes on from the others. A strip may count up or down.
-fn counts_on(positions: [Position]) -> Bool {
-  match positions.last_items(3).map(position => position.number) {
-    [first, second, third] => first < second < third or first > second > third
-    [first, second] => first != second
-    else => true
-  }
-}
-
 fn has_note_between(document: Document, above: Row, below: Row) -> Bool {
   document.lines[above.line..below.line - 1].any(line => line.starts_with(note_prefix))
 }
 
-fn add_to_last(edit found: List<Strip>, take patch: Patch) {
-  claim found.flat_map(strip => strip.rows())
-    == (old found).flat_map(strip => strip.rows()) + [old patch.row]
+// Returns each row's labels. A patch's name gives its strip one, if it has no other.
+fn read_labels(source: Table, positions: List<Position>?) -> List<Labels> {
+  students = patches.labels(source, "STUDENT")
+  scales = patches.labels(source, "SCALE")
+  var names = patches.labels(source, "STRIP")
+  if positions is some(known) {
+    for at, position in known {
+      if names[at].is_empty() { names[at] = position.strip }
+    }
+  }
 
-  found[found.size - 1].patches.push(patch)
+  List.filled_by(source.rows.size, at => {
+    Labels { student: students[at], scale: scales[at], strip: names[at] }
+  })
+}
+
+// How many of these rows, from the first on, come before a note or a change of label.
+fn section_size(document: Document, rows: [Row], labels: [Labels]) -> Int {
+  require rows.size > 0
+  claim 1 <= result <= rows.size
+
+  key = labels[0].key()
+  for at in 1..rows.size {
+    if labels[at].key() != key or has_note_between(document, rows[at - 1], rows[at]) { return at }
+  }
+
+  rows.size
 }
 
 // A strip ends with its table, at a note, where a label changes, or where the patch numbers start
@@ -134,27 +148,27 @@ fn strips_in(document: Document, table_index: Int) -> List<Strip> {
   }
 
   source = document.tables[table_index]
-  students = patches.labels(source, "STUDENT")
-  scales = patches.labels(source, "SCALE")
-  names = patches.labels(source, "STRIP")
   positions = read_positions(source)
-  var found = List<Strip>(), start = 0
-  for at, patch in patches.read_all(source) {
+  numbers = positions.map(known => known.map(position => position.number))
+  labels = read_labels(source, positions)
+  all = patches.read_all(source)
+  var found = List<Strip>(), start = 0, section_end = 0
+  while start < all.size {
+    invariant 0 <= start <= section_end <= all.size
+    invariant found.flat_map(strip => strip.rows()) == source.rows[..start]
     invariant every strip in found { strip.table_index == table_index and strip.is_in(document) }
 
-    var labels = Labels { student: students[at], scale: scales[at], strip: names[at] }
-    var starts_again = at == 0 or has_note_between(document, source.rows[at - 1], patch.row)
-    if positions is some(known) {
-      if labels.strip.is_empty() { labels.strip = known[at].strip }
-      if not counts_on(known[start..at + 1]) { starts_again = true }
+    if start == section_end {
+      section_end += section_size(document, source.rows[start..], labels[start..])
     }
 
-    if starts_again or labels.key() != found[found.size - 1].labels.key() {
-      found.push(Strip { table_index, labels, patches: [] })
-      start = at
+    end = match numbers {
+      some(known) => start + numbering.first_scan_size(known[start..section_end])
+      none => section_end
     }
 
-    add_to_last(edit found, patch)
+    found.push(Strip { table_index, labels: labels[start], patches: all[start..end] })
+    start = end
   }
 
   found

@@ -51,6 +51,11 @@ test "a stray patch doesn't take the first patch of the scan after it" {
     == "/A/3 /A/1 /A/3"
 }
 
+test "a scan keeps its last patch, unless the next is longer and counts evenly from it" {
+  expect outline(labeled("SAMPLE_ID", ["1", "2", "3", "2", "1"])) == "//3 //2"
+  expect outline(labeled("SAMPLE_NAME", ["N9", "N5", "N1", "N2", "N4", "N6", "N8"])) == "/N/3 /N/4"
+}
+
 // The strips of a file whose patches have these numbers. The first is on line 3.
 fn numbered(numbers: [Int]) -> List<Strip> {
   rows = numbers.map(number => "A{number} 50 0 0").join("\n")
