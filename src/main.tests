@@ -118,6 +118,24 @@ test "repeated scans are reported, and strips that differ are each graded" with 
   })
 }
 
+test "a scan that read a patch twice isn't cut down to fit a shorter scale" with scenarios {
+  finer = "Fine 20 0 0\nFine 40 0 0\nFine 60 0 0\nFine 80 0 0"
+  scanned = measured("Ana A1 80 0 0\nAna A2 58 0 0\nAna A3 35 0 0\nAna A3 35 0 0\nAna A4 20 0 0")
+  stdout = """
+    Ana
+      Fine: strip A on lines 3-7
+        Not graded: patch 3 was read more than once. Scan it again.
+      Gray: no strip found
+      Red: no strip found
+
+    """
+  with_scans(scanned, () => {
+    write_file("targets", targets + table_text("SCALE LAB_L LAB_A LAB_B", finer))
+    expect run_command(command) == CommandResult { exit_code: 1, stdout }
+    expect read_file("fixed") == scanned
+  })
+}
+
 test "a strip whose direction is unclear is graded as scanned, with a warning" with scenarios {
   with_scans(measured("Ana 1 52 0 0\nAna 2 50 0 0\nAna 3 48 0 0"), () => {
     expect run_command(command).stdout.contains("Unknown scale")
