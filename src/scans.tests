@@ -20,3 +20,39 @@ test "any other long strip is left whole, and isn't graded" {
   expect outline([20, 50, 80, 20, 60, 80]) == "6 false"
   expect outline([20, 50, 80, 20, 50]) == "5 false"
 }
+
+// A gray scale of each length from 2 to 12, so that any piece of a strip has one to fit.
+fn scales_of_every_length() -> List<Scale> {
+  rows = List.filled_by(11, index => {
+    List.filled_by(index + 2, step => "Gray{index + 2} {40 + 3 * step} 0 0").join("\n")
+  })
+
+  assignment.read_scales(cgats.parse(table_text("SCALE LAB_L LAB_A LAB_B", rows.join("\n"))))
+}
+
+type Steps = Int where 3 <= it <= 9
+
+// Each of these picks a patch between the first and the last to be read once more.
+type Slips = List<u8> where 1 <= it.size <= 3
+
+test "a scan that read patches again on its way stays whole, and is matched to no scale" (
+  steps: Steps,
+  slips: Slips,
+  counts_down: Bool,
+  is_backward: Bool,
+  is_labeled: Bool,
+) {
+  visited = (List.filled_by(steps, at => at) + slips.map(slip => 1 + slip % (steps - 2))).sorted()
+  rows = visited.map(at => {
+    number = if counts_down { steps - at } else { at + 1 }
+    step = if is_backward { steps - 1 - at } else { at }
+    "A{number} {40 + 3 * step} 0 0"
+  })
+
+  // The label names the scale that it has come to be as long as.
+  label = if is_labeled { "SCALE Gray{rows.size}\n" } else { "" }
+  document = cgats.parse(label + table_text("SAMPLE_NAME LAB_L LAB_A LAB_B", rows.join("\n")))
+  reviewed = review(scales_of_every_length(), strips.read_strips(document))
+  expect reviewed.all(scan => scan.verdict is not :matched(_, _))
+  expect reviewed.map(scan => scan.strip.patches.size) == [rows.size]
+}
