@@ -11,8 +11,9 @@ The brief gives no sample file and no numbers, so these are decisions for the ow
 - **Does a patch's number say which step it is?** It's taken not to, as in Munsell's N9, N5, N1.
   So if the meter lists a backward scan as A5 to A1, with each name on its true patch, the readings
   are still reversed, and A5 gets step 1's. Nor is a gap in the numbers taken for a lost patch.
-- **What does a patch number that comes twice in a row mean?** It's taken to begin another scan. So
-  A1 to A5 and then A5 again is a whole strip, which is graded, and a stray patch, which is reported.
+- **What if a scan's first or last patch number comes twice in a row?** It's taken to begin another
+  scan. So A1 to A5 and then A5 again is a whole strip, which is graded, and a stray patch, which is
+  reported. It could instead be one strip with a patch too many, as A1 A2 A2 A3 is.
 - **What is "clearly better"?** Backward, the average color difference has to be at most two thirds
   of what it is as scanned, and at least 2 units less.
 - **How far off is too far?** More than 3 units of lightness, or 5 of chroma, unless options say
@@ -34,7 +35,7 @@ The brief gives no sample file and no numbers, so these are decisions for the ow
 - A strip's rows have to be together, in the order that they were scanned. Their numbers may count
   up or down, and don't reorder them.
 - Where the count turns round, as at the 1 in 3 1 2 3 4, that patch stays with the earlier scan,
-  unless the later one would be longer and counts evenly from it.
+  unless the later one would be more complete and counts evenly from it.
 - A run of rows is divided into passes, with nothing to mark them, only if it matches no scale whole
   and every pass is a complete scan that the last one repeats.
 - A strip that's as long as one scale, but 5 units more like a scale of another length, is reported

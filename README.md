@@ -48,7 +48,7 @@ Differences are CIE 1994 color differences, in which 1 is barely visible.
 - **Repeats.** A scan is left out if the same student has a later one for that scale that's kept,
   and is within 3 at every patch. Strips that differ more are all kept and graded.
 - **Wrong count.** A strip with too few or too many patches is reported, isn't graded, and stays in
-  the file as it was.
+  the file as it was. So is one that read a patch twice on its way, as in A1 A2 A2 A3.
 
 ## What's proved, and what's tested
 These are proved for every input, of a run that doesn't crash. Each ends with where its proof stops.
@@ -58,12 +58,13 @@ These are proved for every input, of a run that doesn't crash. Each ends with wh
   matches no scale whole and its last pass repeats the others. *Only tested:* which lines are rows,
   reading their cells, numbers and labels, where a strip ends, reading the assignment's scales, and
   that a run of passes does get divided.
-- **Scale.** A strip is only matched to a scale with exactly one step for each patch. With a `SCALE`
-  label, it's matched to that scale whenever the counts agree. Without one, it's matched to the
-  nearest scale, in the direction that's chosen, exactly when that's within 20, except that it may
-  be called a miscount if it's 5 units more like a scale of another length. Perfect work is never
-  said to look like no scale. *Only tested:* the formulas for the color difference, its average over
-  a strip and "more like", and comparing names.
+- **Scale.** A strip is only matched to a scale with exactly one step for each patch, and never if
+  it was found to have read a patch twice. Any other strip with a `SCALE` label is matched to that
+  scale whenever the counts agree. Without one, it's matched to the nearest scale, in the direction
+  that's chosen, exactly when that's within 20, except that it may be called a miscount if it's 5
+  units more like a scale of another length. Perfect work is never said to look like no scale.
+  *Only tested:* finding a patch that was read twice, comparing names, and the formulas for the
+  color difference, its average over a strip and "more like".
 - **Direction.** A matched strip is reversed exactly when that's clearly better, by the rule above,
   than taking it as scanned for any scale that it could be matched to. This takes the same formulas
   as given.

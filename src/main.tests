@@ -136,6 +136,15 @@ test "a scan that read a patch twice isn't cut down to fit a shorter scale" with
   })
 }
 
+test "a scan that read a patch twice is told so, even if it's like no scale" with scenarios {
+  with_scans(measured("Ana 1 50 -60 60\nAna 2 60 -60 60\nAna 2 60 -60 60\nAna 3 70 -60 60"), () => {
+    expect run_command(command).stdout.lines()[1..3] == [
+      "  Unknown scale: the strip on lines 3-6",
+      "    Not graded: patch 2 was read more than once. Scan it again.",
+    ]
+  })
+}
+
 test "a strip whose direction is unclear is graded as scanned, with a warning" with scenarios {
   with_scans(measured("Ana 1 52 0 0\nAna 2 50 0 0\nAna 3 48 0 0"), () => {
     expect run_command(command).stdout.contains("Unknown scale")

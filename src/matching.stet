@@ -99,6 +99,12 @@ fn unlikeness(targets: [Lab], colors: [Lab]) -> Units {
   max(mean(from_patches), mean(from_targets))
 }
 
+// The scale that some colors are most like, whatever their order and number, if they're like any.
+pub fn likeliest_scale(scales: [List<Lab>], colors: [Lab]) -> Int? {
+  scale = try scales.find_min_by(targets => unlikeness(targets, colors))
+  if unlikeness(scales[scale], colors) <= match_limit { scale } else { none }
+}
+
 // A strip that lost a patch may happen to be as long as some other scale. This finds the scale of
 // another length that it's more like than `rival`, the best of its own length.
 fn miscounted_scale(scales: [List<Lab>], colors: [Lab], rival: Int?) -> Int? {
@@ -106,10 +112,9 @@ fn miscounted_scale(scales: [List<Lab>], colors: [Lab], rival: Int?) -> Int? {
     0 <= scale < scales.size and scales[scale].size != colors.size
   }
 
-  scale = try scales.find_min_by(targets => unlikeness(targets, colors))
+  scale = try likeliest_scale(scales, colors)
   if scales[scale].size == colors.size { return none }
   distance = unlikeness(scales[scale], colors)
-  if distance > match_limit { return none }
   if rival is some(other) and unlikeness(scales[other], colors) - distance < miscount_margin {
     return none
   }

@@ -1,22 +1,24 @@
 // Tells from the numbers of patches where one scan ends and the next begins.
 
-// How many of these numbers, from the first on, keep counting the same way, up or down.
+// How many of these numbers, from the first on, keep counting the same way, up or down. A number
+// that comes again at once is part of the run only if the count goes on after it.
 fn run_size(numbers: [Int]) -> Int {
   claim min(numbers.size, 1) <= result <= numbers.size
 
   [first, second, ..] = numbers else return numbers.size
-  for at in 1..numbers.size {
-    goes_on = if first < second {
-      numbers[at - 1] < numbers[at]
-    } else {
-      numbers[at - 1] > numbers[at]
-    }
-
-    if not goes_on { return at }
+  if first == second { return 1 }
+  var size = 2
+  for at in 2..numbers.size {
+    if numbers[at] == numbers[at - 1] { continue }
+    if (numbers[at - 1] < numbers[at]) != (first < second) { break }
+    size = at + 1
   }
 
-  numbers.size
+  size
 }
+
+// A run is more complete if it covers more patches, or as many in fewer readings.
+fn completeness(run: [Int]) -> (Int, Int) { (Set.of(run).size, -run.size) }
 
 fn begins_evenly(run: [Int]) -> Bool {
   run is [first, second, third, ..] and second - first == third - second
@@ -24,13 +26,27 @@ fn begins_evenly(run: [Int]) -> Bool {
 
 // How many of these patches, from the first on, are one scan. A number where the count turns round
 // could end this scan or begin the next, as the 1 in 3 1 2 3 4 could. It begins the next only if
-// that's then the longer, and counts evenly from it.
+// that's then the more complete, and counts evenly from it.
 pub fn first_scan_size(numbers: [Int]) -> Int {
   require numbers.size > 0
   claim 1 <= result <= numbers.size
 
   size = run_size(numbers)
+  if size == 1 { return 1 }
   rest = numbers[size - 1..]
   next = rest[..run_size(rest)]
-  if size > 1 and next.size > size and begins_evenly(next) { size - 1 } else { size }
+  if begins_evenly(next) and completeness(next) > completeness(numbers[..size]) {
+    run_size(numbers[..size - 1])
+  } else {
+    size
+  }
+}
+
+// The first of a scan's patches that it read more than once.
+pub fn doubled_patch(numbers: [Int]) -> Int? {
+  for at in 1..numbers.size {
+    if numbers[at] == numbers[at - 1] { return numbers[at] }
+  }
+
+  none
 }

@@ -106,17 +106,22 @@ fn direction_lines(fit: Fit, direction: Direction) -> List<Text> {
 
 fn patch_count(strip: Strip) -> Text { strip.patches.size.with_noun("patch", "patches") }
 
+fn read_again(number: Int) -> Text { "patch {number} was read more than once" }
+
 fn unrecognized_line(strip: Strip) -> Text {
-  if strip.labels.scale.is_empty() {
-    "Not graded: with {patch_count(strip)}, it looks like no scale. Give it a SCALE label."
-  } else {
+  if not strip.labels.scale.is_empty() {
     "Not graded: the assignment has no scale named {strip.labels.scale}."
+  } else if strip.doubled is some(number) {
+    "Not graded: {read_again(number)}. Scan it again."
+  } else {
+    "Not graded: with {patch_count(strip)}, it looks like no scale. Give it a SCALE label."
   }
 }
 
 fn miscounted_line(scale: Scale, strip: Strip, has_graded_scan: Bool) -> Text {
   steps = scale.steps.size.with_noun("step", "steps")
   advice = if has_graded_scan { "Another scan of this scale was graded." } else { "Scan it again." }
+  if strip.doubled is some(number) { return "Not graded: {read_again(number)}. {advice}" }
   "Not graded: it has {patch_count(strip)} for {steps}. {advice}"
 }
 

@@ -74,7 +74,9 @@ fn verdict_for(strip: Strip, scales: [Scale], targets: [List<Lab>]) -> Verdict {
   }
 
   spec colors = strip.patches.map(patch => patch.color)
-  claim if strip.labels.scale.is_empty() {
+  claim if strip.doubled is not none {
+    result is not :matched(_, _)
+  } else if strip.labels.scale.is_empty() {
     result == matching.recognize(targets, colors)
   } else if assignment.find_scale(scales, strip.labels.scale) is some(named) {
     result == matching.compare_with(targets, named, colors)
@@ -82,8 +84,15 @@ fn verdict_for(strip: Strip, scales: [Scale], targets: [List<Lab>]) -> Verdict {
     result == :unrecognized
   }
 
-  if strip.labels.scale.is_empty() { return matching.recognize(targets, strip.colors()) }
+  // A strip with a doubled patch is a miscount, even if that makes it as long as some scale.
+  if strip.labels.scale.is_empty() {
+    if strip.doubled is none { return matching.recognize(targets, strip.colors()) }
+    likely = matching.likeliest_scale(targets, strip.colors()) else return :unrecognized
+    return :miscounted(likely)
+  }
+
   scale = assignment.find_scale(scales, strip.labels.scale) else return :unrecognized
+  if strip.doubled is not none { return :miscounted(scale) }
   matching.compare_with(targets, scale, strip.colors())
 }
 
@@ -207,6 +216,13 @@ pub fn review(scales: [Scale], found: [Strip]) -> List<Scan> {
   // Each is judged by its own colors.
   claim every scan in result {
     is_judged(scan, scales, scales.map(scale => scale.targets()))
+  }
+
+  // One that read a patch twice on its way is never graded, reversed or left out.
+  claim every scan in result {
+    if scan.strip.doubled is not none {
+      scan.verdict is not :matched(_, _) and not scan.is_changed()
+    }
   }
 
   claim has_repeats_marked(result)

@@ -15,8 +15,9 @@ pub const note_prefix = "# swatch:"
 // Each is empty if the file doesn't give it.
 pub data Labels { student: Text, scale: Text, strip: Text }
 
-// `table_index` says which of the file's tables it's in.
-pub data Strip { table_index: Int, labels: Labels, patches: List<Patch> }
+// `table_index` says which of the file's tables it's in. `doubled` is the number of a patch that
+// the meter read again before it went on.
+pub data Strip { table_index: Int, labels: Labels, patches: List<Patch>, doubled: Int? }
 
 pub fn Strip.colors(self) -> List<Lab> {
   claim result.size == @patches.size
@@ -53,11 +54,12 @@ pub spec fn Strip.is_in_order(self) -> Bool {
 pub fn Strip.divided(self, size: Int) -> List<Strip> {
   require size > 0
   claim result.flat_map(part => part.labeled_patches()) == @labeled_patches()
+  claim every part in result { part.doubled == @doubled }
 
   var parts = List<Strip>(), start = 0
   while start < @patches.size {
     patches = @patches[start..].first_items(size)
-    parts.push(Strip { table_index: @table_index, labels: @labels, patches })
+    parts.push(Strip { table_index: @table_index, labels: @labels, patches, doubled: @doubled })
     start += patches.size
   }
 
@@ -162,12 +164,13 @@ fn strips_in(document: Document, table_index: Int) -> List<Strip> {
       section_end += section_size(document, source.rows[start..], labels[start..])
     }
 
-    end = match numbers {
-      some(known) => start + numbering.first_scan_size(known[start..section_end])
-      none => section_end
+    var end = section_end, doubled: Int? = none
+    if numbers is some(known) {
+      end = start + numbering.first_scan_size(known[start..section_end])
+      doubled = numbering.doubled_patch(known[start..end])
     }
 
-    found.push(Strip { table_index, labels: labels[start], patches: all[start..end] })
+    found.push(Strip { table_index, labels: labels[start], patches: all[start..end], doubled })
     start = end
   }
 

@@ -49,6 +49,7 @@ test "a stray patch doesn't take the first patch of the scan after it" {
   expect outline(labeled("SAMPLE_NAME", ["A3", "A1", "A2", "A3", "A4", "A5"])) == "/A/1 /A/5"
   expect outline(labeled("SAMPLE_NAME", ["A1", "A2", "A3", "A3", "A1", "A2", "A3"]))
     == "/A/3 /A/1 /A/3"
+  expect outline(labeled("SAMPLE_ID", ["1", "2", "3", "1", "3", "2", "1"])) == "//3 //1 //3"
 }
 
 test "a scan keeps its last patch, unless the next is longer and counts evenly from it" {
@@ -65,7 +66,11 @@ fn numbered(numbers: [Int]) -> List<Strip> {
 type Steps = Int where 3 <= it <= 9
 
 // What a student does with the meter, whose numbers may count either way.
-type Attempt = whole(is_down: Bool) | abandoned(is_down: Bool, u8) | one_patch(u8)
+type Attempt =
+  | whole(is_down: Bool)
+  | abandoned(is_down: Bool, u8)
+  | with_doubled_patch(is_down: Bool, u8)
+  | one_patch(u8)
 
 fn counted(steps: Steps, is_down: Bool) -> List<Int> {
   List.filled_by(steps, at => if is_down { steps - at } else { at + 1 })
@@ -75,6 +80,10 @@ fn Attempt.numbers(self, steps: Steps) -> List<Int> {
   match self {
     :whole(is_down) => counted(steps, is_down)
     :abandoned(is_down, drawn) => copy counted(steps, is_down)[..1 + drawn % (steps - 1)]
+    :with_doubled_patch(is_down, drawn) => {
+      all = counted(steps, is_down)
+      all[..=drawn % steps] + all[drawn % steps..]
+    }
     :one_patch(drawn) => [1 + drawn % steps]
   }
 }
