@@ -216,6 +216,16 @@ test "a Latin-1 file keeps its bytes, and a UTF-16 one is refused" with scenario
   })
 }
 
+test "students keep their names and scans when UTF-8 and Latin-1 files are joined" with scenarios {
+  strip = measured(`"" 1 20 0 0` + "\n" + `"" 2 50 0 0` + "\n" + `"" 3 80 0 0`)
+  utf8 = "\u{feff}STUDENT Zoë\n{strip}\u{feff}STUDENT Ana\n{strip}"
+  with_scans(concat(["STUDENT Jos", [0xe9], "\n", strip, utf8]), () => {
+    expect run_command(command).stdout.lines().filter(line => not line.starts_with(" "))
+      == ["José", "", "Zoë", "", "Ana"]
+    expect read_file("fixed") == "STUDENT José\n{strip}STUDENT Zoë\n{strip}STUDENT Ana\n{strip}"
+  })
+}
+
 test "an input is never overwritten" with scenarios {
   input = each("targets", "scans")
   with_scans(class, () => {
