@@ -48,7 +48,9 @@ The brief gives no sample file and no numbers, so these are decisions for the ow
 - The corrected file keeps every other line, and corrects NUMBER_OF_SETS, keeping its comment. It
   has one kind of line ending, and no byte order mark. Its `# swatch:` comments divide strips when
   it's read again.
-- Files are UTF-8, or else Latin-1. A number may have a decimal comma or an exponent, has to be from
-  -1000 to 1000, and is compared to six places.
+- Each line is UTF-8, or else Latin-1. The corrected file has the encoding that the measurements
+  had, or is UTF-8 if they had both.
+- A number may have a decimal comma or an exponent, has to be from -1000 to 1000, and is compared to
+  six places.
 - A file is refused whole if it's cut short, has no rows, or contradicts its own declared counts.
 - If the report can't be printed in full, as when a pipe closes early, no file is saved.

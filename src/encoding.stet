@@ -3,10 +3,23 @@
 
 pub type Encoding = utf8 | latin1
 
-// Returns none for what isn't such text, as a UTF-16 file or a picture isn't.
+// Returns none for what isn't such text, as a UTF-16 file or a picture isn't. Files that were
+// joined may differ, so each line is decoded by itself. If they do, only UTF-8 can hold them all.
 pub fn decode(bytes: [u8]) -> (Text, Encoding)? {
   if bytes.has(0) { return none }
-  if bytes.utf8() is some(text) { (text, :utf8) } else { (Text.from_latin1(bytes), :latin1) }
+  if bytes.utf8() is some(text) { return (text, :utf8) }
+
+  var text = "", encoding = Encoding.latin1
+  for piece in bytes.chunks_by(byte => byte is '\n' | '\r') {
+    if piece.utf8() is some(line) {
+      text.add(line)
+      if not line.is_ascii() { encoding = :utf8 }
+    } else {
+      text.add(Text.from_latin1(piece))
+    }
+  }
+
+  (text, encoding)
 }
 
 // Latin-1 text has to be what `decode` returned, with nothing but ASCII added.
@@ -14,12 +27,5 @@ pub fn encode(text: Str, encoding: Encoding) -> List<u8> {
   match encoding {
     :utf8 => copy text.bytes
     :latin1 => text.char_list().map(character => u8(Int(character)))
-  }
-}
-
-test "what's decoded is encoded to the same bytes" (bytes: List<u8>) {
-  match decode(bytes) {
-    some((text, encoding)) => { expect encode(text, encoding) == bytes }
-    none => { expect bytes.has(0) }
   }
 }

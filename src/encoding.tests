@@ -1,3 +1,20 @@
+fn mixes_encodings(bytes: [u8]) -> Bool {
+  lines = bytes.split_where(byte => byte is '\n' | '\r')
+  lines.any(line => line.utf8() is none)
+    and lines.any(line => line.utf8() is not none and not line.is_ascii())
+}
+
+test "what's decoded is encoded to the same bytes, unless it mixes encodings" (bytes: List<u8>) {
+  match decode(bytes) {
+    some((text, encoding)) => {
+      expect (encode(text, encoding) != bytes) == mixes_encodings(bytes)
+    }
+    none => { expect bytes.has(0) }
+  }
+}
+
+expect decode(concat(["é\n", [0xe9]])) == ("é\né", Encoding.utf8)
+
 table Word | written: Str | is_in_latin1: Bool {
   ascii    | "STUDENT "   | true
   accented | "Zoë"        | true
