@@ -42,6 +42,11 @@ test "each table of a joined file has its own keywords and columns" {
   expect tables[1].keyword("STUDENT") is none
 }
 
+test "a keyword may be given again, in any case" {
+  found = parse("STUDENT Zoë\nstudent ZOË\n{format}BEGIN_DATA\n1 2\nEND_DATA").tables[0]
+  expect found.keyword("STUDENT")?.value == "Zoë"
+}
+
 test "a file that was cut short is refused" {
   for size in 0..sample.size { expect parse(sample[..size]) fails Problem { .. } }
   expect problem_in("{sample}\nSTUDENT Ben") == "16: the file ends where BEGIN_DATA is expected"
