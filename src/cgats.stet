@@ -1,5 +1,6 @@
 // Reads the CGATS text that color meters write: keyword lines, a declared column list, and rows.
 // Every value stays as the text that it was written with.
+import unicode
 
 // What's wrong with a file, and on which line, counting from 1.
 pub data Problem { line: Int, message: Text }
@@ -74,7 +75,7 @@ pub fn Table.column(self, name: Str) -> Int? { @columns.find_where(column => col
 pub fn Table.keyword(self, name: Str) -> Keyword? {
   first = try @keywords.first_where(keyword => keyword.name == name)
   for other in @keywords {
-    if other.name == name and other.value != first.value {
+    if other.name == name and unicode.name_key(other.value) != unicode.name_key(first.value) {
       fail Problem { line: other.line, message: "{name} has another value on line {first.line}" }
     }
   }
