@@ -10,7 +10,19 @@ The brief gives no sample file and no numbers, so these are decisions for the ow
   which then has the wrong number of patches.
 - **Does a patch's number say which step it is?** It's taken not to, as in Munsell's N9, N5, N1.
   So if the meter lists a backward scan as A5 to A1, with each name on its true patch, the readings
-  are still reversed, and A5 gets step 1's. Nor is a gap in the numbers taken for a lost patch.
+  are still reversed, and A5 gets step 1's. A STEP column of 5 to 1 fares the same. If the numbers
+  do give the steps, whole rows should move instead.
+- **May an assignment have similar scales of different lengths?** Then rule 4 can fail, unless
+  strips have a SCALE label. With grays of 5 steps and of 4, a scan of the first that stops early,
+  or lacks A3, is graded as the second, with exit code 0. By its colors it could be a poor attempt
+  at that one. The tool could instead require the label, or take a gap in the numbers for a miscount.
+- **May several students' strips have no STUDENT label?** They all count as one student's. So if two
+  students paint a scale nearly alike, the first's scan is left out as a repeat, against rule 5,
+  even from another table or under another strip name. The tool could instead keep both, and miss
+  some real repeats.
+- **Does the meter add rows such as "Paper"?** If one name in a table's column is empty or isn't like
+  the others, none of that column's names divide strips, and strips that then run together are
+  reported as a miscount. Such a row could instead be set aside, but "Black" may be a real step.
 - **What if a scan's first or last patch number comes twice in a row?** It's taken to begin another
   scan. So A1 to A5 and then A5 again is a whole strip, which is graded, and a stray patch, which is
   reported. It could instead be one strip with a patch too many, as A1 A2 A2 A3 is.
@@ -31,7 +43,7 @@ The brief gives no sample file and no numbers, so these are decisions for the ow
 
 ## Other rules
 - Names of students, scales, strips, columns and keywords are compared without regard to case.
-- Strips with no STUDENT label all count as one student's. A keyword covers only its own table.
+- A keyword covers only its own table.
 - A strip's rows have to be together, in the order that they were scanned. Their numbers may count
   up or down, and don't reorder them.
 - Where the count turns round, as at the 1 in 3 1 2 3 4, that patch stays with the earlier scan,
@@ -40,6 +52,8 @@ The brief gives no sample file and no numbers, so these are decisions for the ow
   and every pass is a complete scan that the last one repeats.
 - A strip that's as long as one scale, but 5 units more like a scale of another length, is reported
   as a miscount of that one. A SCALE label overrides this, and the limit of 20.
+- Repeats are compared in the direction that each scan is graded in. So a strip that's scanned both
+  ways, and is too flat for either scan to be reversed, may be kept and graded twice.
 - A strip that fits more than 1 unit better backward, but not clearly better, is graded as scanned,
   with a warning.
 - A scale that a student has no strip for is reported, and doesn't change the exit code.

@@ -26,7 +26,8 @@ It's 2 for a wrong option, a malformed file, or output that couldn't be written.
 Both inputs are CGATS text, as in examples/: keyword lines, column names between
 `BEGIN_DATA_FORMAT` and `END_DATA_FORMAT`, and a row on each line between `BEGIN_DATA` and
 `END_DATA`. They need the columns `LAB_L`, `LAB_A` and `LAB_B`, in any order and among any others.
-A file may hold several tables, so a class's files can be joined with `cat`.
+A file may hold several tables, so a class's files can be joined with `cat`, if each ends with a
+line break. Label each student's work, since all strips without a `STUDENT` count as one student's.
 
 A label is a column, or a keyword line for a whole table, such as `STUDENT "Ana Ruiz"`.
 
@@ -49,6 +50,8 @@ Differences are CIE 1994 color differences, in which 1 is barely visible.
   and is within 3 at every patch. Strips that differ more are all kept and graded.
 - **Wrong count.** A strip with too few or too many patches is reported, isn't graded, and stays in
   the file as it was. So is one that read a patch twice on its way, as in A1 A2 A2 A3.
+  But without a `SCALE` label, a strip that comes out as long as another scale of similar colors may
+  be graded as that one.
 
 ## What's proved, and what's tested
 These are proved for every input, of a run that doesn't crash. Each ends with where its proof stops.
@@ -73,8 +76,8 @@ These are proved for every input, of a run that doesn't crash. Each ends with wh
 - **The corrected file.** A reversed row has the very text of its opposite's whole reading, all
   three values together, beside its own names and labels. A scan that's reversed or left out gets a
   comment that says so. Every other line is unchanged, including a miscounted strip's, but for
-  `NUMBER_OF_SETS` in a table that loses rows. *Only tested:* the new count, the choice of line
-  ending, the encoding, and that the file reads back.
+  `NUMBER_OF_SETS` in a table that loses rows. *Only tested:* splitting the meter's file into lines,
+  the new count, the choice of line ending, the encoding, and that the file reads back.
 - **Changes are reported.** Every row that changes is within lines that the report names, and
   then says were reversed or left out. The file is only saved once that report has been printed.
   *Only tested:* that this is under the right student's name, the rest of the wording, and the
