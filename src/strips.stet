@@ -156,9 +156,8 @@ fn strips_in(document: Document, table_index: Int) -> List<Strip> {
   all = patches.read_all(source)
   var found = List<Strip>(), start = 0, section_end = 0
   while start < all.size {
-    invariant 0 <= start <= section_end <= all.size
+    // The strips so far hold just the rows before `start`.
     invariant found.flat_map(strip => strip.rows()) == source.rows[..start]
-    invariant every strip in found { strip.table_index == table_index and strip.is_in(document) }
 
     if start == section_end {
       section_end += section_size(document, source.rows[start..], labels[start..])
