@@ -15,13 +15,14 @@ The brief gives no sample file and no numbers, so these are decisions for the ow
 - **May an assignment have similar scales of different lengths?** Then rule 4 can fail, unless
   strips have a SCALE label. With grays of 5 steps and of 4, a scan of the first that stops early,
   or lacks A3, is graded as the second, with exit code 0. By its colors it could be a poor attempt
-  at that one. The tool could instead require the label, or take a gap in the numbers for a miscount.
+  at that one. The tool could instead require the label, or take a gap in the numbers for a
+  miscount.
 - **May several students' strips have no STUDENT label?** They all count as one student's. So if two
   students paint a scale nearly alike, the first's scan is left out as a repeat, against rule 5,
   even from another table or under another strip name. The tool could instead keep both, and miss
   some real repeats.
-- **Does the meter add rows such as "Paper"?** If one name in a table's column is empty or isn't like
-  the others, none of that column's names divide strips, and strips that then run together are
+- **Does the meter add rows such as "Paper"?** If one name in a table's column is empty or isn't
+  like the others, none of that column's names divide strips, and strips that then run together are
   reported as a miscount. Such a row could instead be set aside, but "Black" may be a real step.
 - **What if a scan's first or last patch number comes twice in a row?** It's taken to begin another
   scan. So A1 to A5 and then A5 again is a whole strip, which is graded, and a stray patch, which is

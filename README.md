@@ -43,7 +43,8 @@ strip ends with its table, where a label changes, or where the patch numbers sta
 ## What it decides
 Differences are CIE 1994 color differences, in which 1 is barely visible.
 
-- **Scale.** A strip goes with the nearest scale that has as many steps, if it's within 20 on average.
+- **Scale.** A strip goes with the nearest scale that has as many steps, if it's within 20 on
+  average.
 - **Direction.** It's reversed only if the average difference is then at most two thirds of what it
   was, and at least 2 less. The report and a comment in the corrected file both say so.
 - **Repeats.** A scan is left out if the same student has a later one for that scale that's kept,
@@ -57,10 +58,10 @@ Differences are CIE 1994 color differences, in which 1 is barely visible.
 These are proved for every input, of a run that doesn't crash. Each ends with where its proof stops.
 
 - **Rows.** Every row that's read is in exactly one scan, in order, also where a run is divided into
-  passes. A scan is judged by the colors in its own rows' `LAB_` columns. A run is only divided if it
-  matches no scale whole and its last pass repeats the others. *Only tested:* which lines are rows,
-  reading their cells, numbers and labels, where a strip ends, reading the assignment's scales, and
-  that a run of passes does get divided.
+  passes. A scan is judged by the colors in its own rows' `LAB_` columns. A run is only divided if
+  it matches no scale whole and its last pass repeats the others. *Only tested:* which lines are
+  rows, reading their cells, numbers and labels, where a strip ends, reading the assignment's
+  scales, and that a run of passes does get divided.
 - **Scale.** A strip is only matched to a scale with exactly one step for each patch, and never if
   it was found to have read a patch twice. Any other strip with a `SCALE` label is matched to that
   scale whenever the counts agree. Without one, it's matched to the nearest scale, in the direction
