@@ -158,6 +158,86 @@ test "a strip whose direction is unclear is graded as scanned, with a warning" w
   })
 }
 
+// A table with the whole heading that a meter writes. Its first row is on line 7, or 8 if it names
+// a student.
+fn meter_table(columns: Str, rows: Str, student: Str = "") -> Text {
+  label = if student.is_empty() { "" } else { "STUDENT \"{student}\"\n" }
+  format = "BEGIN_DATA_FORMAT\n{columns} LAB_L LAB_A LAB_B\nEND_DATA_FORMAT"
+  "CGATS.17\n{label}{format}\nNUMBER_OF_SETS {rows.lines().size}\nBEGIN_DATA\n{rows}\nEND_DATA\n"
+}
+
+// Rows of grays, each given by its cells up to the lightness, as in "A1 20, A2 50".
+fn gray_rows(listed: Str) -> Text { listed.replace(", ", " 0 0\n") + " 0 0" }
+
+fn named_grays(listed: Str, student: Str = "") -> Text {
+  meter_table("SAMPLE_NAME", gray_rows(listed), student)
+}
+
+const five = "Five 20, Five 37.5, Five 55, Five 72.5, Five 90"
+
+fn with_grays(scales: [Str], contents: Str, scene: fn()) {
+  with_scans(contents, () => {
+    write_file("targets", meter_table("SCALE", gray_rows(scales.join(", "))))
+    scene()
+  })
+}
+
+test "unnamed students in different tables each keep their work" with scenarios {
+  scanned = named_grays("A1 20, A2 37.5, A3 58.5, A4 72.5, A5 90")
+    + named_grays("A1 21, A2 38.5, A3 56, A4 73.5, A5 91")
+  stdout = """
+    Unnamed student
+      Five: strip A on lines 7-11
+        One of 2 strips for this scale that may be different work, so each is kept.
+        Step 3 is too light: lightness 58.5, target 55.
+      Five: strip A on lines 19-23
+        One of 2 strips for this scale that may be different work, so each is kept.
+        No step is too light, too dark or too dull.
+
+    """
+  with_grays([five], scanned, () => {
+    expect run_command(command) == CommandResult { stdout }
+    expect read_file("fixed") == scanned
+  })
+}
+
+test "an unnamed scan is only repeated under its own strip name" with scenarios {
+  listed = [
+    "A1 20, A2 37.5, A3 55, A4 72.5, A5 90",
+    "A1 20.2, A2 37.4, A3 55.1, A4 72.6, A5 89.9",
+    "B1 21, B2 38.5, B3 56, B4 73.5, B5 91",
+  ]
+  stdout = """
+    Unnamed student
+      Five: strip A on lines 7-11
+        Left out, as it was repeated by strip A on lines 12-16.
+      Five: strip A on lines 12-16
+        One of 2 strips for this scale that may be different work, so each is kept.
+        No step is too light, too dark or too dull.
+      Five: strip B on lines 17-21
+        One of 2 strips for this scale that may be different work, so each is kept.
+        No step is too light, too dark or too dull.
+
+    """
+  with_grays([five], named_grays(listed.join(", ")), () => {
+    expect run_command(command) == CommandResult { stdout }
+  })
+}
+
+test "a named student's scan is repeated in any table, under any strip name" with scenarios {
+  scanned = named_grays("A1 20, A2 37.5, A3 55, A4 72.5, A5 90", "Ana")
+    + named_grays("B1 21, B2 38.5, B3 56, B4 73.5, B5 91", "Ana")
+  stdout = """
+    Ana
+      Five: strip A on lines 8-12
+        Left out, as it was repeated by strip B on lines 21-25.
+      Five: strip B on lines 21-25
+        No step is too light, too dark or too dull.
+
+    """
+  with_grays([five], scanned, () => { expect run_command(command) == CommandResult { stdout } })
+}
+
 test "a name can't send codes to the terminal" with scenarios {
   with_scans(measured("A\u{1b}[2J 1 20 0 0"), () => {
     expect run_command(command).stdout.starts_with("A\u{fffd}[2J\n")
