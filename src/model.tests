@@ -167,10 +167,17 @@ fn Sheet.head(self, row_count: Int) -> List<Text> {
   lines + ["BEGIN_DATA_FORMAT {@layout.columns().join(" ")} END_DATA_FORMAT", "BEGIN_DATA"]
 }
 
-fn is_repeated(passes: [Pass], at: Int) -> Bool {
-  pass = passes[at]
-  pass.is_whole()
-    and passes[at + 1..].any(later => Pass { ..later, is_backward: pass.is_backward } == pass)
+// Whether the pass at this place in the sheet is known to be scanned again. An unnamed one may be
+// anybody's, unless it's in the same table under the same name. A STRIP column names each anew.
+fn Sheet.is_repeated(self, at: Int, later_sheets: [Sheet]) -> Bool {
+  pass = @passes()[at]
+  if pass.student == :unnamed and @layout.marks == :strip_column { return false }
+  var others: List<Pass> = copy @passes()[at + 1..]
+  if pass.student != :unnamed {
+    others.append(later_sheets.flat_map(sheet => sheet.passes()))
+  }
+
+  pass.is_whole() and others.any(later => Pass { ..later, is_backward: pass.is_backward } == pass)
 }
 
 // How each line that's said about a pass begins.
@@ -194,14 +201,13 @@ data Class {
 }
 
 fn class_of(sheets: [Sheet]) -> Class {
-  passes = sheets.flat_map(sheet => sheet.passes())
   var class = Class {}, number = 0
-  for sheet in sheets {
+  for index, sheet in sheets {
     var scanned = List<Text>(), corrected = List<Text>()
-    for pass in sheet.passes() {
+    for at, pass in sheet.passes() {
       steps = pass.scanned_steps()
       rows = sheet.rows(pass, number, scanned.size, steps)
-      is_left_out = is_repeated(passes, number)
+      is_left_out = sheet.is_repeated(at, sheets[index + 1..])
       if is_left_out {
         corrected.push("# swatch: left out a scan of {rows.size} rows, which a later scan repeats")
       } else if pass.is_whole() and pass.is_backward {

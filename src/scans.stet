@@ -227,6 +227,15 @@ pub fn review(scales: [Scale], found: [Strip]) -> List<Scan> {
 
   claim has_repeats_marked(result)
 
+  // A scan with no STUDENT label never gives way to one that may be a classmate's.
+  claim every scan in result {
+    if scan.strip.labels.student.is_empty() and scan.replaced_by is some(later) {
+      result.get(later) is some(kept)
+        and kept.strip.table_index == scan.strip.table_index
+        and unicode.name_key(kept.strip.labels.strip) == unicode.name_key(scan.strip.labels.strip)
+    }
+  }
+
   targets = scales.map(scale => scale.targets())
   var all = List<Scan>()
   for strip in found { all.append(scans_of(strip, scales, targets)) }
