@@ -17,10 +17,6 @@ The brief gives no sample file and no numbers, so these are decisions for the ow
   or lacks A3, is graded as the second, with exit code 0. By its colors it could be a poor attempt
   at that one. The tool could instead require the label, or take a gap in the numbers for a
   miscount.
-- **May several students' strips have no STUDENT label?** They all count as one student's. So if two
-  students paint a scale nearly alike, the first's scan is left out as a repeat, against rule 5,
-  even from another table or under another strip name. The tool could instead keep both, and miss
-  some real repeats.
 - **Does the meter add rows such as "Paper"?** If one name in a table's column is empty or isn't
   like the others, none of that column's names divide strips, and strips that then run together are
   reported as a miscount. Such a row could instead be set aside, but "Black" may be a real step.
@@ -41,6 +37,8 @@ The brief gives no sample file and no numbers, so these are decisions for the ow
 5. A scan is left out only when a later scan of mine, with nearly the same readings, is kept.
 6. I'm told that a step is too light, too dark or too dull exactly when it is.
 7. The meter's file and the assignment are never overwritten.
+8. A scan with no STUDENT label is never left out for a scan in another table or under another strip
+   name.
 
 ## Other rules
 - Names of students, scales, strips, columns and keywords are compared without regard to case.
@@ -57,6 +55,8 @@ The brief gives no sample file and no numbers, so these are decisions for the ow
   ways, and is too flat for either scan to be reversed, may be kept and graded twice.
 - A strip that fits more than 1 unit better backward, but not clearly better, is graded as scanned,
   with a warning.
+- Where several strips are graded for one scale, the report says that a named student's "differ",
+  and that unnamed ones "may be different work".
 - A scale that a student has no strip for is reported, and doesn't change the exit code.
 - Reversing moves a row's whole reading, with its comment and any unknown columns. SAMPLE_ID,
   SAMPLE_NAME, SAMPLE_LOC, STUDENT, SCALE, STRIP, STEP, RGB_* and CMYK_* stay in place.

@@ -27,7 +27,7 @@ Both inputs are CGATS text, as in examples/: keyword lines, column names between
 `BEGIN_DATA_FORMAT` and `END_DATA_FORMAT`, and a row on each line between `BEGIN_DATA` and
 `END_DATA`. They need the columns `LAB_L`, `LAB_A` and `LAB_B`, in any order and among any others.
 A file may hold several tables, so a class's files can be joined with `cat`, if each ends with a
-line break. Label each student's work, since all strips without a `STUDENT` count as one student's.
+line break. Label each student's work, since strips without a `STUDENT` are all reported together.
 
 A label is a column, or a keyword line for a whole table, such as `STUDENT "Ana Ruiz"`.
 
@@ -48,7 +48,10 @@ Differences are CIE 1994 color differences, in which 1 is barely visible.
 - **Direction.** It's reversed only if the average difference is then at most two thirds of what it
   was, and at least 2 less. The report and a comment in the corrected file both say so.
 - **Repeats.** A scan is left out if the same student has a later one for that scale that's kept,
-  and is within 3 at every patch. Strips that differ more are all kept and graded.
+  and is within 3 at every patch. Strips that differ more are all kept and graded. With no `STUDENT`
+  label, the later scan also has to be in the same table, with the same strip name or none on
+  either. Unnamed students who share both table and strip name can't be told apart, so one's scan
+  may be left out as a repeat of another's.
 - **Wrong count.** A strip with too few or too many patches is reported, isn't graded, and stays in
   the file as it was. So is one that read a patch twice on its way, as in A1 A2 A2 A3.
   But without a `SCALE` label, a strip that comes out as long as another scale of similar colors may
@@ -73,7 +76,8 @@ These are proved for every input, of a run that doesn't crash. Each ends with wh
   than taking it as scanned for any scale that it could be matched to. This takes the same formulas
   as given.
 - **Repeats.** A scan is left out exactly when the rule above says so, given the color difference
-  and the comparing of names.
+  and the comparing of names. So one with no `STUDENT` label is never left out for a scan in another
+  table or under another strip name.
 - **The corrected file.** A reversed row has the very text of its opposite's whole reading, all
   three values together, beside its own names and labels. A scan that's reversed or left out gets a
   comment that says so. Every other line is unchanged, including a miscounted strip's, but for

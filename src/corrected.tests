@@ -39,10 +39,11 @@ test "all else is kept as it was, even a backward strip that's a patch short" {
 
 test "a repeated scan is left out, and its own table's row count follows" {
   first = table_text(columns, "A1 0 80 0 0 x\nA2 0 50 0 0 x\nA3 0 20 0 0 x\nB1 0 9 90 9 x")
-  second = "NUMBER_OF_SETS 3\n" + table_text(columns, "A1 0 21 0 0 y\nA2 0 51 0 0 y\nA3 0 81 0 0 y")
+  second = "STUDENT Ana\nNUMBER_OF_SETS 3\n"
+    + table_text(columns, "A1 0 21 0 0 y\nA2 0 51 0 0 y\nA3 0 81 0 0 y")
   rest = "# swatch: left out a scan of 3 rows, which a later scan repeats\nB1 0 9 90 9 x"
-  expect correct("NUMBER_OF_SETS 4\n{first}{second}")
-    == "NUMBER_OF_SETS 1\n{table_text(columns, rest)}{second}"
+  expect correct("STUDENT Ana\nNUMBER_OF_SETS 4\n{first}{second}")
+    == "STUDENT Ana\nNUMBER_OF_SETS 1\n{table_text(columns, rest)}{second}"
 }
 
 test "the strips on either side of one that was left out stay apart" {

@@ -2,7 +2,7 @@ import ./color { Coordinate }
 import ./samples { grays }
 
 fn scan(lightnesses: [Coordinate], student: Str = "ana", scale: Int = 0) -> Reading? {
-  Reading { student, scale, colors: grays(lightnesses) }
+  Reading { owner: :named(student), scale, colors: grays(lightnesses) }
 }
 
 test "the last of several scans replaces the others" {

@@ -158,7 +158,8 @@ fn detail_lines(
     :matched(fit, direction) => {
       var lines = direction_lines(fit, direction)
       if graded[fit.scale] > 1 {
-        lines.push("One of {graded[fit.scale]} strips for this scale that differ, so each is kept.")
+        why = if scan.is_unnamed() { "may be different work" } else { "differ" }
+        lines.push("One of {graded[fit.scale]} strips for this scale that {why}, so each is kept.")
       }
 
       lines + grade_lines(scales[fit.scale], scan, allowed)

@@ -6,13 +6,23 @@ import ./cgats { Document }
 import ./color { Lab }
 import ./matching { Verdict }
 import ./patches { Patch }
-import ./repeats { Reading }
+import ./repeats { Owner, Reading }
 import ./strips { Labels, Strip }
 
 // `replaced_by` is the position of the later scan of the same paint that counts in its place.
 pub data Scan { strip: Strip, verdict: Verdict, replaced_by: Int? = none }
 
 pub fn Scan.student_key(self) -> Text { unicode.name_key(@strip.labels.student) }
+
+pub fn Scan.is_unnamed(self) -> Bool { @student_key().is_empty() }
+
+fn Scan.owner(self) -> Owner {
+  if @is_unnamed() {
+    :unnamed(@strip.table_index, unicode.name_key(@strip.labels.strip))
+  } else {
+    :named(@student_key())
+  }
+}
 
 pub fn Scan.is_reversed(self) -> Bool { @verdict is :matched(_, :reversed(_)) }
 
@@ -42,13 +52,22 @@ pub spec fn Scan.painted(self) -> [Patch] {
   if @verdict is :matched(_, :reversed(_)) { @strip.patches.reversed() } else { @strip.patches }
 }
 
+// They have one student's name. Or neither has any, and they share their table and strip name.
+spec fn has_same_painter(first: Strip, second: Strip) -> Bool {
+  student = unicode.name_key(first.labels.student)
+  student == unicode.name_key(second.labels.student)
+    and if student.is_empty() {
+      first.table_index == second.table_index
+        and unicode.name_key(first.labels.strip) == unicode.name_key(second.labels.strip)
+    }
+}
+
 // They're one student's scans for one scale, and are within 3 units at every step.
 pub spec fn is_repeat(earlier: Scan, later: Scan) -> Bool {
   earlier.verdict is :matched(first, _)
     and later.verdict is :matched(second, _)
     and first.scale == second.scale
-    and unicode.name_key(earlier.strip.labels.student)
-      == unicode.name_key(later.strip.labels.student)
+    and has_same_painter(earlier.strip, later.strip)
     and earlier.painted().size == later.painted().size
     and every step, patch in later.painted() {
       color.distance(patch.color, earlier.painted()[step].color) <= 3
@@ -58,14 +77,14 @@ pub spec fn is_repeat(earlier: Scan, later: Scan) -> Bool {
 fn Scan.reading(self) -> Reading? {
   claim (result is not none) == (@verdict is :matched(_, _))
   claim if result is some(reading) and @verdict is :matched(fit, _) {
-    reading.student == unicode.name_key(@strip.labels.student)
+    reading.owner == @owner()
       and reading.scale == fit.scale
       and reading.colors == @painted().map(patch => patch.color)
   }
 
   :matched(fit, _) = @verdict else return none
   colors = List.filled_by(@strip.patches.size, step => @patch_for(step).color)
-  Reading { student: @student_key(), scale: fit.scale, colors }
+  Reading { owner: @owner(), scale: fit.scale, colors }
 }
 
 fn verdict_for(strip: Strip, scales: [Scale], targets: [List<Lab>]) -> Verdict {
