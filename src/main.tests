@@ -238,6 +238,50 @@ test "a named student's scan is repeated in any table, under any strip name" wit
   with_grays([five], scanned, () => { expect run_command(command) == CommandResult { stdout } })
 }
 
+const four = "Four 20, Four 43, Four 67, Four 90"
+
+test "a strip that skipped a patch isn't graded as a shorter scale" with scenarios {
+  scanned = named_grays("A1 20, A2 37.5, A4 72.5, A5 90", "Ana")
+  stdout = """
+    Ana
+      Five: strip A on lines 8-11
+        Not graded: it has 4 patches for 5 steps. Scan it again.
+      Four: no strip found
+
+    """
+  with_grays([five, four], scanned, () => {
+    expect run_command(command) == CommandResult { exit_code: 1, stdout }
+    expect read_file("fixed") == scanned
+  })
+}
+
+test "a gap is no miscount if it's even, under a SCALE label, or fits no scale" with scenarios {
+  nine = List.filled_by(9, step => "Nine {10 + 10 * step}").join(", ")
+  even = `"" N1 20, "" N3 37.5, "" N5 55, "" N7 72.5, "" N9 90`
+  labeled = `"Four" B1 20, "Four" B2 43, "Four" B4 67, "Four" B5 90`
+  over_six = `"" A1 20, "" A2 37.5, "" A4 55, "" A5 72.5, "" A6 90`
+  scanned = meter_table("SCALE SAMPLE_NAME", gray_rows("{even}, {labeled}"), "Ana")
+    + meter_table("SCALE SAMPLE_NAME", gray_rows(over_six), "Ben")
+  stdout = """
+    Ana
+      Five: strip N on lines 8-12
+        No step is too light, too dark or too dull.
+      Four: strip B on lines 13-16
+        No step is too light, too dark or too dull.
+      Nine: no strip found
+
+    Ben
+      Five: strip A on lines 25-29
+        No step is too light, too dark or too dull.
+      Four: no strip found
+      Nine: no strip found
+
+    """
+  with_grays([five, four, nine], scanned, () => {
+    expect run_command(command) == CommandResult { stdout }
+  })
+}
+
 test "a name can't send codes to the terminal" with scenarios {
   with_scans(measured("A\u{1b}[2J 1 20 0 0"), () => {
     expect run_command(command).stdout.starts_with("A\u{fffd}[2J\n")
