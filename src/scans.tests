@@ -32,7 +32,7 @@ fn scales_of_every_length() -> List<Scale> {
 
 type Steps = Int where 3 <= it <= 9
 
-// Each of these picks a patch between the first and the last to be read once more.
+// Each of these picks a patch between the first and the last, to be read once more or skipped.
 type Slips = List<u8> where 1 <= it.size <= 3
 
 test "a scan that read patches again on its way stays whole, and is matched to no scale" (
@@ -55,4 +55,36 @@ test "a scan that read patches again on its way stays whole, and is matched to n
   reviewed = review(scales_of_every_length(), strips.read_strips(document))
   expect reviewed.all(scan => scan.verdict is not :matched(_, _))
   expect reviewed.map(scan => scan.strip.patches.size) == [rows.size]
+}
+
+// The verdicts on a file, among scales of every length. The one with n steps is at n - 2.
+fn verdicts(text: Str) -> List<Verdict> {
+  review(scales_of_every_length(), strips.read_strips(cgats.parse(text))).map(scan => scan.verdict)
+}
+
+test "a scan that skipped patches on its way is a miscount of its own scale" (
+  steps: Steps,
+  slips: Slips,
+  first_number: u8,
+  counts_down: Bool,
+  is_backward: Bool,
+  has_paper_row: Bool,
+) {
+  visited =
+    List.filled_by(steps, at => at).filter(at => slips.all(slip => at != 1 + slip % (steps - 2)))
+  rows = visited.map(at => {
+    number = first_number + if counts_down { steps - 1 - at } else { at }
+    step = if is_backward { steps - 1 - at } else { at }
+    "Ana A{number} {40 + 3 * step} 0 0"
+  })
+
+  paper = if has_paper_row { "\nStudio Paper 95 0 0" } else { "" }
+  found = verdicts(table_text("STUDENT SAMPLE_NAME LAB_L LAB_A LAB_B", rows.join("\n") + paper))
+
+  // If what's left counts evenly, as A1 A3 A5 does, nothing shows that a patch is missing.
+  if List.filled_by(visited.size, at => at * visited[1]) == visited {
+    expect found[0] is :matched(_, _)
+  } else {
+    expect found[0] == :miscounted(steps - 2)
+  }
 }
