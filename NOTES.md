@@ -12,11 +12,6 @@ The brief gives no sample file and no numbers, so these are decisions for the ow
   So if the meter lists a backward scan as A5 to A1, with each name on its true patch, the readings
   are still reversed, and A5 gets step 1's. A STEP column of 5 to 1 fares the same. If the numbers
   do give the steps, whole rows should move instead.
-- **May an assignment have similar scales of different lengths?** Then rule 4 can fail, unless
-  strips have a SCALE label. With grays of 5 steps and of 4, a scan of the first that stops early,
-  or lacks A3, is graded as the second, with exit code 0. By its colors it could be a poor attempt
-  at that one. The tool could instead require the label, or take a gap in the numbers for a
-  miscount.
 - **Does the meter add rows such as "Paper"?** If one name in a table's column is empty or isn't
   like the others, none of that column's names divide strips, and strips that then run together are
   reported as a miscount. Such a row could instead be set aside, but "Black" may be a real step.
@@ -48,7 +43,9 @@ The brief gives no sample file and no numbers, so these are decisions for the ow
 - Where the count turns round, as at the 1 in 3 1 2 3 4, that patch stays with the earlier scan,
   unless the later one would be more complete and counts evenly from it.
 - A run of rows is divided into passes, with nothing to mark them, only if it matches no scale whole
-  and every pass is a complete scan that the last one repeats.
+  and every pass is a complete scan that the last one repeats. It isn't divided if the whole run, or
+  any pass, is a miscount for skipped patches.
+- Only patch numbers show skipped patches. A STEP column doesn't.
 - A strip that's as long as one scale, but 5 units more like a scale of another length, is reported
   as a miscount of that one. A SCALE label overrides this, and the limit of 20.
 - Repeats are compared in the direction that each scan is graded in. So a strip that's scanned both

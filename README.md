@@ -54,8 +54,12 @@ Differences are CIE 1994 color differences, in which 1 is barely visible.
   may be left out as a repeat of another's.
 - **Wrong count.** A strip with too few or too many patches is reported, isn't graded, and stays in
   the file as it was. So is one that read a patch twice on its way, as in A1 A2 A2 A3.
-  But without a `SCALE` label, a strip that comes out as long as another scale of similar colors may
-  be graded as that one.
+- **Skipped patches.** A strip with no `SCALE` label whose patch numbers go up or down by unequal
+  amounts, as in A1 A2 A4 A5, is counted from its lowest number to its highest. If a scale has that
+  many steps and is like the strip (within 20), the strip is a miscount of it. Of several, that's
+  the most like, and the first on a tie. But a scan that lacks only its first or last patches, counts
+  evenly, as A1 A3 A5 does, or has no patch numbers shows no gap. Without a `SCALE` label, it may be
+  graded as a shorter scale of similar colors.
 
 ## What's proved, and what's tested
 These are proved for every input, of a run that doesn't crash. Each ends with where its proof stops.
@@ -66,12 +70,14 @@ These are proved for every input, of a run that doesn't crash. Each ends with wh
   rows, reading their cells, numbers and labels, where a strip ends, reading the assignment's
   scales, and that a run of passes does get divided.
 - **Scale.** A strip is only matched to a scale with exactly one step for each patch, and never if
-  it was found to have read a patch twice. Any other strip with a `SCALE` label is matched to that
-  scale whenever the counts agree. Without one, it's matched to the nearest scale, in the direction
-  that's chosen, exactly when that's within 20, except that it may be called a miscount if it's 5
-  units more like a scale of another length. Perfect work is never said to look like no scale.
-  *Only tested:* finding a patch that was read twice, comparing names, and the formulas for the
-  color difference, its average over a strip and "more like".
+  it was found to have read a patch twice. One that was found to have skipped patches stays whole,
+  and is a miscount of the scale that the rule above names. Any other strip with a `SCALE` label is
+  matched to that scale whenever the counts agree. Without one, it's matched to the nearest scale,
+  in the direction that's chosen, exactly when that's within 20, except that it may be called a
+  miscount if it's 5 units more like a scale of another length. Perfect work is never said to look
+  like no scale. *Only tested:* finding a patch that was read twice, finding that patches were
+  skipped and how many, comparing names, and the formulas for the color difference, its average
+  over a strip and "more like".
 - **Direction.** A matched strip is reversed exactly when that's clearly better, by the rule above,
   than taking it as scanned for any scale that it could be matched to. This takes the same formulas
   as given.

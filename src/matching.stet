@@ -105,6 +105,46 @@ pub fn likeliest_scale(scales: [List<Lab>], colors: [Lab]) -> Int? {
   if unlikeness(scales[scale], colors) <= match_limit { scale } else { none }
 }
 
+// The same, among only the scales with this many steps.
+pub fn likeliest_with_steps(scales: [List<Lab>], colors: [Lab], steps: Int) -> Int? {
+  claim (result is none)
+    == every targets in scales { targets.size != steps or unlikeness(targets, colors) > 20 }
+
+  // No other is more like them, and no earlier one is as like.
+  claim if result is some(scale) {
+    0 <= scale < scales.size and scales[scale].size == steps and every other, targets in scales {
+      if targets.size == steps {
+        unlikeness(scales[scale], colors) <= unlikeness(targets, colors)
+          and (other >= scale or unlikeness(scales[scale], colors) < unlikeness(targets, colors))
+      }
+    }
+  }
+
+  var best: (Int, Units)? = none
+  for scale, targets in scales {
+    invariant if best is some((chosen, least)) {
+      0 <= chosen < scale and least == unlikeness(scales[chosen], colors) and least <= match_limit
+    }
+
+    invariant every other in 0..scale {
+      if scales[other].size == steps {
+        match best {
+          none => unlikeness(scales[other], colors) > match_limit
+          some((chosen, least)) => least <= unlikeness(scales[other], colors)
+            and (other >= chosen or least < unlikeness(scales[other], colors))
+        }
+      }
+    }
+
+    if targets.size != steps { continue }
+    distance = unlikeness(targets, colors)
+    if distance > match_limit or (best is some((_, least)) and least <= distance) { continue }
+    best = (scale, distance)
+  }
+
+  best.map(((scale, _)) => scale)
+}
+
 // A strip that lost a patch may happen to be as long as some other scale. This finds the scale of
 // another length that it's more like than `rival`, the best of its own length.
 fn miscounted_scale(scales: [List<Lab>], colors: [Lab], rival: Int?) -> Int? {

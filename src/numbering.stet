@@ -1,4 +1,4 @@
-// Tells from the numbers of patches where one scan ends and the next begins.
+// Tells from the numbers of patches where each scan ends, and whether it doubled or skipped any.
 
 // How many of these numbers, from the first on, keep counting the same way, up or down. A number
 // that comes again at once is part of the run only if the count goes on after it.
@@ -49,4 +49,14 @@ pub fn doubled_patch(numbers: [Int]) -> Int? {
   }
 
   none
+}
+
+// How many patches there are from a scan's lowest number to its highest, if its numbers go up or
+// down by unequal amounts, as in 1 2 4 5.
+pub fn uneven_span(numbers: [Int]) -> Int? {
+  if numbers.size < 3 { return none }
+  gaps = List.filled_by(numbers.size - 1, at => numbers[at + 1] - numbers[at])
+  goes_one_way = gaps.all(gap => gap > 0) or gaps.all(gap => gap < 0)
+  if not goes_one_way or gaps.all(gap => gap == gaps[0]) { return none }
+  (numbers[numbers.size - 1] - numbers[0]).abs().checked_add(1)
 }

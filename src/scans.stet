@@ -5,6 +5,7 @@ import ./assignment { Scale }
 import ./cgats { Document }
 import ./color { Lab }
 import ./matching { Verdict }
+import ./numbering
 import ./patches { Patch }
 import ./repeats { Owner, Reading }
 import ./strips { Labels, Strip }
@@ -87,6 +88,13 @@ fn Scan.reading(self) -> Reading? {
   Reading { owner: @owner(), scale: fit.scale, colors }
 }
 
+// The scale that a strip's numbers show it to have skipped patches of.
+fn skipped_scale(strip: Strip, targets: [List<Lab>]) -> Int? {
+  if not strip.labels.scale.is_empty() or strip.doubled is not none { return none }
+  steps = try numbering.uneven_span(try strip.numbers)
+  matching.likeliest_with_steps(targets, strip.colors(), steps)
+}
+
 fn verdict_for(strip: Strip, scales: [Scale], targets: [List<Lab>]) -> Verdict {
   claim if result is :matched(fit, _) {
     0 <= fit.scale < targets.size and targets[fit.scale].size == strip.patches.size
@@ -95,6 +103,8 @@ fn verdict_for(strip: Strip, scales: [Scale], targets: [List<Lab>]) -> Verdict {
   spec colors = strip.patches.map(patch => patch.color)
   claim if strip.doubled is not none {
     result is not :matched(_, _)
+  } else if skipped_scale(strip, targets) is some(skipped) {
+    result == :miscounted(skipped)
   } else if strip.labels.scale.is_empty() {
     result == matching.recognize(targets, colors)
   } else if assignment.find_scale(scales, strip.labels.scale) is some(named) {
@@ -102,6 +112,8 @@ fn verdict_for(strip: Strip, scales: [Scale], targets: [List<Lab>]) -> Verdict {
   } else {
     result == :unrecognized
   }
+
+  if skipped_scale(strip, targets) is some(scale) { return :miscounted(scale) }
 
   // A strip with a doubled patch is a miscount, even if that makes it as long as some scale.
   if strip.labels.scale.is_empty() {
@@ -163,8 +175,11 @@ fn scans_of(strip: Strip, scales: [Scale], targets: [List<Lab>]) -> List<Scan> {
     or (verdict_for(strip, scales, targets) is not :matched(_, _)
       and every pass in result { is_repeat(pass, result[result.size - 1]) })
 
+  // One that skipped patches always does.
+  claim if skipped_scale(strip, targets) is not none { result is [only] and only.strip == strip }
+
   verdict = verdict_for(strip, scales, targets)
-  if verdict is not :matched(_, _) {
+  if verdict is not :matched(_, _) and skipped_scale(strip, targets) is none {
     for steps in targets {
       if repeated_passes(strip, steps.size, scales, targets) is some(passes) { return passes }
     }
@@ -241,6 +256,13 @@ pub fn review(scales: [Scale], found: [Strip]) -> List<Scan> {
   claim every scan in result {
     if scan.strip.doubled is not none {
       scan.verdict is not :matched(_, _) and not scan.is_changed()
+    }
+  }
+
+  // Nor is one that skipped patches, which is a miscount of the scale that it skipped them in.
+  claim every scan in result {
+    if skipped_scale(scan.strip, scales.map(scale => scale.targets())) is some(skipped) {
+      scan.verdict == :miscounted(skipped) and not scan.is_changed()
     }
   }
 

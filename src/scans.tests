@@ -57,9 +57,8 @@ test "a scan that read patches again on its way stays whole, and is matched to n
   expect reviewed.map(scan => scan.strip.patches.size) == [rows.size]
 }
 
-// The verdicts on a file, among scales of every length. The one with n steps is at n - 2.
-fn verdicts(text: Str) -> List<Verdict> {
-  review(scales_of_every_length(), strips.read_strips(cgats.parse(text))).map(scan => scan.verdict)
+fn verdicts(scales: [Scale], text: Str) -> List<Verdict> {
+  review(scales, strips.read_strips(cgats.parse(text))).map(scan => scan.verdict)
 }
 
 test "a scan that skipped patches on its way is a miscount of its own scale" (
@@ -79,7 +78,8 @@ test "a scan that skipped patches on its way is a miscount of its own scale" (
   })
 
   paper = if has_paper_row { "\nStudio Paper 95 0 0" } else { "" }
-  found = verdicts(table_text("STUDENT SAMPLE_NAME LAB_L LAB_A LAB_B", rows.join("\n") + paper))
+  text = table_text("STUDENT SAMPLE_NAME LAB_L LAB_A LAB_B", rows.join("\n") + paper)
+  found = verdicts(scales_of_every_length(), text)
 
   // If what's left counts evenly, as A1 A3 A5 does, nothing shows that a patch is missing.
   if List.filled_by(visited.size, at => at * visited[1]) == visited {
@@ -87,4 +87,25 @@ test "a scan that skipped patches on its way is a miscount of its own scale" (
   } else {
     expect found[0] == :miscounted(steps - 2)
   }
+}
+
+// The verdicts on grays of these numbers and lightnesses, as in "1 40, 2 43", among scales of 3, 4
+// and 7 steps.
+fn numbered_verdicts(listed: Str) -> List<Verdict> {
+  scales = scales_of_every_length().filter(scale => scale.steps.size is 3 | 4 | 7)
+  rows = listed.replace(", ", " 0 0\n") + " 0 0"
+  verdicts(scales, table_text("SAMPLE_ID LAB_L LAB_A LAB_B", rows))
+}
+
+test "a strip that skipped a patch isn't cut into passes, and no pass may skip one" {
+  expect numbered_verdicts("1 40, 2 43, 3 46, 5 40, 6 43, 7 46") == [:miscounted(2)]
+  expect numbered_verdicts("1 40, 2 43, 4 49, 21 40, 22 43, 24 49") is [:miscounted(_)]
+
+  // This gap is between the passes, and spans no scale.
+  expect numbered_verdicts("1 40, 2 43, 3 46, 21 40, 22 43, 23 46")
+    is [:matched(_, _), :matched(_, _)]
+}
+
+test "the widest gap that numbers can have spans no scale" {
+  expect numbered_verdicts("0 40, 1 43, {Int.max_value()} 46") is [:matched(_, _)]
 }

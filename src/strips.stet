@@ -15,9 +15,13 @@ pub const note_prefix = "# swatch:"
 // Each is empty if the file doesn't give it.
 pub data Labels { student: Text, scale: Text, strip: Text }
 
-// `table_index` says which of the file's tables it's in. `doubled` is the number of a patch that
-// the meter read again before it went on.
-pub data Strip { table_index: Int, labels: Labels, patches: List<Patch>, doubled: Int? }
+pub data Strip {
+  table_index: Int,  // Which of the file's tables it's in.
+  labels: Labels,
+  patches: List<Patch>,
+  numbers: List<Int>?,  // Each patch's number, if they all have one.
+  doubled: Int?,        // The number of a patch that the meter read again before it went on.
+}
 
 pub fn Strip.colors(self) -> List<Lab> {
   claim result.size == @patches.size
@@ -59,7 +63,14 @@ pub fn Strip.divided(self, size: Int) -> List<Strip> {
   var parts = List<Strip>(), start = 0
   while start < @patches.size {
     patches = @patches[start..].first_items(size)
-    parts.push(Strip { table_index: @table_index, labels: @labels, patches, doubled: @doubled })
+    parts.push(Strip {
+      table_index: @table_index,
+      labels: @labels,
+      patches,
+      numbers: @numbers.map(known => copy known[start..start + patches.size]),
+      doubled: @doubled,
+    })
+
     start += patches.size
   }
 
@@ -88,14 +99,14 @@ fn parse_position(text: Str) -> Position? {
   Position { strip: text[..digits_start].trim_chars(ascii_set(" -_:")), number }
 }
 
-// Returns a position for each row, or none if no column gives them all one. A column that names
-// strips is preferred to one that only counts.
-fn read_positions(source: Table) -> List<Position>? {
+// Returns a position for each of these rows, or none if no column gives them all one. A column that
+// names strips is preferred to one that only counts.
+fn read_positions(source: Table, rows: [Row]) -> List<Position>? {
   var counted: List<Position>? = none
   for name in position_columns {
     column = source.column(name) else continue
-    positions = source.rows.filter_map(row => parse_position(cgats.unquoted(row.cells[column])))
-    if positions.size < source.rows.size { continue }
+    positions = rows.filter_map(row => parse_position(cgats.unquoted(row.cells[column])))
+    if positions.size < rows.size { continue }
     if positions.all(position => not position.strip.is_empty()) { return positions }
     if counted is none and positions.all(position => position.strip.is_empty()) {
       counted = positions
@@ -150,7 +161,7 @@ fn strips_in(document: Document, table_index: Int) -> List<Strip> {
   }
 
   source = document.tables[table_index]
-  positions = read_positions(source)
+  positions = read_positions(source, source.rows)
   numbers = positions.map(known => known.map(position => position.number))
   labels = read_labels(source, positions)
   all = patches.read_all(source)
@@ -169,7 +180,16 @@ fn strips_in(document: Document, table_index: Int) -> List<Strip> {
       doubled = numbering.doubled_patch(known[start..end])
     }
 
-    found.push(Strip { table_index, labels: labels[start], patches: all[start..end], doubled })
+    // A row such as "Paper" elsewhere in the table doesn't hide the strip's own numbers.
+    own = read_positions(source, source.rows[start..end])
+    found.push(Strip {
+      table_index,
+      labels: labels[start],
+      patches: all[start..end],
+      numbers: own.map(known => known.map(position => position.number)),
+      doubled,
+    })
+
     start = end
   }
 
