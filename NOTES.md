@@ -59,7 +59,7 @@ The brief gives no sample file and no numbers, so these are decisions for the ow
   SAMPLE_NAME, SAMPLE_LOC, STUDENT, SCALE, STRIP, STEP, RGB_* and CMYK_* stay in place.
 - The corrected file keeps every other line, and corrects NUMBER_OF_SETS, keeping its comment. It
   has one kind of line ending, and no byte order mark. Its `# swatch:` comments divide strips when
-  it's read again.
+  it's read again, and a reversed strip's numbers don't run on past the rows that its comment counts.
 - Each line is UTF-8, or else Latin-1. The corrected file has the encoding that the measurements
   had, or is UTF-8 if they had both.
 - A number may have a decimal comma or an exponent, has to be from -1000 to 1000, and is compared to

@@ -125,9 +125,7 @@ fn changed_rows(document: Document, scan: Scan) -> List<List<Text>> {
   }
 
   var rows: List<List<Text>> = reversed_lines(document, scan.strip).map(line => [line])
-  note =
-    "{strips.note_prefix} scanned backward, so the readings of the next {count} rows were reversed"
-  rows[0].insert(0, note)
+  rows[0].insert(0, "{strips.reversed_note_start}{count}{strips.reversed_note_end}")
   rows
 }
 

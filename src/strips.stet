@@ -12,6 +12,10 @@ pub const position_columns: List<Text> = ["SAMPLE_LOC", "SAMPLE_NAME", "SAMPLE_I
 // the two on either side of a scan that was left out could be read back as one.
 pub const note_prefix = "# swatch:"
 
+// The comment above a reversed strip has its number of rows between these.
+pub const reversed_note_start = "{note_prefix} scanned backward, so the readings of the next "
+pub const reversed_note_end = " rows were reversed"
+
 // Each is empty if the file doesn't give it.
 pub data Labels { student: Text, scale: Text, strip: Text }
 
@@ -120,6 +124,13 @@ fn has_note_between(document: Document, above: Row, below: Row) -> Bool {
   document.lines[above.line..below.line - 1].any(line => line.starts_with(note_prefix))
 }
 
+// How many rows, from this one on, the comment just above it says were reversed.
+fn reversed_count(document: Document, row: Row) -> Int? {
+  above = try document.lines.get(row.line - 2)
+  count = try above.strip_prefix(reversed_note_start)?.strip_suffix(reversed_note_end)?.to_int()
+  if count > 0 { count } else { none }
+}
+
 // Returns each row's labels. A patch's name gives its strip one, if it has no other.
 fn read_labels(source: Table, positions: List<Position>?) -> List<Labels> {
   students = patches.labels(source, "STUDENT")
@@ -176,7 +187,10 @@ fn strips_in(document: Document, table_index: Int) -> List<Strip> {
 
     var end = section_end, doubled: Int? = none
     if numbers is some(known) {
-      end = start + numbering.first_scan_size(known[start..section_end])
+      // A strip that was reversed ends where its note says, though the next may count on from it.
+      rest = known[start..section_end]
+      limit = reversed_count(document, source.rows[start]) else rest.size
+      end = start + numbering.first_scan_size(rest.first_items(limit))
       doubled = numbering.doubled_patch(known[start..end])
     }
 

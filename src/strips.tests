@@ -57,6 +57,15 @@ test "a scan keeps its last patch, unless the next is longer and counts evenly f
   expect outline(labeled("SAMPLE_NAME", ["N9", "N5", "N1", "N2", "N4", "N6", "N8"])) == "/N/3 /N/4"
 }
 
+test "a strip that was reversed has no more rows than its note says" {
+  text = labeled("SAMPLE_NAME", ["A1", "A2", "A3", "A4", "A3", "A2", "A1"])
+  expect outline(text) == "/A/4 /A/3"
+  for (count, expected) in [(3, "/A/3 /A/4"), (5, "/A/4 /A/3"), (0, "/A/4 /A/3")] {
+    note = "# swatch: scanned backward, so the readings of the next {count} rows were reversed"
+    expect outline(text.replace("BEGIN_DATA\n", "BEGIN_DATA\n{note}\n")) == expected
+  }
+}
+
 // The strips of a file whose patches have these numbers. The first is on line 3.
 fn numbered(numbers: [Int]) -> List<Strip> {
   rows = numbers.map(number => "A{number} 50 0 0").join("\n")
