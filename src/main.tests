@@ -282,6 +282,42 @@ test "a gap is no miscount if it's even, under a SCALE label, or fits no scale" 
   })
 }
 
+// The corrected file for one table of five rows, which were reversed into these.
+fn reversed_into(columns: Str, listed: Str) -> Text {
+  note = "# swatch: scanned backward, so the readings of the next 5 rows were reversed"
+  meter_table(columns, gray_rows(listed), "Ana").replace("BEGIN_DATA\n", "BEGIN_DATA\n{note}\n")
+}
+
+test "names that count down to 1 keep their readings" with scenarios {
+  stdout = """
+    Ana
+      Five: strip A on lines 8-12
+        Reversed, as it was scanned backward (average difference 1.00, not 43.00).
+        Step 3 is too light: lightness 60, target 55.
+
+    """
+  with_grays([five], named_grays("A5 90.0, A4 72.50, A3 60, A2 37.5, A1 20", "Ana"), () => {
+    expect run_command(command) == CommandResult { stdout }
+    expect read_file("fixed")
+      == reversed_into("SAMPLE_NAME", "A1 20, A2 37.5, A3 60, A4 72.50, A5 90.0")
+  })
+}
+
+test "steps that count down to 1 keep their readings" with scenarios {
+  scanned = meter_table("STEP", gray_rows("5 90, 4 72.5, 3 55, 2 37.5, 1 20"), "Ana")
+  stdout = """
+    Ana
+      Five: the strip on lines 8-12
+        Reversed, as it was scanned backward (average difference 0.00, not 42.00).
+        No step is too light, too dark or too dull.
+
+    """
+  with_grays([five], scanned, () => {
+    expect run_command(command) == CommandResult { stdout }
+    expect read_file("fixed") == reversed_into("STEP", "1 20, 2 37.5, 3 55, 4 72.5, 5 90")
+  })
+}
+
 test "a name can't send codes to the terminal" with scenarios {
   with_scans(measured("A\u{1b}[2J 1 20 0 0"), () => {
     expect run_command(command).stdout.starts_with("A\u{fffd}[2J\n")
