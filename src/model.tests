@@ -52,6 +52,7 @@ data Layout {
   column_order: u8? = none,  // The seed that shuffles them.
   has_scale_column: Bool = false,
   has_other_columns: Bool = false,
+  has_steps_down: Bool = false,  // In STEP, which is one of the other columns.
   has_row_count: Bool = true,
   has_comments: Bool = false,
   has_tabs: Bool = false,
@@ -123,10 +124,15 @@ fn Sheet.place(self, pass: Pass, rows_above: Int, at: Int) -> List<Cell> {
     ("STUDENT", @layout.quoted(if is_in_keyword { "" } else { pass.student.label })),
     ("SCALE", @layout.quoted(pass.hue.name)),
     ("STRIP", "s{rows_above}"),
-    ("STEP", "{at + 1}"),
+    ("STEP", "{if @layout.has_steps_down { pass.scanned_steps().size - at } else { at + 1 }}"),
     ("RGB_R", "{at * 40}"),
     ("CMYK_K", "{at * 10}"),
   ]
+}
+
+// Whether a backward scan's rows say truly which steps they are.
+fn Layout.numbers_backward_steps(self) -> Bool {
+  if @has_other_columns { @has_steps_down } else { @marks == :names_down }
 }
 
 fn Layout.columns(self) -> List<Text> {
@@ -214,7 +220,11 @@ fn class_of(sheets: [Sheet]) -> Class {
         corrected.push(
           "# swatch: scanned backward, so the readings of the next {rows.size} rows were reversed"
         )
-        corrected.append(sheet.rows(pass, number, scanned.size, steps.sorted()))
+        if sheet.layout.numbers_backward_steps() {
+          corrected.append(rows.reversed())
+        } else {
+          corrected.append(sheet.rows(pass, number, scanned.size, steps.sorted()))
+        }
       } else {
         corrected.extend(rows)
       }
