@@ -8,10 +8,6 @@ The brief gives no sample file and no numbers, so these are decisions for the ow
 - **How does it mark strips and students?** By columns, keywords or patch names such as A1, as
   README.md lists. Different strips with no such marks between them are taken for one,
   which then has the wrong number of patches.
-- **Does a patch's number say which step it is?** It's taken not to, as in Munsell's N9, N5, N1.
-  So if the meter lists a backward scan as A5 to A1, with each name on its true patch, the readings
-  are still reversed, and A5 gets step 1's. A STEP column of 5 to 1 fares the same. If the numbers
-  do give the steps, whole rows should move instead.
 - **Does the meter add rows such as "Paper"?** If one name in a table's column is empty or isn't
   like the others, none of that column's names divide strips, and strips that then run together are
   reported as a miscount. Such a row could instead be set aside, but "Black" may be a real step.
@@ -34,6 +30,8 @@ The brief gives no sample file and no numbers, so these are decisions for the ow
 7. The meter's file and the assignment are never overwritten.
 8. A scan with no STUDENT label is never left out for a scan in another table or under another strip
    name.
+9. Where a strip's numbers count down by ones to 1, each number keeps its own reading, digit for
+   digit.
 
 ## Other rules
 - Names of students, scales, strips, columns and keywords are compared without regard to case.
@@ -56,7 +54,10 @@ The brief gives no sample file and no numbers, so these are decisions for the ow
   and that unnamed ones "may be different work".
 - A scale that a student has no strip for is reported, and doesn't change the exit code.
 - Reversing moves a row's whole reading, with its comment and any unknown columns. SAMPLE_ID,
-  SAMPLE_NAME, SAMPLE_LOC, STUDENT, SCALE, STRIP, STEP, RGB_* and CMYK_* stay in place.
+  SAMPLE_NAME, SAMPLE_LOC, STUDENT, SCALE, STRIP, STEP, RGB_* and CMYK_* stay in place. Where whole
+  rows move instead, each line keeps its spacing too.
+- A STEP column counts down only if each of the strip's cells is a plain number, such as 5 or 5.0.
+  If one isn't, the patch numbers aren't used in its place. A pass goes by its own rows' numbers.
 - The corrected file keeps every other line, and corrects NUMBER_OF_SETS, keeping its comment. It
   has one kind of line ending, and no byte order mark. Its `# swatch:` comments divide strips when
   it's read again, and a reversed strip's numbers don't run on past the rows that its comment counts.

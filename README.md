@@ -46,7 +46,11 @@ Differences are CIE 1994 color differences, in which 1 is barely visible.
 - **Scale.** A strip goes with the nearest scale that has as many steps, if it's within 20 on
   average.
 - **Direction.** It's reversed only if the average difference is then at most two thirds of what it
-  was, and at least 2 less. The report and a comment in the corrected file both say so.
+  was, and at least 2 less. The report and a comment in the corrected file both say so. The readings
+  move and the names stay, unless the strip's numbers count down by ones to 1, as in A5 to A1. Those
+  are taken to be its steps, so its whole rows move. The numbers are those of the `STEP` column if
+  the table has one, and otherwise the patch numbers. So names that run downward by design, such as
+  Munsell's N9 to N1, need a `STEP` column that counts up.
 - **Repeats.** A scan is left out if the same student has a later one for that scale that's kept,
   and is within 3 at every patch. Strips that differ more are all kept and graded. With no `STUDENT`
   label, the later scan also has to be in the same table, with the same strip name or none on
@@ -84,11 +88,13 @@ These are proved for every input, of a run that doesn't crash. Each ends with wh
 - **Repeats.** A scan is left out exactly when the rule above says so, given the color difference
   and the comparing of names. So one with no `STUDENT` label is never left out for a scan in another
   table or under another strip name.
-- **The corrected file.** A reversed row has the very text of its opposite's whole reading, all
-  three values together, beside its own names and labels. A scan that's reversed or left out gets a
-  comment that says so. Every other line is unchanged, including a miscounted strip's, but for
-  `NUMBER_OF_SETS` in a table that loses rows. *Only tested:* splitting the meter's file into lines,
-  the new count, the choice of line ending, the encoding, and that the file reads back.
+- **The corrected file.** If a reversed strip was found to count down to 1, its very lines are put
+  last to first, so each number keeps its own reading. Any other reversed row has the very text of
+  its opposite's whole reading, all three values together, beside its own names and labels. A scan
+  that's reversed or left out gets a comment that says so. Every other line is unchanged, including
+  a miscounted strip's, but for `NUMBER_OF_SETS` in a table that loses rows. *Only tested:* finding
+  that the numbers count down to 1, splitting the meter's file into lines, the new count, the choice
+  of line ending, the encoding, and that the file reads back.
 - **Changes are reported.** Every row that changes is within lines that the report names, and
   then says were reversed or left out. The file is only saved once that report has been printed.
   *Only tested:* that this is under the right student's name, the rest of the wording, and the

@@ -13,8 +13,10 @@ pub type Distance = Units where 0 <= it <= 4000
 pub data Lab { lightness: Coordinate, a: Coordinate, b: Coordinate }
 
 // Accepts a decimal comma too, which some meters write in some countries.
+pub fn parse_number(text: Str) -> F64? { text.replace(",", ".").to_float() }
+
 pub fn parse_coordinate(text: Str) -> Coordinate? {
-  number = try text.replace(",", ".").to_float()
+  number = try parse_number(text)
   Coordinate.of(try Units.from_float(number, :half_even))
 }
 

@@ -63,8 +63,8 @@ spec fn is_exchanged(line: Str, columns: [Text], own: Row, opposite: Row) -> Boo
   line == words.join(" ") or line == words.join("\t")
 }
 
-// Returns a line for each of the strip's rows, with the readings last to first.
-fn reversed_lines(document: Document, strip: Strip) -> List<Text> {
+// Returns a line for each of the strip's rows, with just the readings last to first.
+fn exchanged_lines(document: Document, strip: Strip) -> List<Text> {
   require 0 <= strip.table_index < document.tables.size
   claim result.size == strip.patches.size
   claim every at, patch in strip.patches {
@@ -93,18 +93,40 @@ fn reversed_lines(document: Document, strip: Strip) -> List<Text> {
   lines
 }
 
+// The line is what belongs at this position of a reversed strip. If its numbers are its steps,
+// that's the opposite row's very line, so each number keeps its own reading.
+spec fn is_reversed_row(line: Str, document: Document, strip: Strip, at: Int) -> Bool {
+  source = document.tables.get(strip.table_index) else return false
+  own = strip.patches.get(at) else return false
+  opposite = strip.patches[strip.patches.size - 1 - at]
+  if strip.counts_down_to_one(source) {
+    document.lines.get(opposite.row.line - 1) is some(original) and line == original
+  } else {
+    is_exchanged(line, source.columns, own.row, opposite.row)
+  }
+}
+
+fn reversed_lines(document: Document, strip: Strip) -> List<Text> {
+  claim result.size == strip.patches.size
+  claim every at, line in result { is_reversed_row(line, document, strip, at) }
+
+  if strip.counts_down_to_one(document.tables[strip.table_index]) {
+    strip.patches.reversed().map(patch => copy document.lines[patch.row.line - 1])
+  } else {
+    exchanged_lines(document, strip)
+  }
+}
+
 // What stands in place of the scan's row at this position is just what its verdict calls for.
 spec fn is_row_corrected(written: [Text], document: Document, scan: Scan, at: Int) -> Bool {
-  patches = scan.strip.patches
-  own = patches.get(at) else return false
+  own = scan.strip.patches.get(at) else return false
   notes = if at == 0 { 1 } else { 0 }
   if scan.replaced_by is not none {
     written.size == notes and every note in written { note.starts_with("# swatch: left out") }
   } else if scan.verdict is :matched(_, :reversed(_)) {
     written.size == notes + 1
       and (at > 0 or written[0].starts_with("# swatch: scanned backward"))
-      and document.tables.get(scan.strip.table_index) is some(source)
-      and is_exchanged(written[notes], source.columns, own.row, patches[patches.size - 1 - at].row)
+      and is_reversed_row(written[notes], document, scan.strip, at)
   } else {
     document.lines.get(own.row.line - 1) is some(original) and written == [original]
   }

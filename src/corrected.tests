@@ -28,6 +28,43 @@ test "whole readings move with their digits, and names and device values stay" {
   expect correct(table_text(columns, scanned)) == table_text(columns, expected)
 }
 
+const reversal = "# swatch: scanned backward, so the readings of the next 3 rows were reversed"
+
+test "rows that count down to 1 move whole, with their spacing and their comments" {
+  rows = [
+    "A3\t204\t080.10\t0\t0\tx  # glossy",
+    `  "a2"  128  5E1  "0"  0,10  y`,
+    "A01 51 20. 0 0 z",
+  ]
+  expect correct(table_text(columns, rows.join("\n")))
+    == table_text(columns, "{reversal}\n{rows.reversed().join("\n")}")
+}
+
+// What's beside the darkest reading, once a backward scan of rows with these cells is corrected.
+fn beside_darkest(names: Str, cells: [Str]) -> Text {
+  rows = List.filled_by(cells.size, at => "{cells[at]} {80 - 30 * (at % 3)} 0 0")
+  text = correct(table_text("{names} LAB_L LAB_A LAB_B", rows.join("\n")))
+  line = text.lines().first_where(line => line.ends_with(" 20 0 0")) else panic("a scan is kept")
+  line.trim_suffix(" 20 0 0")
+}
+
+test "numbers that don't count down by ones to 1 stay in place" {
+  cells = each(["4", "3", "2"], ["2", "1", "0"], ["5", "3", "1"], ["3.5", "2.5", "1.5"])
+  expect beside_darkest(each("SAMPLE_ID", "STEP"), cells) == cells[0]
+}
+
+test "a STEP column's numbers are taken in place of the patches'" {
+  expect beside_darkest("SAMPLE_ID STEP", ["N3 1", "N2 2", "N1 3"]) == "N3 1"
+  expect beside_darkest("SAMPLE_ID STEP", ["A3 x", "A2 y", "A1 z"]) == "A3 x"
+  expect beside_darkest("SAMPLE_ID STEP", [`A1 "3"`, "A2 2,0", "A3 1.0"]) == "A3 1.0"
+}
+
+test "a pass, or a strip beside a row such as Paper, goes by its own numbers" {
+  expect beside_darkest("STEP", ["3", "2", "1", "3", "2", "1"]) == "1"
+  expect beside_darkest("SAMPLE_ID", ["6", "5", "4", "3", "2", "1"]) == "1"
+  expect beside_darkest("STRIP SAMPLE_ID", ["a A3", "a A2", "a A1", "b Paper"]) == "a A1"
+}
+
 test "all else is kept as it was, even a backward strip that's a patch short" {
   rows = "  A1  1 20 0 0 x\n# wet\n\nA2 1 50 0 0 x \nA3 1 80 0 0 x\nB1 1 80 0 0 x\nB2 1 20 0 0 x"
   text = "IT8.7/2\nODD  \"a  b\" # c\n{table_text(columns, rows)}# end\n".replace(

@@ -303,6 +303,13 @@ test "the report and the corrected file match a model" (first: Pass, others: Lis
   check_class([Sheet { layout: Layout {}, first, others }], "\n")
 }
 
+test "rows that moved whole don't run on into the next strip when they're read again"
+    with scenarios {
+  first = Pass { student: :ana, hue: :gray, paint: :good, is_backward: true, mishap: :nothing }
+  next = Pass { ..first, hue: :blue, is_backward: false }
+  check_class([Sheet { layout: Layout { marks: :names_down }, first, others: [next] }], "\n")
+}
+
 type Sheets = List<Sheet> where 1 <= it.size <= 4
 
 test "they match it for several tables, each laid out its own way" (

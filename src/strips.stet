@@ -81,6 +81,19 @@ pub fn Strip.divided(self, size: Int) -> List<Strip> {
   parts
 }
 
+// Whether its numbers count down by ones to 1. They're those of the STEP column if its table has
+// one, and otherwise its patches'.
+pub fn Strip.counts_down_to_one(self, source: Table) -> Bool {
+  size = @patches.size
+  if source.column("STEP") is some(column) {
+    every at, patch in @patches {
+      color.parse_number(cgats.unquoted(patch.row.cells[column])) == F64(size - at)
+    }
+  } else {
+    @numbers is some(known) and every at, number in known { number == size - at }
+  }
+}
+
 pub fn Strip.line_range(self) -> Text {
   first = @patches[0].row.line
   last = @patches[@patches.size - 1].row.line
