@@ -1,24 +1,8 @@
 # Notes
 
 ## Open questions
-The brief gives no sample file and no numbers, so these are decisions for the owner to confirm.
-
-- **Which files does the meter write?** Keyword lines, a declared column list and rows are taken to
-  be CGATS.17 (IT8) text, with CIELAB values in LAB_L, LAB_A and LAB_B.
-- **How does it mark strips and students?** By columns, keywords or patch names such as A1, as
-  README.md lists. Different strips with no such marks between them are taken for one,
-  which then has the wrong number of patches.
-- **Does the meter add rows such as "Paper"?** If one name in a table's column is empty or isn't
-  like the others, none of that column's names divide strips, and strips that then run together are
-  reported as a miscount. Such a row could instead be set aside, but "Black" may be a real step.
-- **What if a scan's first or last patch number comes twice in a row?** It's taken to begin another
-  scan. So A1 to A5 and then A5 again is a whole strip, which is graded, and a stray patch, which is
-  reported. It could instead be one strip with a patch too many, as A1 A2 A2 A3 is.
-- **What is "clearly better"?** Backward, the average color difference has to be at most two thirds
-  of what it is as scanned, and at least 2 units less.
-- **How far off is too far?** More than 3 units of lightness, or 5 of chroma, unless options say
-  otherwise. The brief doesn't ask about a wrong hue or a step that's too vivid, so neither is told.
-- **Which of two repeated scans counts?** The later one. An average would make up new digits.
+- **Should an unnamed miscount always say "Scan it again"?** If any unnamed strip was graded for its
+  scale, it says "Another scan of this scale was graded", though that may be a classmate's.
 
 ## Rules that must always hold
 1. My strip is reversed only when that fits clearly better.
@@ -36,6 +20,13 @@ The brief gives no sample file and no numbers, so these are decisions for the ow
 ## Other rules
 - Names of students, scales, strips, columns and keywords are compared without regard to case.
 - A keyword covers only its own table.
+- Different strips with none of README.md's marks between them are taken for one, which then has the
+  wrong number of patches.
+- If one name in a table's column is empty or isn't like the others, as "Paper" isn't, none of that
+  column's names divide strips. No such row is set aside, since "Black" may be a real step. A strip
+  that's marked off in another way still has its own patch numbers.
+- A scan's first or last patch number that comes twice in a row begins another scan. So A1 to A5 and
+  then A5 again is a whole strip, which is graded, and a stray patch, which is reported.
 - A strip's rows have to be together, in the order that they were scanned. Their numbers may count
   up or down, and don't reorder them.
 - Where the count turns round, as at the 1 in 3 1 2 3 4, that patch stays with the earlier scan,
@@ -52,6 +43,7 @@ The brief gives no sample file and no numbers, so these are decisions for the ow
   with a warning.
 - Where several strips are graded for one scale, the report says that a named student's "differ",
   and that unnamed ones "may be different work".
+- A wrong hue, or a step that's too vivid, isn't told.
 - A scale that a student has no strip for is reported, and doesn't change the exit code.
 - Reversing moves a row's whole reading, with its comment and any unknown columns. SAMPLE_ID,
   SAMPLE_NAME, SAMPLE_LOC, STUDENT, SCALE, STRIP, STEP, RGB_* and CMYK_* stay in place. Where whole

@@ -38,7 +38,10 @@ A label is a column, or a keyword line for a whole table, such as `STUDENT "Ana 
 | `STRIP` | | The strip's name |
 
 Patch names such as A1, A2, B1 in `SAMPLE_LOC`, `SAMPLE_NAME` or `SAMPLE_ID` name strips too. A
-strip ends with its table, where a label changes, or where the patch numbers start again.
+strip ends with its table, where a label changes, or where the patch numbers start again. But one
+row with a name such as "Paper", or with none, stops that column's names from dividing any strips in
+its table. Strips that then run together are reported as a miscount, so remove the row or give them
+`STRIP` labels.
 
 ## What it decides
 Differences are CIE 1994 color differences, in which 1 is barely visible.
