@@ -222,11 +222,6 @@ fn mark_repeats(edit all: List<Scan>) {
   }
 
   for at, replacement in replacements {
-    invariant all.size == old all.size
-    invariant every index, scan in all {
-      scan.strip == (old all)[index].strip and scan.verdict == (old all)[index].verdict
-    }
-
     invariant every index in 0..at { all[index].replaced_by == replacements[index] }
 
     all[at].replaced_by = replacement
