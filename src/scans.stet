@@ -90,6 +90,15 @@ fn Scan.reading(self) -> Reading? {
 
 // The scale that a strip's numbers show it to have skipped patches of.
 fn skipped_scale(strip: Strip, targets: [List<Lab>]) -> Int? {
+  // A SCALE label is never overruled. The scale has a step for each number, and is chosen by the
+  // strip's own colors.
+  claim if result is some(scale) {
+    strip.labels.scale.is_empty()
+      and strip.numbers is some(numbers)
+      and numbering.uneven_span(numbers) is some(steps)
+      and matching.likeliest_with_steps(targets, strip.colors(), steps) == scale
+  }
+
   if not strip.labels.scale.is_empty() or strip.doubled is not none { return none }
   steps = try numbering.uneven_span(try strip.numbers)
   matching.likeliest_with_steps(targets, strip.colors(), steps)
