@@ -28,7 +28,7 @@
 - A scan's first or last patch number that comes twice in a row begins another scan. So A1 to A5 and
   then A5 again is a whole strip, which is graded, and a stray patch, which is reported.
 - A strip's rows have to be together, in the order that they were scanned. Their numbers may count
-  up or down, and don't reorder them.
+  up or down, and don't decide which way the strip is graded.
 - Where the count turns round, as at the 1 in 3 1 2 3 4, that patch stays with the earlier scan,
   unless the later one would be more complete and counts evenly from it.
 - A run of rows is divided into passes, with nothing to mark them, only if it matches no scale whole
@@ -52,7 +52,8 @@
   If one isn't, the patch numbers aren't used in its place. A pass goes by its own rows' numbers.
 - The corrected file keeps every other line, and corrects NUMBER_OF_SETS, keeping its comment. It
   has one kind of line ending, and no byte order mark. Its `# swatch:` comments divide strips when
-  it's read again, and a reversed strip's numbers don't run on past the rows that its comment counts.
+  it's read again, and a reversed strip's numbers don't run on past the rows that its comment
+  counts.
 - Each line is UTF-8, or else Latin-1. The corrected file has the encoding that the measurements
   had, or is UTF-8 if they had both.
 - A number may have a decimal comma or an exponent, has to be from -1000 to 1000, and is compared to

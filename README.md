@@ -40,8 +40,8 @@ A label is a column, or a keyword line for a whole table, such as `STUDENT "Ana 
 Patch names such as A1, A2, B1 in `SAMPLE_LOC`, `SAMPLE_NAME` or `SAMPLE_ID` name strips too. A
 strip ends with its table, where a label changes, or where the patch numbers start again. But one
 row with a name such as "Paper", or with none, stops that column's names from dividing any strips in
-its table. Strips that then run together are reported as a miscount, so remove the row or give them
-`STRIP` labels.
+its table. The row counts as a patch, and strips that run together are reported as a miscount, so
+remove it first.
 
 ## What it decides
 Differences are CIE 1994 color differences, in which 1 is barely visible.
@@ -64,9 +64,9 @@ Differences are CIE 1994 color differences, in which 1 is barely visible.
 - **Skipped patches.** A strip with no `SCALE` label whose patch numbers go up or down by unequal
   amounts, as in A1 A2 A4 A5, is counted from its lowest number to its highest. If a scale has that
   many steps and is like the strip (within 20), the strip is a miscount of it. Of several, that's
-  the most like, and the first on a tie. But a scan that lacks only its first or last patches, counts
-  evenly, as A1 A3 A5 does, or has no patch numbers shows no gap. Without a `SCALE` label, it may be
-  graded as a shorter scale of similar colors.
+  the most like, and the first on a tie. But a scan that lacks only its first or last patches,
+  counts evenly, as A1 A3 A5 does, or has no patch numbers shows no gap. Without a `SCALE` label, it
+  may be graded as a shorter scale of similar colors.
 
 ## What's proved, and what's tested
 These are proved for every input, of a run that doesn't crash. Each ends with where its proof stops.
