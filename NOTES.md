@@ -1,8 +1,9 @@
 # Notes
 
 ## Open questions
-- **Should an unnamed miscount always say "Scan it again"?** If any unnamed strip was graded for its
-  scale, it says "Another scan of this scale was graded", though that may be a classmate's.
+- **Should a "Paper" row stop letters from being patch numbers?** It does, as every name in the
+  column has to be a letter and a number. So beside it, a strip A1 B1 D1 E1 that's marked off in
+  another way shows no skipped patch, though A1 A2 A4 A5 would.
 
 ## Rules that must always hold
 1. My strip is reversed only when that fits clearly better.
@@ -16,12 +17,16 @@
    name.
 9. Where a strip's numbers count down by ones to 1, each number keeps its own reading, digit for
    digit.
+10. A run is divided by color exactly when there's just one way to make whole strips of all its
+    rows. No row is dropped, shared or made up to get there.
+11. A strip that has a name is never divided by color.
+12. If I'm graded on a strip that was found by its colors, I'm told.
 
 ## Other rules
 - Names of students, scales, strips, columns and keywords are compared without regard to case.
 - A keyword covers only its own table.
-- Different strips with none of README.md's marks between them are taken for one, which then has the
-  wrong number of patches.
+- Where letters run along the strips, a name is one of A to Z and some digits, with nothing between
+  them. A01 and B1 are both in strip 1. That's decided for a table's whole column, and not by strip.
 - If one name in a table's column is empty or isn't like the others, as "Paper" isn't, none of that
   column's names divide strips. No such row is set aside, since "Black" may be a real step. A strip
   that's marked off in another way still has its own patch numbers.
@@ -34,6 +39,12 @@
 - A run of rows is divided into passes, with nothing to mark them, only if it matches no scale whole
   and every pass is a complete scan that the last one repeats. It isn't divided if the whole run, or
   any pass, is a miscount for skipped patches.
+- A piece of a run is judged as if its rows were all that the table had. So even beside a "Paper"
+  row, its own names have to be those of one scan of one strip, with no patch read twice.
+- A long run that stays whole gets the advice on "# swatch: strip" even if it's like no scale, or
+  its SCALE label names none. "Long" goes by the assignment's longest scale, whatever the label.
+- An unnamed miscount says "Another scan of this scale was graded" only if that scan is in the same
+  table, with the same strip name or none on either. Otherwise it says "Scan it again".
 - Only patch numbers show skipped patches. A STEP column doesn't.
 - A strip that's as long as one scale, but 5 units more like a scale of another length, is reported
   as a miscount of that one. A SCALE label overrides this, and the limit of 20.
@@ -52,8 +63,8 @@
   If one isn't, the patch numbers aren't used in its place. A pass goes by its own rows' numbers.
 - The corrected file keeps every other line, and corrects NUMBER_OF_SETS, keeping its comment. It
   has one kind of line ending, and no byte order mark. Its `# swatch:` comments divide strips when
-  it's read again, and a reversed strip's numbers don't run on past the rows that its comment
-  counts.
+  it's read again, and the numbers of a strip that was reversed, or found by its colors, don't run
+  on past the rows that its comment counts.
 - Each line is UTF-8, or else Latin-1. The corrected file has the encoding that the measurements
   had, or is UTF-8 if they had both.
 - A number may have a decimal comma or an exponent, has to be from -1000 to 1000, and is compared to
