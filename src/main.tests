@@ -238,6 +238,37 @@ test "a named student's scan is repeated in any table, under any strip name" wit
   with_grays([five], scanned, () => { expect run_command(command) == CommandResult { stdout } })
 }
 
+test "an unnamed miscount isn't excused by a scan that may be a classmate's" with scenarios {
+  short = "A1 20, A2 37.5, A3 55, A4 72.5"
+  scanned = named_grays("{short}, {short}, A5 90, {short.replace("A", "B")}") + named_grays(short)
+  stdout = """
+    Unnamed student
+      Gray: strip A on lines 7-10
+        Not graded: it has 4 patches for 5 steps. Another scan of this scale was graded.
+      Gray: strip A on lines 11-15
+        No step is too light, too dark or too dull.
+      Gray: strip B on lines 16-19
+        Not graded: it has 4 patches for 5 steps. Scan it again.
+      Gray: strip A on lines 27-30
+        Not graded: it has 4 patches for 5 steps. Scan it again.
+
+    """
+  with_grays([five.replace("Five", "Gray")], scanned, () => {
+    expect run_command(command) == CommandResult { exit_code: 1, stdout }
+  })
+}
+
+test "only a named student's miscount is excused by a scan in another table" with scenarios {
+  (student, advice) =
+    each(("Ana", "Another scan of this scale was graded."), ("", "Scan it again."))
+  miscount = each("A1 20, A2 37.5, A3 55, A4 72.5", "A1 20, A2 37.5, A2 37.5, A3 55, A4 72.5")
+  scanned =
+    named_grays(miscount, student) + named_grays("B1 20, B2 37.5, B3 55, B4 72.5, B5 90", student)
+  with_grays([five], scanned, () => {
+    expect run_command(command).stdout.lines()[2].ends_with(advice)
+  })
+}
+
 const four = "Four 20, Four 43, Four 67, Four 90"
 
 test "a strip that skipped a patch isn't graded as a shorter scale" with scenarios {

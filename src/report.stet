@@ -5,6 +5,7 @@ import ./color { Lab, rounded }
 import ./grading { Fault, Tolerances }
 import ./matching { Direction, Fit }
 import ./patches { Patch }
+import ./repeats { Owner }
 import ./scans { Scan }
 import ./strips { Strip }
 
@@ -130,12 +131,26 @@ fn repeat_line(scan: Scan, later: Scan) -> Text {
   "Left out, as it was {way}repeated by {describe(later.strip)}."
 }
 
-// `graded` has, for each scale, how many of this student's scans are graded against it.
+// For each scale, the scans under one student's heading that are graded against it: how many there
+// are, and whose. Only unnamed scans can have several owners.
+type Graded { counts: List<Int>, owners: List<Set<Owner>> }
+
+fn graded_among(scales: [Scale], all: [Scan], own: [Int]) -> Graded {
+  by_scale = List.filled_by(scales.size, scale => {
+    own.filter(at => all[at].scale() == scale and all[at].is_graded())
+  })
+
+  Graded {
+    counts: by_scale.map(graded => graded.size),
+    owners: by_scale.map(graded => Set.of(graded.map(at => all[at].owner()))),
+  }
+}
+
 fn detail_lines(
   scales: [Scale],
   all: [Scan],
   scan: Scan,
-  graded: [Int],
+  graded: Graded,
   allowed: Tolerances,
 ) -> List<Text> {
   claim result.size > 0
@@ -157,14 +172,17 @@ fn detail_lines(
   match scan.verdict {
     :matched(fit, direction) => {
       var lines = direction_lines(fit, direction)
-      if graded[fit.scale] > 1 {
+      count = graded.counts[fit.scale]
+      if count > 1 {
         why = if scan.is_unnamed() { "may be different work" } else { "differ" }
-        lines.push("One of {graded[fit.scale]} strips for this scale that {why}, so each is kept.")
+        lines.push("One of {count} strips for this scale that {why}, so each is kept.")
       }
 
       lines + grade_lines(scales[fit.scale], scan, allowed)
     }
-    :miscounted(scale) => [miscounted_line(scales[scale], scan.strip, graded[scale] > 0)]
+    :miscounted(scale) => [
+      miscounted_line(scales[scale], scan.strip, graded.owners[scale].has(scan.owner())),
+    ]
     :unrecognized => [unrecognized_line(scan.strip)]
   }
 }
@@ -206,7 +224,7 @@ fn scan_lines(
   scales: [Scale],
   all: [Scan],
   scan: Scan,
-  graded: [Int],
+  graded: Graded,
   allowed: Tolerances,
 ) -> List<Text> {
   claim tells_of(result, scan)
@@ -223,10 +241,7 @@ fn student_lines(scales: [Scale], all: [Scan], own: [Int], allowed: Tolerances) 
     if own.has(at) { tells_of(result, scan) }
   }
 
-  graded = List.filled_by(scales.size, scale => {
-    own.count(at => all[at].scale() == scale and all[at].is_graded())
-  })
-
+  graded = graded_among(scales, all, own)
   name = all[own[0]].strip.labels.student
   var lines: List<Text> = [if name.is_empty() { "Unnamed student" } else { name }]
   for done, at in own {

@@ -17,7 +17,7 @@ pub fn Scan.student_key(self) -> Text { unicode.name_key(@strip.labels.student) 
 
 pub fn Scan.is_unnamed(self) -> Bool { @student_key().is_empty() }
 
-fn Scan.owner(self) -> Owner {
+pub fn Scan.owner(self) -> Owner {
   if @is_unnamed() {
     :unnamed(@strip.table_index, unicode.name_key(@strip.labels.strip))
   } else {
