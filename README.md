@@ -43,6 +43,11 @@ row with a name such as "Paper", or with none, stops that column's names from di
 its table. The row counts as a patch, and strips that run together are reported as a miscount, so
 remove it first.
 
+Letters may run along the strips instead, as in A1, B1, C1 or 1A, 1B, 1C. Then the number names the
+strip, and the letter is the patch number, with A or a as 1. A table's column is read that way if
+each name is one letter and a whole number, some letter is A, and more pairs of neighboring rows
+share their number than their letter.
+
 ## What it decides
 Differences are CIE 1994 color differences, in which 1 is barely visible.
 

@@ -349,6 +349,51 @@ test "steps that count down to 1 keep their readings" with scenarios {
   })
 }
 
+const gray: List<Text> = ["20 0 0", "37.5 0 0", "55 0 0", "72.5 0 0", "90 0 0"]
+const red: List<Text> = ["45 60 35", "58 44 26", "71 28 16", "85 12 7"]
+
+// The assignment has the scales Gray and Red, and then any in the rows `others`.
+fn with_gray_and_red(others: Str, contents: Str, scene: fn()) {
+  rows = gray.map(step => "Gray {step}\n") + red.map(step => "Red {step}\n")
+  with_scans(contents, () => {
+    write_file("targets", meter_table("SCALE", "{rows.join("")}{others}".trim()))
+    scene()
+  })
+}
+
+// A table that has each of the words of `names` in this column, beside its color.
+fn named_colors(column: Str, names: Str, colors: [Text], student: Str) -> Text {
+  cells = names.words().list()
+  rows = List.filled_by(colors.size, at => "{cells[at]} {colors[at]}")
+  meter_table(column, rows.join("\n"), student)
+}
+
+test "letters along a strip are its patch numbers" with scenarios {
+  ana = named_colors("SAMPLE_NAME", "A1 B1 C1 D1 E1 D2 C2 B2 A2", gray + red.reversed(), "Ana")
+  ben = named_colors("SAMPLE_LOC", "1a 1b 1d 1e 2a 2b 2c 2d", gray[..2] + gray[3..] + red, "Ben")
+  stdout = """
+    Ana
+      Gray: strip 1 on lines 8-12
+        No step is too light, too dark or too dull.
+      Red: strip 2 on lines 13-16
+        Reversed, as it was scanned backward (average difference 0.00, not 31.04).
+        No step is too light, too dark or too dull.
+      Four: no strip found
+
+    Ben
+      Gray: strip 1 on lines 25-28
+        Not graded: it has 4 patches for 5 steps. Scan it again.
+      Red: strip 2 on lines 29-32
+        No step is too light, too dark or too dull.
+      Four: no strip found
+
+    """
+  with_gray_and_red(gray_rows(four), ana + ben, () => {
+    expect run_command(command) == CommandResult { exit_code: 1, stdout }
+    expect read_file("fixed")?.contains("A2 45 60 35\nB2 58 44 26\nC2 71 28 16\nD2 85 12 7") == true
+  })
+}
+
 test "a name can't send codes to the terminal" with scenarios {
   with_scans(measured("A\u{1b}[2J 1 20 0 0"), () => {
     expect run_command(command).stdout.starts_with("A\u{fffd}[2J\n")

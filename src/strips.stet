@@ -2,6 +2,7 @@
 import unicode
 import ./cgats { Document, Row, Table }
 import ./color { Lab }
+import ./lettering
 import ./numbering
 import ./patches { Patch }
 
@@ -116,13 +117,26 @@ fn parse_position(text: Str) -> Position? {
   Position { strip: text[..digits_start].trim_chars(ascii_set(" -_:")), number }
 }
 
+// One of a table's position columns. In a lettered one, "B7" is patch 2 of strip 7.
+type NameColumn { index: Int, is_lettered: Bool }
+
+fn NameColumn.new(index: Int, rows: [Row]) -> NameColumn {
+  names = rows.filter_map(row => lettering.parse(cgats.unquoted(row.cells[index])))
+  NameColumn { index, is_lettered: names.size == rows.size and lettering.runs_along_strips(names) }
+}
+
+fn NameColumn.position(self, row: Row) -> Position? {
+  text = cgats.unquoted(row.cells[@index])
+  if not @is_lettered { return parse_position(text) }
+  lettering.parse(text).map(name => Position { strip: name.number, number: name.letter })
+}
+
 // Returns a position for each of these rows, or none if no column gives them all one. A column that
 // names strips is preferred to one that only counts.
-fn read_positions(source: Table, rows: [Row]) -> List<Position>? {
+fn read_positions(columns: [NameColumn], rows: [Row]) -> List<Position>? {
   var counted: List<Position>? = none
-  for name in position_columns {
-    column = source.column(name) else continue
-    positions = rows.filter_map(row => parse_position(cgats.unquoted(row.cells[column])))
+  for column in columns {
+    positions = rows.filter_map(row => column.position(row))
     if positions.size < rows.size { continue }
     if positions.all(position => not position.strip.is_empty()) { return positions }
     if counted is none and positions.all(position => position.strip.is_empty()) {
@@ -185,7 +199,9 @@ fn strips_in(document: Document, table_index: Int) -> List<Strip> {
   }
 
   source = document.tables[table_index]
-  positions = read_positions(source, source.rows)
+  name_columns = position_columns.filter_map(name => source.column(name))
+  columns = name_columns.map(index => NameColumn(index, source.rows))
+  positions = read_positions(columns, source.rows)
   numbers = positions.map(known => known.map(position => position.number))
   labels = read_labels(source, positions)
   all = patches.read_all(source)
@@ -208,7 +224,7 @@ fn strips_in(document: Document, table_index: Int) -> List<Strip> {
     }
 
     // A row such as "Paper" elsewhere in the table doesn't hide the strip's own numbers.
-    own = read_positions(source, source.rows[start..end])
+    own = read_positions(columns, source.rows[start..end])
     found.push(Strip {
       table_index,
       labels: labels[start],

@@ -18,8 +18,10 @@ test "patch names give strips, and a name that starts again gives another scan" 
 }
 
 test "patch names are preferred to numbers, whichever column has them" {
-  expect outline(labeled("SAMPLE_NAME SAMPLE_ID", ["1 A1", "2 B1"])) == "/A/1 /B/1"
-  expect outline(labeled("SAMPLE_NAME SAMPLE_ID", ["A1 1", "B1 2"])) == "/A/1 /B/1"
+  expect outline(labeled("SAMPLE_NAME SAMPLE_ID", ["1 A1", "2 B2"])) == "/A/1 /B/1"
+  expect outline(labeled("SAMPLE_NAME SAMPLE_ID", ["A1 1", "B2 2"])) == "/A/1 /B/1"
+  expect outline(labeled("SAMPLE_NAME SAMPLE_ID", ["1 A1", "2 B1"])) == "/1/2"
+  expect outline(labeled("SAMPLE_NAME SAMPLE_ID", ["A1 1", "B1 2"])) == "/1/2"
 }
 
 test "plain numbers divide strips only where they start again" {
@@ -29,6 +31,31 @@ test "plain numbers divide strips only where they start again" {
 test "names that aren't all positions divide nothing" {
   expect outline(labeled("SAMPLE_NAME", ["black", "gray2", "gray1", "white"])) == "//4"
   expect outline(labeled("SAMPLE_NAME", [`"5R 4/8"`, `"5R 5/12"`, `"5R 6/10"`])) == "//3"
+}
+
+fn named(listed: Str) -> Text { labeled("SAMPLE_NAME", listed.words().list()) }
+
+test "where letters run along the strips, the numbers name them" {
+  column = each("SAMPLE_LOC", "SAMPLE_NAME", "SAMPLE_ID")
+  expect outline(labeled(column, ["A1", "b01", `"1C"`, "2c", "2b", "2a", "C2", "B2", "A2"]))
+    == "/1/3 /2/3 /2/3"
+}
+
+test "that takes an A, more shared numbers than letters, and no other kind of name" {
+  expect outline(named("A1 B1 C1 C2")) == "/1/3 /2/1"
+  expect outline(named("A1 B1 B2")) == "/A/1 /B/2"
+  expect outline(named("B1 C1 D1")) == "/B/1 /C/1 /D/1"
+  expect outline(named("5R 5Y 5G")) == "//3"
+  expect outline(named("A1 B1 C1 A2 B2 Paper")) == "//6"
+  expect outline(named("A1 B1") + named("A1 A2")) == "/1/2 /A/2"
+}
+
+test "a strip is read as its whole column is, whatever its own names are like" {
+  lettered = read_strips(cgats.parse(named("A1 B1 B1 C1 B2 C2 E2")))
+  expect lettered[0].doubled == 2 and lettered[1].numbers == [2, 3, 5]
+
+  rows = ["x A1", "x B1", "x D1", "y Paper"]
+  expect read_strips(cgats.parse(labeled("STRIP SAMPLE_NAME", rows)))[0].numbers == [1, 1, 1]
 }
 
 test "a strip's numbers may count down" {
