@@ -21,7 +21,8 @@ pub const reversed_note_end = " rows were reversed"
 pub data Labels { student: Text, scale: Text, strip: Text }
 
 pub data Strip {
-  table_index: Int,  // Which of the file's tables it's in.
+  table_index: Int,         // Which of the file's tables it's in.
+  name_columns: List<Int>,  // Where that table has its position columns.
   labels: Labels,
   patches: List<Patch>,
   numbers: List<Int>?,  // Each patch's number, if they all have one.
@@ -70,6 +71,7 @@ pub fn Strip.divided(self, size: Int) -> List<Strip> {
     patches = @patches[start..].first_items(size)
     parts.push(Strip {
       table_index: @table_index,
+      name_columns: @name_columns,
       labels: @labels,
       patches,
       numbers: @numbers.map(known => copy known[start..start + patches.size]),
@@ -80,6 +82,34 @@ pub fn Strip.divided(self, size: Int) -> List<Strip> {
   }
 
   parts
+}
+
+// The positions that some of its patches would have, if their table had no other rows.
+fn Strip.positions_alone(self, start: Int, end: Int) -> List<Position>? {
+  rows = @patches[start..end].map(patch => patch.row)
+  read_positions(@name_columns.map(index => NameColumn(index, rows)), rows)
+}
+
+// Some of its patches, as a strip with their own numbers.
+pub fn Strip.piece(self, start: Int, end: Int) -> Strip {
+  numbers = @positions_alone(start, end).map(known => known.map(position => position.number))
+  Strip {
+    table_index: @table_index,
+    name_columns: @name_columns,
+    labels: @labels,
+    patches: @patches[start..end],
+    numbers,
+    doubled: if numbers is some(known) { numbering.doubled_patch(known) } else { none },
+  }
+}
+
+// Whether some of its patches would be taken for one strip, if their table had no other rows. A row
+// such as "Paper" may be all that keeps their names from dividing them.
+pub fn Strip.holds_together(self, start: Int, end: Int) -> Bool {
+  known = @positions_alone(start, end) else return true
+  name = unicode.name_key(known[0].strip)
+  known.all(position => unicode.name_key(position.strip) == name)
+    and numbering.first_scan_size(known.map(position => position.number)) == known.size
 }
 
 // Whether its numbers count down by ones to 1. They're those of the STEP column if its table has
@@ -227,6 +257,7 @@ fn strips_in(document: Document, table_index: Int) -> List<Strip> {
     own = read_positions(columns, source.rows[start..end])
     found.push(Strip {
       table_index,
+      name_columns,
       labels: labels[start],
       patches: all[start..end],
       numbers: own.map(known => known.map(position => position.number)),

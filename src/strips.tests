@@ -146,3 +146,27 @@ test "a whole scan is one strip, whatever was read before and after it" (
     }
   }
 }
+
+type Letter = Int where 0 <= it <= 3
+type Number = Int where 1 <= it <= 4
+
+test "a piece is read as its rows would be alone, even beside a row such as Paper" (
+  first: (Letter, Number),
+  others: List<(Letter, Number)>,
+  is_one_letter: Bool,
+) {
+  drawn: List<(Letter, Number)> = [first] + others
+  names = drawn.map(((letter, number)) => {
+    "{["", "A", "a", "B"][if is_one_letter { first.0 } else { letter }]}{number}"
+  })
+
+  run = read_strips(cgats.parse(named("Paper {names.join(" ")}")))[0]
+  for size in 1..=min(names.size, 6) {
+    alone = read_strips(cgats.parse(named(names[..size].join(" "))))
+    expect run.holds_together(1, 1 + size) == (alone.size == 1)
+    piece = run.piece(1, 1 + size)
+    if alone is [only] {
+      expect piece.numbers == only.numbers and piece.doubled == only.doubled
+    }
+  }
+}
