@@ -394,6 +394,76 @@ test "letters along a strip are its patch numbers" with scenarios {
   })
 }
 
+fn numbered_through(colors: [Text], student: Str) -> Text {
+  numbers = List.filled_by(colors.size, at => "{at + 1}")
+  named_colors("SAMPLE_ID", numbers.join(" "), colors, student)
+}
+
+test "strips that are numbered straight through are found by their colors" with scenarios {
+  painted = gray[..2] + ["60.80 0 0"] + gray[3..]
+  stdout = """
+    Ana
+      Gray: the strip on lines 8-12
+        Found by its colors in lines 8-16.
+        Step 3 is too light: lightness 60.80, target 55.
+      Red: the strip on lines 13-16
+        Reversed, as it was scanned backward (average difference 0.00, not 31.04).
+        Found by its colors in lines 8-16.
+        No step is too light, too dark or too dull.
+
+    """
+  with_gray_and_red("", numbered_through(painted + red.reversed(), "Ana"), () => {
+    expect run_command(command) == CommandResult { stdout }
+  })
+}
+
+test "strips that were found by their colors may repeat each other, or differ" with scenarios {
+  later = gray_rows("20.2, 37.4, 55.1, 72.6, 89.9, 20, 31, 55, 72.5, 90")
+  stdout = """
+    Unnamed student
+      Gray: the strip on lines 7-11
+        Left out, as it was scanned backward, and repeated by the strip on lines 16-20.
+      Red: the strip on lines 12-15
+        Found by its colors in lines 7-25.
+        No step is too light, too dark or too dull.
+      Gray: the strip on lines 16-20
+        Found by its colors in lines 7-25.
+        One of 2 strips for this scale that may be different work, so each is kept.
+        No step is too light, too dark or too dull.
+      Gray: the strip on lines 21-25
+        Found by its colors in lines 7-25.
+        One of 2 strips for this scale that may be different work, so each is kept.
+        Step 2 is too dark: lightness 31, target 37.5.
+
+    """
+  with_gray_and_red("", meter_table("", (gray.reversed() + red + [later]).join("\n")), () => {
+    expect run_command(command) == CommandResult { stdout }
+  })
+}
+
+test "a strip that has a name isn't divided, and Munsell's hues name no strip" with scenarios {
+  hues: List<Text> = ["50 50 25", "80 0 70", "50 -45 15", "50 -20 -30", "40 35 -30"]
+  scanned = named_colors("SAMPLE_NAME", "A1 A2 A3 A4 A5 A6 A7 A8 A9", gray + red, "Ana")
+    + named_colors("SAMPLE_NAME", "5R 5Y 5G 5B 5P", hues, "Ben")
+  stdout = """
+    Ana
+      Red: strip A on lines 8-16
+        Not graded: it has 9 patches for 4 steps. Scan it again.
+      Gray: no strip found
+      Hues: no strip found
+
+    Ben
+      Hues: the strip on lines 25-29
+        No step is too light, too dark or too dull.
+      Gray: no strip found
+      Red: no strip found
+
+    """
+  with_gray_and_red(hues.map(step => "Hues {step}").join("\n"), scanned, () => {
+    expect run_command(command) == CommandResult { exit_code: 1, stdout }
+  })
+}
+
 test "a name can't send codes to the terminal" with scenarios {
   with_scans(measured("A\u{1b}[2J 1 20 0 0"), () => {
     expect run_command(command).stdout.starts_with("A\u{fffd}[2J\n")

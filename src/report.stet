@@ -172,6 +172,7 @@ fn detail_lines(
   match scan.verdict {
     :matched(fit, direction) => {
       var lines = direction_lines(fit, direction)
+      if scan.division is :piece(run_lines) { lines.push("Found by its colors in {run_lines}.") }
       count = graded.counts[fit.scale]
       if count > 1 {
         why = if scan.is_unnamed() { "may be different work" } else { "differ" }

@@ -3,15 +3,30 @@
 import unicode
 import ./assignment { Scale }
 import ./cgats { Document }
-import ./color { Lab }
+import ./color { Lab, Units }
+import ./cutting
 import ./matching { Verdict }
 import ./numbering
 import ./patches { Patch }
 import ./repeats { Owner, Reading }
 import ./strips { Labels, Strip }
 
+// A strip is only found by its colors if none of its patches is further than this from its step.
+const piece_limit: Units = 20
+
+// A run is a strip with no name that can't be graded whole, and so may be several.
+pub type Division =
+  | no_run
+  | whole_run               // Its colors give no way to divide it, or more than one.
+  | piece(run_lines: Text)  // It was found by its colors.
+
 // `replaced_by` is the position of the later scan of the same paint that counts in its place.
-pub data Scan { strip: Strip, verdict: Verdict, replaced_by: Int? = none }
+pub data Scan {
+  strip: Strip,
+  verdict: Verdict,
+  division: Division = :no_run,
+  replaced_by: Int? = none,
+}
 
 pub fn Scan.student_key(self) -> Text { unicode.name_key(@strip.labels.student) }
 
@@ -175,6 +190,41 @@ fn repeated_passes(strip: Strip, size: Int, scales: [Scale], targets: [List<Lab>
   if passes.all(pass => repeats.is_repeated_by(pass.reading(), last)) { passes } else { none }
 }
 
+fn is_near_each_step(steps: [Lab], patches: [Patch], is_reversed: Bool) -> Bool {
+  steps.size == patches.size and every step, target in steps {
+    at = if is_reversed { patches.size - 1 - step } else { step }
+    color.distance(target, patches[at].color) <= piece_limit
+  }
+}
+
+// Whether these patches of a run could be a whole strip.
+fn is_piece(run: Strip, start: Int, end: Int, scales: [Scale], targets: [List<Lab>]) -> Bool {
+  patches = run.patches[start..end]
+
+  // This rules most pieces out, and costs far less than a verdict.
+  is_near_some_scale = targets.any(steps => {
+    is_near_each_step(steps, patches, false) or is_near_each_step(steps, patches, true)
+  })
+
+  patches.size >= 2
+    and is_near_some_scale
+    and verdict_for(run.piece(start, end), scales, targets) is :matched(fit, direction)
+    and is_near_each_step(targets[fit.scale], patches, direction is :reversed(_))
+    and run.holds_together(start, end)
+}
+
+// Returns the run's pieces, if there's just one way to make whole strips of all its rows.
+fn found_by_color(run: Strip, scales: [Scale], targets: [List<Lab>]) -> List<Scan>? {
+  cuts = try cutting.only_way(run.patches.size, assignment.most_steps(scales), (start, end) => {
+    is_piece(run, start, end, scales, targets)
+  })
+
+  List.filled_by(cuts.size - 1, at => {
+    strip = run.piece(cuts[at], cuts[at + 1])
+    Scan { strip, verdict: verdict_for(strip, scales, targets), division: :piece(run.line_range()) }
+  })
+}
+
 fn scans_of(strip: Strip, scales: [Scale], targets: [List<Lab>]) -> List<Scan> {
   claim labeled_patches(result) == strip.labeled_patches()
   claim every scan in result { is_judged(scan, scales, targets) }
@@ -191,6 +241,11 @@ fn scans_of(strip: Strip, scales: [Scale], targets: [List<Lab>]) -> List<Scan> {
   if verdict is not :matched(_, _) and skipped_scale(strip, targets) is none {
     for steps in targets {
       if repeated_passes(strip, steps.size, scales, targets) is some(passes) { return passes }
+    }
+
+    if strip.labels.strip.is_empty() and strip.doubled is none {
+      return found_by_color(strip, scales, targets)
+        else [Scan { strip, verdict, division: :whole_run }]
     }
   }
 
