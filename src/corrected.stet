@@ -127,12 +127,17 @@ spec fn is_row_corrected(written: [Text], document: Document, scan: Scan, at: In
     written.size == notes + 1
       and (at > 0 or written[0].starts_with("# swatch: scanned backward"))
       and is_reversed_row(written[notes], document, scan.strip, at)
+  } else if scan.division is :piece(_) {
+    written.size == notes + 1
+      and (at > 0 or written[0].starts_with("# swatch: found a strip"))
+      and document.lines.get(own.row.line - 1) is some(original)
+      and written[notes] == original
   } else {
     document.lines.get(own.row.line - 1) is some(original) and written == [original]
   }
 }
 
-// Returns what to write in place of each row of a scan that's left out or reversed.
+// Returns what to write in place of each row of a scan that's left out, reversed or found by color.
 fn changed_rows(document: Document, scan: Scan) -> List<List<Text>> {
   require scan.is_changed()
   claim result.size == scan.strip.patches.size
@@ -146,8 +151,14 @@ fn changed_rows(document: Document, scan: Scan) -> List<List<Text>> {
     return rows
   }
 
-  var rows: List<List<Text>> = reversed_lines(document, scan.strip).map(line => [line])
-  rows[0].insert(0, "{strips.reversed_note_start}{count}{strips.reversed_note_end}")
+  if scan.is_reversed() {
+    var rows: List<List<Text>> = reversed_lines(document, scan.strip).map(line => [line])
+    rows[0].insert(0, "{strips.reversed_note_start}{count}{strips.reversed_note_end}")
+    return rows
+  }
+
+  var rows: List<List<Text>> = scan.strip.patches.map(patch => [document.lines[patch.row.line - 1]])
+  rows[0].insert(0, "{strips.found_note_start}{count}{strips.found_note_end}")
   rows
 }
 

@@ -90,6 +90,25 @@ test "the strips on either side of one that was left out stay apart" {
   expect strips.read_strips(cgats.parse(text)).map(strip => strip.patches.size) == [2, 2, 3]
 }
 
+const finding = "# swatch: found a strip of 3 rows by its colors"
+
+test "each strip that's found by its colors gets just one comment, and goes by its own numbers" {
+  kept = " 6  20.0 0 0 # wet\n5\t50 0 0\n\n4 80 0 0"
+  scanned = "9 20 0 0\n8 50 0 0\n7 80 0 0\n# dry\n{kept}\n3 80 0 0\n2 60 0 0\n1 20 0 0"
+  expected = "# swatch: left out a scan of 3 rows, which a later scan repeats\n# dry\n"
+    + "{finding}\n{kept}\n{reversal}\n1 20 0 0\n2 60 0 0\n3 80 0 0"
+  expect correct(table_text("SAMPLE_ID LAB_L LAB_A LAB_B", scanned))
+    == table_text("SAMPLE_ID LAB_L LAB_A LAB_B", expected)
+}
+
+test "a strip that was found by its colors doesn't lose a row to the next when it's read again" {
+  run = "6 20 0 0\n5 50 0 0\n4 80 0 0\n3 20 0 0\n2 60 0 0\n1 80 0 0"
+  next = "2 20 0 0\n3 40 0 0\n4 80 0 0"
+  text = correct(table_text("SAMPLE_ID LAB_L LAB_A LAB_B", "{run}\n{next}"))
+  expect text.count(finding) == 2
+  expect strips.read_strips(cgats.parse(text)).map(strip => strip.patches.size) == [3, 3, 3]
+}
+
 // Some text that a meter might write, as one cell.
 fn as_cell(text: Str) -> Text {
   inside = text.replace("\n", "\t").replace("\r", "#")

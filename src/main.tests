@@ -412,8 +412,16 @@ test "strips that are numbered straight through are found by their colors" with 
         No step is too light, too dark or too dull.
 
     """
+  reversal = "# swatch: scanned backward, so the readings of the next 4 rows were reversed"
+  fixed = numbered_through(painted + red, "Ana")
+    .replace("\n1 ", "\n# swatch: found a strip of 5 rows by its colors\n1 ")
+    .replace("\n6 ", "\n{reversal}\n6 ")
   with_gray_and_red("", numbered_through(painted + red.reversed(), "Ana"), () => {
     expect run_command(command) == CommandResult { stdout }
+    expect read_file("fixed") == fixed
+    again = run_command("targets fixed -o again")
+    expect again.exit_code == 0 and not again.stdout.contains("Found")
+    expect read_file("again") == fixed
   })
 }
 

@@ -42,8 +42,10 @@ pub fn Scan.owner(self) -> Owner {
 
 pub fn Scan.is_reversed(self) -> Bool { @verdict is :matched(_, :reversed(_)) }
 
-// Whether its rows differ in the corrected file.
-pub fn Scan.is_changed(self) -> Bool { @replaced_by is not none or @is_reversed() }
+// Whether its rows differ in the corrected file, or have a comment above them there.
+pub fn Scan.is_changed(self) -> Bool {
+  @replaced_by is not none or @is_reversed() or @division is :piece(_)
+}
 
 pub fn Scan.is_graded(self) -> Bool { @verdict is :matched(_, _) and @replaced_by is none }
 

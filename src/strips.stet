@@ -17,6 +17,10 @@ pub const note_prefix = "# swatch:"
 pub const reversed_note_start = "{note_prefix} scanned backward, so the readings of the next "
 pub const reversed_note_end = " rows were reversed"
 
+// So has the one above any other strip that was found by its colors, and kept.
+pub const found_note_start = "{note_prefix} found a strip of "
+pub const found_note_end = " rows by its colors"
+
 // Each is empty if the file doesn't give it.
 pub data Labels { student: Text, scale: Text, strip: Text }
 
@@ -181,10 +185,15 @@ fn has_note_between(document: Document, above: Row, below: Row) -> Bool {
   document.lines[above.line..below.line - 1].any(line => line.starts_with(note_prefix))
 }
 
-// How many rows, from this one on, the comment just above it says were reversed.
-fn reversed_count(document: Document, row: Row) -> Int? {
+fn count_between(line: Str, start: Str, end: Str) -> Int? {
+  line.strip_prefix(start)?.strip_suffix(end)?.to_int()
+}
+
+// How many rows, from this one on, the comment just above it says were reversed or found.
+fn noted_count(document: Document, row: Row) -> Int? {
   above = try document.lines.get(row.line - 2)
-  count = try above.strip_prefix(reversed_note_start)?.strip_suffix(reversed_note_end)?.to_int()
+  count = count_between(above, reversed_note_start, reversed_note_end)
+    else try count_between(above, found_note_start, found_note_end)
   if count > 0 { count } else { none }
 }
 
@@ -246,9 +255,9 @@ fn strips_in(document: Document, table_index: Int) -> List<Strip> {
 
     var end = section_end, doubled: Int? = none
     if numbers is some(known) {
-      // A strip that was reversed ends where its note says, though the next may count on from it.
+      // A strip ends where its note says, though the next may count on from it.
       rest = known[start..section_end]
-      limit = reversed_count(document, source.rows[start]) else rest.size
+      limit = noted_count(document, source.rows[start]) else rest.size
       end = start + numbering.first_scan_size(rest.first_items(limit))
       doubled = numbering.doubled_patch(known[start..end])
     }
