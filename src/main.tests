@@ -449,6 +449,91 @@ test "strips that were found by their colors may repeat each other, or differ" w
   })
 }
 
+test "a run that can't be divided stays whole, and a long one is told how to mark it"
+    with scenarios {
+  scanned = numbered_through(gray[..2] + gray[3..] + red[..2] + red[1..], "Ana")
+    + numbered_through(gray + ["90.1 0 0"], "Ben")
+  stdout = """
+    Ana
+      Red: the strip on lines 8-16
+        Not graded: it has 9 patches for 4 steps. Scan it again.
+        If this is several strips, put the line "# swatch: strip" above each.
+      Gray: no strip found
+
+    Ben
+      Gray: the strip on lines 25-30
+        Not graded: it has 6 patches for 5 steps. Scan it again.
+      Red: no strip found
+
+    """
+  with_gray_and_red("", scanned, () => {
+    expect run_command(command) == CommandResult { exit_code: 1, stdout }
+    expect read_file("fixed") == scanned
+  })
+}
+
+test "that's told from two patches too many, even if it's like no scale, but only to a run"
+    with scenarios {
+  colors: List<Text> = List.filled(7, each("55 0 0", "50 -60 60"))
+  (names, is_told) = each(("1 2 3 4 5 6 7", true), ("1 2 3 3 4 5 6", false))
+  with_gray_and_red("", named_colors("SAMPLE_ID", names, colors, "Ana"), () => {
+    expect run_command(command).stdout.contains("If this is several strips") == is_told
+  })
+}
+
+test "a patch may be exactly 20 from its step, in a strip that's found by its colors"
+    with scenarios {
+  scanned = numbered_through(gray[..2] + ["75 0 0"] + gray[3..] + red, "Ana")
+    + numbered_through(gray[..2] + ["75.01 0 0"] + gray[3..] + red, "Ben")
+  stdout = """
+    Ana
+      Gray: the strip on lines 8-12
+        Found by its colors in lines 8-16.
+        Step 3 is too light: lightness 75, target 55.
+      Red: the strip on lines 13-16
+        Found by its colors in lines 8-16.
+        No step is too light, too dark or too dull.
+
+    Ben
+      Red: the strip on lines 25-33
+        Not graded: it has 9 patches for 4 steps. Scan it again.
+        If this is several strips, put the line "# swatch: strip" above each.
+      Gray: no strip found
+
+    """
+  with_gray_and_red("", scanned, () => {
+    expect run_command(command) == CommandResult { exit_code: 1, stdout }
+  })
+}
+
+test "a run that could be divided two ways stays whole, unless it's marked by hand" with scenarios {
+  marked = numbered_through(gray + red, "Ben")
+    .replace("\n1 ", "\n# swatch: strip\n1 ")
+    .replace("\n6 ", "\n# swatch: strip\n6 ")
+  halves = gray_rows("Darks 20, Darks 37.5, Darks 55, Lights 72.5, Lights 90")
+  stdout = """
+    Ana
+      Red: the strip on lines 8-16
+        Not graded: it has 9 patches for 4 steps. Scan it again.
+        If this is several strips, put the line "# swatch: strip" above each.
+      Gray: no strip found
+      Darks: no strip found
+      Lights: no strip found
+
+    Ben
+      Gray: the strip on lines 26-30
+        No step is too light, too dark or too dull.
+      Red: the strip on lines 32-35
+        No step is too light, too dark or too dull.
+      Darks: no strip found
+      Lights: no strip found
+
+    """
+  with_gray_and_red(halves, numbered_through(gray + red, "Ana") + marked, () => {
+    expect run_command(command) == CommandResult { exit_code: 1, stdout }
+  })
+}
+
 test "a strip that has a name isn't divided, and Munsell's hues name no strip" with scenarios {
   hues: List<Text> = ["50 50 25", "80 0 70", "50 -45 15", "50 -20 -30", "40 35 -30"]
   scanned = named_colors("SAMPLE_NAME", "A1 A2 A3 A4 A5 A6 A7 A8 A9", gray + red, "Ana")

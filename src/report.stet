@@ -10,6 +10,7 @@ import ./scans { Scan }
 import ./strips { Strip }
 
 const no_faults = "No step is too light, too dark or too dull."
+const how_to_mark = `If this is several strips, put the line "# swatch: strip" above each.`
 
 fn describe(strip: Strip) -> Text {
   name = if strip.labels.strip.is_empty() { "the strip" } else { "strip {strip.labels.strip}" }
@@ -126,6 +127,12 @@ fn miscounted_line(scale: Scale, strip: Strip, has_graded_scan: Bool) -> Text {
   "Not graded: it has {patch_count(strip)} for {steps}. {advice}"
 }
 
+// A run that's just one patch too long is likelier to be a miscount.
+fn long_run_lines(scales: [Scale], scan: Scan) -> List<Text> {
+  is_long = scales.all(scale => scan.strip.patches.size - scale.steps.size >= 2)
+  if scan.division is :whole_run and is_long { [how_to_mark] } else { [] }
+}
+
 fn repeat_line(scan: Scan, later: Scan) -> Text {
   way = if scan.is_reversed() { "scanned backward, and " } else { "" }
   "Left out, as it was {way}repeated by {describe(later.strip)}."
@@ -159,7 +166,13 @@ fn detail_lines(
   } else if scan.verdict is :matched(_, :reversed(_)) {
     result[0].starts_with("Reversed, ")
   } else if scan.verdict is not :matched(_, _) {
-    result.size == 1 and result[0].starts_with("Not graded: ")
+    result[0].starts_with("Not graded: ")
+      and if scan.division is :whole_run
+          and every scale in scales { scan.strip.patches.size >= scale.steps.size + 2 } {
+            result[1..] == [how_to_mark]
+          } else {
+            result.size == 1
+          }
   }
 
   claim if scan.replaced_by is none and scan.verdict is :matched(fit, _) {
@@ -181,10 +194,11 @@ fn detail_lines(
 
       lines + grade_lines(scales[fit.scale], scan, allowed)
     }
-    :miscounted(scale) => [
-      miscounted_line(scales[scale], scan.strip, graded.owners[scale].has(scan.owner())),
-    ]
-    :unrecognized => [unrecognized_line(scan.strip)]
+    :miscounted(scale) => {
+      has_graded_scan = graded.owners[scale].has(scan.owner())
+      [miscounted_line(scales[scale], scan.strip, has_graded_scan)] + long_run_lines(scales, scan)
+    }
+    :unrecognized => [unrecognized_line(scan.strip)] + long_run_lines(scales, scan)
   }
 }
 
