@@ -37,6 +37,7 @@ fn square(value: F64) -> F64 { value * value }
 pub fn distance(reference: Lab, sample: Lab) -> Distance {
   claim never panics
   claim if sample == reference { result == 0 }
+  claim if (reference.lightness - sample.lightness).abs() > 3.1 { result > 3 }
 
   chroma = F64(reference.chroma())
   lightness_gap = F64(reference.lightness - sample.lightness)
@@ -55,6 +56,12 @@ pub fn distance(reference: Lab, sample: Lab) -> Distance {
   prove 0.0 <= hue_squared <= 8.2e6
   prove 0.0 <= squared <= 1.5e7
   prove 0.0 <= (squared.sqrt() * 1e6).round() <= 3.9e9
+  spec is_far = (reference.lightness - sample.lightness).abs() > 3.1
+  prove if reference.lightness - sample.lightness > 3.1 { lightness_gap >= 3.09 }
+  prove if reference.lightness - sample.lightness < -3.1 { lightness_gap <= -3.09 }
+  prove if is_far { square(lightness_gap) >= 9.5 }
+  prove if is_far { squared >= 9.4 }
+  prove if is_far { (squared.sqrt() * 1e6).round() >= 3.05e6 }
   millionths = (squared.sqrt() * 1e6).round().to_int(0, 4_000_000_000)
     else panic("coordinates are bounded, so their distance is")
   Units.units(millionths)

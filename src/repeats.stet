@@ -15,7 +15,9 @@ pub data Reading { owner: Owner, scale: Int, colors: List<Lab> }
 fn is_same_paint(earlier: [Lab], later: [Lab]) -> Bool {
   claim never panics
 
+  // A long run may hold thousands of one owner's strips. Lightness alone tells most pairs apart.
   earlier.size == later.size
+    and every at in 0..later.size { (later[at].lightness - earlier[at].lightness).abs() <= 3.1 }
     and every at in 0..later.size { color.distance(later[at], earlier[at]) <= repeat_limit }
 }
 

@@ -30,3 +30,37 @@ awk 'BEGIN {
 "$PROGRAM" "$(dirname "$0")/../examples/assignment.txt" measurements --out corrected > report
 test "$(grep -c 'One of 10000 strips' report)" = 10000
 test "$(grep -c '^A1 20 0 0$' corrected)" = 10000
+
+# One run of 100,000 rows, with nothing to mark its strips, no two of which are repeats.
+awk 'BEGIN {
+  print "BEGIN_DATA_FORMAT SAMPLE_ID LAB_L LAB_A LAB_B END_DATA_FORMAT\nBEGIN_DATA"
+  for (strip = 0; strip < 20000; strip++) {
+    for (step = 0; step < 5; step++) {
+      error = 3.2 * (int(strip / 8 ^ step) % 8) - 11
+      print ++row, 20 + 17.5 * step + error, 0, 0
+    }
+  }
+  print "END_DATA"
+}' > measurements
+
+"$PROGRAM" "$(dirname "$0")/../examples/assignment.txt" measurements --out corrected > report
+test "$(grep -c 'Found by its colors in lines 3-100002\.' report)" = 20000
+test "$(grep -c '^# swatch: found a strip of 5 rows by its colors$' corrected)" = 20000
+
+# One that could be cut into twos and threes in countless ways.
+awk 'BEGIN {
+  print "BEGIN_DATA_FORMAT SCALE LAB_L LAB_A LAB_B END_DATA_FORMAT\nBEGIN_DATA"
+  for (row = 0; row < 5; row++) print (row < 2 ? "Two" : "Three"), 50, 0, 0
+  print "END_DATA"
+}' > assignment
+awk 'BEGIN {
+  print "BEGIN_DATA_FORMAT LAB_L LAB_A LAB_B END_DATA_FORMAT\nBEGIN_DATA"
+  for (row = 0; row < 100001; row++) print 50, 0, 0
+  print "END_DATA"
+}' > measurements
+
+code=0
+"$PROGRAM" assignment measurements --out corrected > report || code=$?
+test "$code" = 1
+grep -q 'If this is several strips' report
+cmp measurements corrected
