@@ -36,8 +36,16 @@ type Mishap = nothing | skipped_patch | doubled_patch
 
 data Pass { student: Student, hue: Hue, paint: Paint, is_backward: Bool, mishap: Mishap }
 
-// What shows where a strip begins. With the last two, rows are numbered straight through.
-type Marks = names_up | names_down | numbers | strip_column | unmarked
+// What shows where a strip begins. With the last three, rows are numbered straight through.
+type Marks =
+  | names_up
+  | names_down
+  | letters_up
+  | letters_down
+  | numbers
+  | strip_column
+  | unmarked
+  | colors_alone
 
 // With `both`, the column is left empty where the keyword says the same.
 type StudentLabel = column | keyword | both | absent
@@ -62,7 +70,8 @@ data Layout {
 // One table of the meter's file.
 data Sheet { layout: Layout, first: Pass, others: List<Pass> }
 
-// The passes, made to fit what this layout can record. With no marks, that's one whole strip.
+// The passes, made to fit what this layout can record. Unmarked ones are of one whole strip, and
+// any that only their colors tell apart are whole.
 fn Sheet.passes(self) -> List<Pass> {
   drawn: List<Pass> = [@first] + @others
   drawn.map(pass => {
@@ -71,6 +80,7 @@ fn Sheet.passes(self) -> List<Pass> {
       made = Pass { ..@first, is_backward: pass.is_backward, mishap: :nothing }
     }
 
+    if @layout.marks == :colors_alone { made.mishap = :nothing }
     takes_keyword = @layout.student_label == :keyword
       or (@layout.student_label == :both and made.student == :unnamed)
     if takes_keyword { made.student = @first.student }
@@ -114,8 +124,10 @@ fn Sheet.place(self, pass: Pass, rows_above: Int, at: Int) -> List<Cell> {
   position = match @layout.marks {
     :names_up => "A{at + 1}"
     :names_down => "A{pass.scanned_steps().size - at}"
+    :letters_up => "{"ABCDEFG".char_list()[at]}1"
+    :letters_down => "1{"abcdefg".char_list()[pass.scanned_steps().size - 1 - at]}"
     :numbers => "{at + 1}"
-    :strip_column | :unmarked => "{rows_above + at + 1}"
+    :strip_column | :unmarked | :colors_alone => "{rows_above + at + 1}"
   }
 
   is_in_keyword = @layout.student_label == :both and pass.student == @first.student
@@ -132,7 +144,7 @@ fn Sheet.place(self, pass: Pass, rows_above: Int, at: Int) -> List<Cell> {
 
 // Whether a backward scan's rows say truly which steps they are.
 fn Layout.numbers_backward_steps(self) -> Bool {
-  if @has_other_columns { @has_steps_down } else { @marks == :names_down }
+  if @has_other_columns { @has_steps_down } else { @marks is :names_down | :letters_down }
 }
 
 fn Layout.columns(self) -> List<Text> {
@@ -186,12 +198,26 @@ fn Sheet.is_repeated(self, at: Int, later_sheets: [Sheet]) -> Bool {
   pass.is_whole() and others.any(later => Pass { ..later, is_backward: pass.is_backward } == pass)
 }
 
+// Whether no label comes between the pass at this place in the sheet and one of other paint.
+fn Sheet.is_found_by_color(self, at: Int) -> Bool {
+  passes = @passes()
+  pass = passes[at]
+  @layout.marks == :colors_alone and any index, other in passes {
+    (other.hue != pass.hue or other.paint != pass.paint)
+      and passes[min(at, index)..=max(at, index)].all(between => {
+        between.student == pass.student
+          and (between.hue == pass.hue or not @layout.has_scale_column)
+      })
+  }
+}
+
 // How each line that's said about a pass begins.
-fn Pass.remarks(self, is_left_out: Bool) -> List<Text> {
+fn Pass.remarks(self, is_left_out: Bool, is_found: Bool) -> List<Text> {
   if not @is_whole() { return ["Not graded"] }
   if is_left_out { return ["Left out"] }
   var remarks = List<Text>()
   if @is_backward { remarks.push("Reversed") }
+  if is_found { remarks.push("Found by its colors") }
   if @paint.lighter > 0 { remarks.push("Step 2 is too light") }
   if @paint.lighter < 0 { remarks.push("Step 2 is too dark") }
   if @paint.duller > 0 and @hue != :gray { remarks.push("Step 2 is too dull") }
@@ -214,6 +240,7 @@ fn class_of(sheets: [Sheet]) -> Class {
       steps = pass.scanned_steps()
       rows = sheet.rows(pass, number, scanned.size, steps)
       is_left_out = sheet.is_repeated(at, sheets[index + 1..])
+      is_found = sheet.is_found_by_color(at)
       if is_left_out {
         corrected.push("# swatch: left out a scan of {rows.size} rows, which a later scan repeats")
       } else if pass.is_whole() and pass.is_backward {
@@ -226,11 +253,15 @@ fn class_of(sheets: [Sheet]) -> Class {
           corrected.append(sheet.rows(pass, number, scanned.size, steps.sorted()))
         }
       } else {
+        if is_found {
+          corrected.push("# swatch: found a strip of {rows.size} rows by its colors")
+        }
+
         corrected.extend(rows)
       }
 
       above = class.scanned.size + sheet.head(0).size + scanned.size
-      for remark in pass.remarks(is_left_out) {
+      for remark in pass.remarks(is_left_out, is_found) {
         about = "{pass.hue.name} on lines {above + 1}-{above + rows.size}"
         class.remarks.push((pass.student, "{about}: {remark}"))
       }
@@ -252,7 +283,7 @@ fn class_of(sheets: [Sheet]) -> Class {
 fn remarks_in(report: Str, student: Student) -> List<(Student, Text)> {
   var remarks = List<(Student, Text)>(), name = "", about = ""
   for line in report.lines() {
-    beginning = line.cut(':').0.cut(',').0.trim()
+    beginning = line.cut(':').0.cut(',').0.cut_text(" in lines").0.trim()
     if not line.starts_with(" ") {
       name = line.lower_ascii()
     } else if not line.starts_with("    ") {
@@ -301,6 +332,14 @@ fn check_class(sheets: [Sheet], line_ending: Str) {
 test "the report and the corrected file match a model" (first: Pass, others: List<Pass>)
     with scenarios {
   check_class([Sheet { layout: Layout {}, first, others }], "\n")
+}
+
+test "they match it if letters run along the strips, or only colors tell them apart" (
+  first: Pass,
+  others: List<Pass>,
+) with scenarios {
+  marks: Marks = each(:letters_up, :letters_down, :colors_alone)
+  check_class([Sheet { layout: Layout { marks }, first, others }], "\n")
 }
 
 test "rows that moved whole don't run on into the next strip when they're read again"
