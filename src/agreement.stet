@@ -19,7 +19,8 @@ spec fn reports(told: [Text], line: Int, outcome: Str) -> Bool {
 }
 
 // No line of the meter's file changes, but for a row count, unless the report says that it was
-// reversed or left out. main.run proves that these are the two outputs, and meets the `require`.
+// reversed or left out. A line may only gain the comment that a strip was found there. main.run
+// proves that these are the two outputs, and meets the `require`.
 pub proof fn every_change_is_reported(
   document: Document,
   scales: [Scale],
@@ -31,6 +32,9 @@ pub proof fn every_change_is_reported(
       and report.all_lines(scales, all, allowed) returns told {
     every index, original in document.lines {
       written[index] == [original]
+        or (written[index] is [note, kept]
+          and note.starts_with("# swatch: found a strip")
+          and kept == original)
         or corrected.is_stale_count(document, all, index + 1)
         or reports(told, index + 1, "    Reversed, ")
         or reports(told, index + 1, "    Left out, ")

@@ -18,8 +18,6 @@ pub fn find_scale(scales: [Scale], name: Str) -> Int? {
   scales.find_where(scale => unicode.name_key(scale.name) == key)
 }
 
-pub fn most_steps(scales: [Scale]) -> Size { scales.map(scale => scale.steps.size).max() else 0 }
-
 // Each row is the next step of the scale that its SCALE label names.
 pub fn read_scales(document: Document) -> List<Scale> {
   var scales = List<Scale>()

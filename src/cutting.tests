@@ -1,5 +1,13 @@
+type Listed { pieces: [(Int, Int)], size: Size, longest: Size }
+
+Listed is Rows {
+  fn count(self) -> Size { @size }
+  fn longest_piece(self) -> Size { @longest }
+  fn is_piece(self, start: Int, end: Int) -> Bool { @pieces.has((start, end)) }
+}
+
 fn among(pieces: [(Int, Int)], size: Size, longest: Size = 9) -> List<Int>? {
-  only_way(size, longest, (start, end) => pieces.has((start, end)))
+  only_way(Listed { pieces, size, longest })
 }
 
 test "a piece that leads nowhere isn't a way" {
@@ -16,7 +24,8 @@ test "two ways are too many, even if they end alike" {
 }
 
 test "more ways than a number can count are too many" {
-  expect only_way(1000, 3, (_, _) => true) is none
+  pieces = List.filled_by(200, at => (at / 2, at / 2 + 1 + at % 2))
+  expect among(pieces, 100) is none
 }
 
 fn all_ways(pieces: [(Int, Int)], end: Int) -> List<List<Int>> {

@@ -106,6 +106,10 @@ fn direction_lines(fit: Fit, direction: Direction) -> List<Text> {
   }
 }
 
+spec fn direction_remarks(scan: Scan) -> Int {
+  if scan.verdict is :matched(_, :reversed(_) | :doubtful(_)) { 1 } else { 0 }
+}
+
 fn patch_count(strip: Strip) -> Text { strip.patches.size.with_noun("patch", "patches") }
 
 fn read_again(number: Int) -> Text { "patch {number} was read more than once" }
@@ -175,6 +179,11 @@ fn detail_lines(
           }
   }
 
+  claim if scan.is_graded() and scan.division is :piece(run_lines) {
+    result.get(direction_remarks(scan)) is some(line)
+      and line == "Found by its colors in {run_lines}."
+  }
+
   claim if scan.replaced_by is none and scan.verdict is :matched(fit, _) {
     grades = grade_lines(scales[fit.scale], scan, allowed)
     grades.size <= result.size and result[result.size - grades.size..] == grades
@@ -215,10 +224,16 @@ spec fn tells_outcome(line: Str, scan: Scan) -> Bool {
   }
 }
 
-// One line gives the scan's place in the meter's file, and the next tells what became of it.
+// One line gives the scan's place in the meter's file, and the next tells what became of it. If
+// it's graded and was found by its colors, that comes after any remark on its direction.
 pub spec fn tells_of(lines: [Text], scan: Scan) -> Bool {
   any at in 1..lines.size {
-    is_heading(lines[at - 1], scan.strip) and tells_outcome(lines[at], scan)
+    is_heading(lines[at - 1], scan.strip)
+      and tells_outcome(lines[at], scan)
+      and if scan.is_graded() and scan.division is :piece(run_lines) {
+        lines.get(at + direction_remarks(scan)) is some(line)
+          and line == "    Found by its colors in {run_lines}."
+      }
   }
 }
 

@@ -171,7 +171,9 @@ spec fn is_judged(scan: Scan, scales: [Scale], targets: [List<Lab>]) -> Bool {
 fn repeated_passes(strip: Strip, size: Int, scales: [Scale], targets: [List<Lab>]) -> List<Scan>? {
   claim if result is some(found) { labeled_patches(found) == strip.labeled_patches() }
   claim if result is some(found) {
-    every pass in found { is_judged(pass, scales, targets) }
+    every pass in found {
+      is_judged(pass, scales, targets) and pass.division is :no_run
+    }
   }
 
   claim if result is some(found) {
@@ -199,8 +201,33 @@ fn is_near_each_step(steps: [Lab], patches: [Patch], is_reversed: Bool) -> Bool 
   }
 }
 
+fn most_steps(targets: [List<Lab>]) -> Size {
+  claim every steps in targets { steps.size <= result }
+
+  targets.map(steps => steps.size).max() else 0
+}
+
+// It has at least two patches, and is matched. Each is within 20 of the step that it's graded as.
+spec fn fits_closely(patches: [Patch], verdict: Verdict, targets: [List<Lab>]) -> Bool {
+  :matched(fit, direction) = verdict else return false
+  steps = targets.get(fit.scale) else return false
+  painted = if direction is :reversed(_) { patches.reversed() } else { patches }
+  patches.size >= 2
+    and steps.size == patches.size
+    and every step, target in steps { color.distance(target, painted[step].color) <= 20 }
+}
+
 // Whether these patches of a run could be a whole strip.
 fn is_piece(run: Strip, start: Int, end: Int, scales: [Scale], targets: [List<Lab>]) -> Bool {
+  claim result
+    == (run.holds_together(start, end)
+      and fits_closely(
+        run.patches[start..end],
+        verdict_for(run.piece(start, end), scales, targets),
+        targets,
+      ))
+  claim if result { end - start <= most_steps(targets) }
+
   patches = run.patches[start..end]
 
   // This rules most pieces out, and costs far less than a verdict.
@@ -215,24 +242,78 @@ fn is_piece(run: Strip, start: Int, end: Int, scales: [Scale], targets: [List<La
     and run.holds_together(start, end)
 }
 
+type Run { strip: read Strip, scales: [Scale], targets: [List<Lab>] }
+
+Run is cutting.Rows {
+  fn count(self) -> Size { @strip.patches.size }
+  fn longest_piece(self) -> Size { most_steps(@targets) }
+  fn is_piece(self, start: Int, end: Int) -> Bool {
+    is_piece(@strip, start, end, @scales, @targets)
+  }
+}
+
+spec fn has_one_way(run: Strip, scales: [Scale], targets: [List<Lab>]) -> Bool {
+  cutting.way_count(Run { strip: run, scales, targets }, 0, run.patches.size) == 1
+}
+
 // Returns the run's pieces, if there's just one way to make whole strips of all its rows.
 fn found_by_color(run: Strip, scales: [Scale], targets: [List<Lab>]) -> List<Scan>? {
-  cuts = try cutting.only_way(run.patches.size, assignment.most_steps(scales), (start, end) => {
-    is_piece(run, start, end, scales, targets)
-  })
+  claim (result is not none) == has_one_way(run, scales, targets)
+  claim if result is some(found) { labeled_patches(found) == run.labeled_patches() }
+  claim if result is some(found) {
+    every scan in found {
+      is_judged(scan, scales, targets)
+        and scan.strip.labels == run.labels
+        and scan.division == :piece(run.line_range())
+        and fits_closely(scan.strip.patches, scan.verdict, targets)
+    }
+  }
 
-  List.filled_by(cuts.size - 1, at => {
+  cuts = try cutting.only_way(Run { strip: run, scales, targets })
+
+  var pieces = List<Scan>()
+  for at in 0..cuts.size - 1 {
+    invariant 0 <= cuts[at] <= run.patches.size
+    invariant labeled_patches(pieces) == run.labeled_patches()[..cuts[at]]
+
     strip = run.piece(cuts[at], cuts[at + 1])
-    Scan { strip, verdict: verdict_for(strip, scales, targets), division: :piece(run.line_range()) }
-  })
+    verdict = verdict_for(strip, scales, targets)
+    pieces.push(Scan { strip, verdict, division: :piece(run.line_range()) })
+  }
+
+  pieces
 }
 
 fn scans_of(strip: Strip, scales: [Scale], targets: [List<Lab>]) -> List<Scan> {
   claim labeled_patches(result) == strip.labeled_patches()
   claim every scan in result { is_judged(scan, scales, targets) }
 
-  // A strip stays whole, unless it matches no scale whole and its last pass repeats every other.
+  spec is_run = strip.labels.strip.is_empty()
+    and verdict_for(strip, scales, targets) is not :matched(_, _)
+    and strip.doubled is none
+    and skipped_scale(strip, targets) is none
+    and every steps in targets { repeated_passes(strip, steps.size, scales, targets) is none }
+
+  // Only a run is divided by color, and it is exactly when there's one way.
+  claim every scan in result {
+    match scan.division {
+      :no_run => not is_run
+      :whole_run => is_run and not has_one_way(strip, scales, targets) and scan.strip == strip
+      :piece(run_lines) =>
+        is_run and has_one_way(strip, scales, targets) and run_lines == strip.line_range()
+    }
+  }
+
+  claim every scan in result {
+    if scan.division is :piece(_) {
+      scan.strip.labels.strip.is_empty() and fits_closely(scan.strip.patches, scan.verdict, targets)
+    }
+  }
+
+  // Otherwise a strip stays whole, unless it matches no scale whole and its last pass repeats every
+  // other.
   claim (result is [only] and only.strip == strip)
+    or (every scan in result { scan.division is :piece(_) })
     or (verdict_for(strip, scales, targets) is not :matched(_, _)
       and every pass in result { is_repeat(pass, result[result.size - 1]) })
 
@@ -270,7 +351,9 @@ pub spec fn has_repeats_marked(all: [Scan]) -> Bool {
 fn mark_repeats(edit all: List<Scan>) {
   claim all.size == old all.size
   claim every at, scan in all {
-    scan.strip == (old all)[at].strip and scan.verdict == (old all)[at].verdict
+    scan.strip == (old all)[at].strip
+      and scan.verdict == (old all)[at].verdict
+      and scan.division == (old all)[at].division
   }
 
   claim has_repeats_marked(all)
@@ -327,6 +410,15 @@ pub fn review(scales: [Scale], found: [Strip]) -> List<Scan> {
     }
   }
 
+  // A strip that has a name is never divided by color, and no patch is made to stand for a step
+  // that it's far from.
+  claim every scan in result {
+    if scan.division is :piece(_) {
+      scan.strip.labels.strip.is_empty()
+        and fits_closely(scan.strip.patches, scan.verdict, scales.map(scale => scale.targets()))
+    }
+  }
+
   claim has_repeats_marked(result)
 
   // A scan with no STUDENT label never gives way to one that may be a classmate's.
@@ -340,7 +432,17 @@ pub fn review(scales: [Scale], found: [Strip]) -> List<Scan> {
 
   targets = scales.map(scale => scale.targets())
   var all = List<Scan>()
-  for strip in found { all.append(scans_of(strip, scales, targets)) }
+  for strip in found {
+    // Without this, the claim on pieces takes a much longer search.
+    invariant every scan in all {
+      if scan.division is :piece(_) {
+        scan.strip.labels.strip.is_empty()
+          and fits_closely(scan.strip.patches, scan.verdict, targets)
+      }
+    }
+
+    all.append(scans_of(strip, scales, targets))
+  }
 
   mark_repeats(edit all)
   all

@@ -96,6 +96,10 @@ fn Strip.positions_alone(self, start: Int, end: Int) -> List<Position>? {
 
 // Some of its patches, as a strip with their own numbers.
 pub fn Strip.piece(self, start: Int, end: Int) -> Strip {
+  require 0 <= start <= end <= @patches.size
+  claim result.patches == @patches[start..end] and result.labels == @labels
+  claim result.labeled_patches() == @labeled_patches()[start..end]
+
   numbers = @positions_alone(start, end).map(known => known.map(position => position.number))
   Strip {
     table_index: @table_index,
