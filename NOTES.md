@@ -28,8 +28,9 @@
 - Where letters run along the strips, a name is one of A to Z and some digits, with nothing between
   them. A01 and B1 are both in strip 1. That's decided for a table's whole column, and not by strip.
 - If one name in a table's column is empty or isn't like the others, as "Paper" isn't, none of that
-  column's names divide strips. No such row is set aside, since "Black" may be a real step. A strip
-  that's marked off in another way still has its own patch numbers.
+  column's names divide or name strips, so its rows may be divided by color. No such row is set
+  aside, since "Black" may be a real step. A strip that's marked off in another way still has its
+  own patch numbers.
 - A scan's first or last patch number that comes twice in a row begins another scan. So A1 to A5 and
   then A5 again is a whole strip, which is graded, and a stray patch, which is reported.
 - A strip's rows have to be together, in the order that they were scanned. Their numbers may count

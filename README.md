@@ -38,10 +38,11 @@ A label is a column, or a keyword line for a whole table, such as `STUDENT "Ana 
 | `STRIP` | | The strip's name |
 
 Patch names such as A1, A2, B1 in `SAMPLE_LOC`, `SAMPLE_NAME` or `SAMPLE_ID` name strips too. A
-strip ends with its table, where a label changes, or where the patch numbers start again. But one
-row with a name such as "Paper", or with none, stops that column's names from dividing any strips in
-its table. The row counts as a patch, and strips that run together are reported as a miscount, so
-remove it first.
+strip ends with its table, where a label changes, or where the patch numbers start again. To mark
+strips by hand, put the line `# swatch: strip` above each, with no indent. One row with a name such
+as "Paper", or with none, stops that column's names from dividing any strips in its table. The row
+counts as a patch, so the strips that run together with it are likely to be reported as a miscount.
+Remove it first.
 
 Letters may run along the strips instead, as in A1, B1, C1 or 1A, 1B, 1C. Then the number names the
 strip, and the letter is the patch number, with A or a as 1. A table's column is read that way if
@@ -72,15 +73,29 @@ Differences are CIE 1994 color differences, in which 1 is barely visible.
   the most like, and the first on a tie. But a scan that lacks only its first or last patches,
   counts evenly, as A1 A3 A5 does, or has no patch numbers shows no gap. Without a `SCALE` label, it
   may be graded as a shorter scale of similar colors.
+- **Dividing by color.** A *run* is a strip with no name that isn't graded whole, isn't repeated
+  passes over one strip, and isn't refused for a doubled or skipped patch. It's divided if there's
+  exactly one way to cut all its rows into consecutive pieces. Each has to have at least two
+  patches, be graded whole if it stood alone with its own labels and numbers, and have every patch
+  within 20 of its step, in the direction that it's graded in. Each piece is then a scan like any
+  other, and the report says of each that's kept that it was found by its colors. Each has a comment
+  in the corrected file, which so reads back as the same strips. With no way, or several, the run
+  stays whole. If it has at least two more patches than the longest scale has steps, the report says
+  how to mark it by hand. Colors can't settle everything: two miscounted strips that meet in similar
+  colors, and whose errors cancel, may be cut in the wrong place.
 
 ## What's proved, and what's tested
 These are proved for every input, of a run that doesn't crash. Each ends with where its proof stops.
 
-- **Rows.** Every row that's read is in exactly one scan, in order, also where a run is divided into
-  passes. A scan is judged by the colors in its own rows' `LAB_` columns. A run is only divided if
-  it matches no scale whole and its last pass repeats the others. *Only tested:* which lines are
-  rows, reading their cells, numbers and labels, where a strip ends, reading the assignment's
-  scales, and that a run of passes does get divided.
+- **Rows.** Every row that's read is in exactly one scan, in order, also where a strip is divided
+  into passes or by color. A scan is judged by the colors in its own rows' `LAB_` columns. A strip
+  is only divided into passes if it matches no scale whole and its last pass repeats the others.
+  *Only tested:* which lines are rows, reading their cells, numbers, letters and labels, where a
+  strip ends, reading the assignment's scales, and that repeated passes do get divided.
+- **Dividing by color.** A run is divided by color exactly when there's one way, by the rule above.
+  No other strip is, and so never one that has a name. Each piece that's graded is reported as found
+  by its colors. *Only tested:* reading a piece's own names and numbers, and whether they'd keep it
+  in one strip. This takes the color difference as given.
 - **Scale.** A strip is only matched to a scale with exactly one step for each patch, and never if
   it was found to have read a patch twice. One that was found to have skipped patches stays whole,
   and is a miscount of the scale that the rule above names. Any other strip with a `SCALE` label is
@@ -99,10 +114,11 @@ These are proved for every input, of a run that doesn't crash. Each ends with wh
 - **The corrected file.** If a reversed strip was found to count down to 1, its very lines are put
   last to first, so each number keeps its own reading. Any other reversed row has the very text of
   its opposite's whole reading, all three values together, beside its own names and labels. A scan
-  that's reversed or left out gets a comment that says so. Every other line is unchanged, including
-  a miscounted strip's, but for `NUMBER_OF_SETS` in a table that loses rows. *Only tested:* finding
-  that the numbers count down to 1, splitting the meter's file into lines, the new count, the choice
-  of line ending, the encoding, and that the file reads back.
+  that's left out, reversed or found by its colors gets a comment that says the first of those that
+  holds. Every other line is unchanged, including a miscounted strip's, but for `NUMBER_OF_SETS` in
+  a table that loses rows. *Only tested:* finding that the numbers count down to 1, splitting the
+  meter's file into lines, the counts, the choice of line ending, the encoding, and that the file
+  reads back.
 - **Changes are reported.** Every row that changes is within lines that the report names, and
   then says were reversed or left out. The file is only saved once that report has been printed.
   *Only tested:* that this is under the right student's name, the rest of the wording, and the
@@ -117,4 +133,4 @@ the save, and that no other file is written.
 
 The tests include a model of a whole class, with several tables, shuffled columns, scales of four
 lengths, and different ways to mark students and strips. They also cut the power while saving, and
-run a file of 100,000 rows. No file from a real meter was at hand.
+run files of 100,000 rows, some of which are a single run. No file from a real meter was at hand.
