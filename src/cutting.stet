@@ -43,13 +43,6 @@ spec fn Ways.is_right<R: Rows>(self, rows: R, end: Size) -> Bool {
   }
 }
 
-proof fn long_pieces_add_nothing<R: Rows>(rows: R, start: Size, end: Size) {
-  require start <= max(end - rows.longest_piece(), 0)
-  claim way_count(rows, 0, end) == way_count(rows, start, end)
-
-  if start > 0 { long_pieces_add_nothing(rows, start - 1, end) }
-}
-
 // `earlier` has the ways for each cut above this one.
 fn next_ways<R: Rows>(rows: R, earlier: [Ways]) -> Ways {
   proved require earlier.size > 0
@@ -57,7 +50,6 @@ fn next_ways<R: Rows>(rows: R, earlier: [Ways]) -> Ways {
   claim result.is_right(rows, earlier.size)
 
   end = earlier.size
-  proof long_pieces_add_nothing(rows, max(end - rows.longest_piece(), 0), end)
   prove every start in 0..=end { way_count(rows, start, end) <= way_count(rows, 0, end) }
 
   var found = Ways.no_way
@@ -73,8 +65,6 @@ fn next_ways<R: Rows>(rows: R, earlier: [Ways]) -> Ways {
 
     if earlier[start] is :no_way or not rows.is_piece(start, end) { continue }
     prove way_count(rows, start, end) == way_count(rows, start + 1, end) + way_count(rows, 0, start)
-    prove earlier[start].is_right(rows, start)
-    prove way_count(rows, start, end) <= way_count(rows, 0, end)
     if earlier[start] is :several or found is :one(_) { return :several }
     found = :one(start)
   }
@@ -90,6 +80,7 @@ pub fn only_way<R: Rows>(rows: R) -> List<Int>? {
   size = rows.count()
   var ways: List<Ways> = [:one(0)]
   for done in 0..size {
+    // Each cut so far has an entry, which agrees with the full count.
     invariant ways.size == done + 1
     invariant every cut, known in ways { known.is_right(rows, cut) }
 

@@ -273,7 +273,6 @@ fn found_by_color(run: Strip, scales: [Scale], targets: [List<Lab>]) -> List<Sca
 
   var pieces = List<Scan>()
   for at in 0..cuts.size - 1 {
-    invariant 0 <= cuts[at] <= run.patches.size
     invariant labeled_patches(pieces) == run.labeled_patches()[..cuts[at]]
 
     strip = run.piece(cuts[at], cuts[at + 1])
