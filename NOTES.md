@@ -1,9 +1,10 @@
 # Notes
 
 ## Open questions
-- **Should a "Paper" row stop letters from being patch numbers?** It does, as every name in the
-  column has to be a letter and a number. So beside it, a strip A1 B1 D1 E1 that's marked off in
-  another way shows no skipped patch, though A1 A2 A4 A5 would.
+- **Is standard error the place to tell of classmates' corrections?** With `--student`, the file is
+  still corrected for the whole class, but the report is one student's. Rule 2 and SPEC.md want every
+  change reported. So each other scan that's reversed or left out gets a line on standard error, with
+  the student's name and no grades. It shows in a terminal, but not in a report that's saved by `>`.
 
 ## Rules that must always hold
 1. My strip is reversed only when that fits clearly better.
@@ -21,12 +22,16 @@
     rows. No row is dropped, shared or made up to get there.
 11. A strip that has a name is never divided by color.
 12. If I'm graded on a strip that was found by its colors, I'm told.
+13. In my own report, I'm told all that the class's report would tell me, in the same words.
+14. My own report never shows how a classmate's steps were graded.
 
 ## Other rules
 - Names of students, scales, strips, columns and keywords are compared without regard to case.
 - A keyword covers only its own table.
 - Where letters run along the strips, a name is one of A to Z and some digits, with nothing between
   them. A01 and B1 are both in strip 1. That's decided for a table's whole column, and not by strip.
+  So a "Paper" row stops letters from being patch numbers, and beside it, a strip A1 B1 D1 E1 that's
+  marked off in another way shows no skipped patch.
 - If one name in a table's column is empty or isn't like the others, as "Paper" isn't, none of that
   column's names divide or name strips, so its rows may be divided by color. No such row is set
   aside, since "Black" may be a real step. A strip that's marked off in another way still has its
@@ -71,4 +76,6 @@
 - A number may have a decimal comma or an exponent, has to be from -1000 to 1000, and is compared to
   six places.
 - A file is refused whole if it's cut short, has no rows, or contradicts its own declared counts.
-- If the report can't be printed in full, as when a pipe closes early, no file is saved.
+- `--student "Unnamed student"` finds only the strips whose STUDENT label has those very words.
+- If the report can't be printed in full, as when a pipe closes early, no file is saved. The same
+  goes for the lines on classmates' corrections.
