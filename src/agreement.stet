@@ -29,7 +29,7 @@ pub proof fn every_change_is_reported(
 ) {
   require scans.are_from(all, document)
   claim if corrected.new_lines(document, all) returns written
-      and report.all_lines(scales, all, allowed) returns told {
+      and report.all_lines(scales, all, allowed, :class) returns told {
     every index, original in document.lines {
       written[index] == [original]
         or (written[index] is [note, kept]

@@ -8,7 +8,7 @@ import ./cgats { Document, Problem }
 import ./corrected
 import ./encoding { Encoding }
 import ./grading { Tolerance, Tolerances }
-import ./report
+import ./report { Audience }
 import ./scans
 import ./strips
 
@@ -19,6 +19,7 @@ data Options {
   out: cli.File,             // where to write the corrected measurements
   lightness: Tolerance = 3,  // how much lighter or darker than its target a step may be
   chroma: Tolerance = 5,     // how much duller than its target a step may be
+  student: Text?,            // print only this student's report; --out still holds the whole class
 }
 
 Options is cli.Cli {
@@ -26,7 +27,12 @@ Options is cli.Cli {
   measurements as "MEASUREMENTS",
   out as "-o --out FILE",
   lightness as "--lightness UNITS",
-  chroma as "--chroma UNITS"
+  chroma as "--chroma UNITS",
+  student as "--student NAME"
+}
+
+fn Options.audience(self) -> Audience {
+  if @student is some(name) { :student(name) } else { :class }
 }
 
 // Only `run` changes a file, and only by io.save, which its claims are about.
@@ -60,7 +66,7 @@ fn check_out_is_no_input(options: Options) {
   }
 }
 
-// Returns whether every strip could be graded.
+// Returns whether every strip in the report could be graded.
 fn run(options: Options) -> Bool {
   // No correction is saved unless the report that tells of it has been printed.
   claim before io.save(_, _, _) { io.write_stdout returned _ }
@@ -89,10 +95,12 @@ fn run(options: Options) -> Bool {
       and scans.are_from(all, document)
       and saved == encoding.encode(corrected.write(document, all), written_as)
       and last io.write_stdout(printed) returned _
-      and printed == report.write(given_scales, all, Tolerances {
-        lightness: options.lightness,
-        chroma: options.chroma,
-      })
+      and printed == report.write(
+        given_scales,
+        all,
+        Tolerances { lightness: options.lightness, chroma: options.chroma },
+        options.audience(),
+      )
   }
 
   // The strips are compared with the assignment's scales.
@@ -115,8 +123,13 @@ fn run(options: Options) -> Bool {
   reviewed = scans.review(scales, found)
   proof agreement.scans_are_from_file(measured, found, reviewed)
 
+  audience = options.audience()
+  if audience is :student(name) and not reviewed.any(scan => audience.sees(scan)) {
+    fail Failure { message: "no student named {name} in {options.measurements.text()}" }
+  }
+
   allowed = Tolerances { lightness: options.lightness, chroma: options.chroma }
-  io.write_stdout(report.write(scales, reviewed, allowed)) catch e {
+  io.write_stdout(report.write(scales, reviewed, allowed, audience)) catch e {
     fail Failure { message: "the report is incomplete, so nothing was saved: {e}" }
   }
 
@@ -125,7 +138,7 @@ fn run(options: Options) -> Bool {
     fail Failure { message: "the corrected file couldn't be saved: {e}" }
   }
 
-  reviewed.all(scan => scan.verdict is :matched(_, _))
+  reviewed.all(scan => scan.verdict is :matched(_, _) or not audience.sees(scan))
 }
 
 fn main() -> u8 {

@@ -656,3 +656,155 @@ test "whatever fails, the corrected file is whole or not there" with scenarios {
 test "two runs with one output act as if one ran after the other" with scenarios {
   with_scans(class, () => check_concurrent(command, "targets targets --out fixed"))
 }
+
+fn run_for(name: Str) -> CommandResult { run_command("{command} --student '{name}'") }
+
+// One strip's rows, for a `class_table`.
+fn strip_rows(student: Str, strip: Str, colors: [Text]) -> Text {
+  List.filled_by(colors.size, at => "\"{student}\" {strip}{at + 1} {colors[at]}").join("\n")
+}
+
+fn class_table(rows: [Text]) -> Text { meter_table("STUDENT SAMPLE_NAME", rows.join("\n")) }
+
+// Steps count from 1.
+fn repainted(colors: [Text], step: Int, paint: Text) -> List<Text> {
+  colors[..step - 1] + [paint] + colors[step..]
+}
+
+test "a student's own report has only their part, and the file has the whole class" with scenarios {
+  scanned = class_table([
+    strip_rows("Ben", "A", repainted(gray, 2, "30.10 0 0")),
+    strip_rows("Ana", "A", repainted(gray, 3, "60.80 0 0").reversed()),
+    strip_rows("Ana", "B", repainted(red, 2, "58 36 15")),
+    strip_rows("Cy", "B", red),
+  ])
+  stdout = """
+    Ana
+      Gray: strip A on lines 12-16
+        Reversed, as it was scanned backward (average difference 1.16, not 43.16).
+        Step 3 is too light: lightness 60.80, target 55.
+      Red: strip B on lines 17-20
+        Step 2 is too dull: chroma 39.00, target 51.11.
+
+    """
+  with_gray_and_red("", scanned, () => {
+    expect run_for("Ana") == CommandResult { stdout }
+    expect run_command("targets scans -o whole").exit_code == 0
+    expect read_file("fixed") == read_file("whole")
+  })
+}
+
+test "a student is found in every table, whatever the case and the spaces around" with scenarios {
+  last = gray + repainted(red, 4, "80.25 12 7")
+  scanned = named_grays("A1 20.5, A2 37.5, A3 55, A4 72.5, A5 90", "Ana Ruiz")
+    + named_grays("A1 20, A2 37.5, A3 55, A4 80, A5 90", "Ana")
+    + named_colors("SAMPLE_NAME", "A1 A2 A3 A4 A5 B1 B2 B3 B4", last, "ANA RUIZ")
+  stdout = """
+    Ana Ruiz
+      Gray: strip A on lines 8-12
+        Left out, as it was repeated by strip A on lines 34-38.
+      Gray: strip A on lines 34-38
+        No step is too light, too dark or too dull.
+      Red: strip B on lines 39-42
+        Step 4 is too dark: lightness 80.25, target 85.
+
+    """
+  with_gray_and_red("", scanned, () => { expect run_for(" ana ruiz ") == CommandResult { stdout } })
+}
+
+test "only a student's own strips make their exit code 1" with scenarios {
+  scanned = class_table([
+    strip_rows("Ana", "A", gray),
+    strip_rows("Ben", "A", gray[..4]),
+    strip_rows("Ben", "B", red),
+  ])
+  ana = """
+    Ana
+      Gray: strip A on lines 7-11
+        No step is too light, too dark or too dull.
+      Red: no strip found
+
+    """
+  ben = """
+    Ben
+      Gray: strip A on lines 12-15
+        Not graded: it has 4 patches for 5 steps. Scan it again.
+      Red: strip B on lines 16-19
+        No step is too light, too dark or too dull.
+
+    """
+  with_gray_and_red("", scanned, () => {
+    expect run_for("Ana") == CommandResult { stdout: ana }
+    expect run_for("ben") == CommandResult { exit_code: 1, stdout: ben }
+    write_file("scans", scanned + class_table([strip_rows("Cy", "A", ["50 -60 60"])]))
+    expect run_for("Ana").exit_code == 0 and run_for("Cy").exit_code == 1
+  })
+}
+
+test "options set the tolerances in a student's own report" with scenarios {
+  scanned = class_table([
+    strip_rows("Ana", "B", repainted(red, 1, "35 60 35")),
+    strip_rows("Ben", "A", gray[..1] + ["43.5 0 0", "61.01 0 0"] + gray[3..]),
+    strip_rows("Ben", "B", repainted(red, 3, "71 24 18")),
+  ])
+  stdout = """
+    Ben
+      Gray: strip A on lines 11-15
+        Step 3 is too light: lightness 61.01, target 55.
+      Red: strip B on lines 16-19
+        Step 3 is too dull: chroma 30.00, target 32.25.
+
+    """
+  with_gray_and_red("", scanned, () => {
+    expect run_command("{command} --student Ben --lightness 6 --chroma 2")
+      == CommandResult { stdout }
+  })
+}
+
+test "part of a name finds nobody, and nothing is saved" with scenarios {
+  scanned = class_table([strip_rows("Ana Ruiz", "A", gray), strip_rows("Ben", "A", gray)])
+  with_gray_and_red("", scanned, () => {
+    expect run_for("Ana") == refusal("no student named Ana in scans")
+    expect read_file("fixed") is none
+  })
+}
+
+const unlabeled = named_grays("A1 20, A2 37.5, A3 55, A4 72.5, A5 90")
+
+test "no name finds the strips that have no STUDENT label" with scenarios {
+  name = each("Unnamed student", "", " ")
+  with_gray_and_red("", unlabeled + named_colors("SAMPLE_NAME", "B1 B2 B3 B4", red, "Ben"), () => {
+    expect run_for(name) == refusal("no student named {name} in scans")
+    expect read_file("fixed") is none
+  })
+}
+
+test "a student who's labeled Unnamed student gets only the strips with that label" with scenarios {
+  stdout = """
+    Unnamed student
+      Red: strip B on lines 19-22
+        No step is too light, too dark or too dull.
+      Gray: no strip found
+
+    """
+  with_gray_and_red("", unlabeled + class_table([strip_rows("Unnamed student", "B", red)]), () => {
+    expect run_for("Unnamed student") == CommandResult { stdout }
+  })
+}
+
+test "a classmate's malformed row still has the file refused" with scenarios {
+  rows = [strip_rows("Ana", "A", gray), strip_rows("Ben", "A", repainted(gray, 3, "5x 0 0"))]
+  with_gray_and_red("", class_table(rows), () => {
+    expect run_for("Ana")
+      == refusal("scans:14: LAB_L is 5x, which isn't a number from -1000 to 1000")
+    expect read_file("fixed") is none
+  })
+}
+
+test "the help describes --student, which still needs --out" with scenarios {
+  with_scans(class, () => {
+    expect run_command("--help").stdout.contains("--student NAME")
+    outcome = run_command("targets scans --student Ana")
+    expect outcome.exit_code == 2 and outcome.stdout == "" and outcome.stderr.contains("--out")
+  })
+}

@@ -1,5 +1,6 @@
 // Words the results for each student.
 import printf
+import unicode
 import ./assignment { Scale }
 import ./color { Lab, rounded }
 import ./grading { Fault, Tolerances }
@@ -11,6 +12,16 @@ import ./strips { Strip }
 
 const no_faults = "No step is too light, too dark or too dull."
 const how_to_mark = `If this is several strips, put the line "# swatch: strip" above each.`
+
+// Whom a report is for.
+pub type Audience = class | student(name: Text)
+
+pub fn Audience.sees(self, scan: Scan) -> Bool {
+  match self {
+    :class => true
+    :student(name) => scan.student_key() == unicode.name_key(name) and not scan.is_unnamed()
+  }
+}
 
 fn describe(strip: Strip) -> Text {
   name = if strip.labels.strip.is_empty() { "the strip" } else { "strip {strip.labels.strip}" }
@@ -293,10 +304,17 @@ fn student_lines(scales: [Scale], all: [Scan], own: [Int], allowed: Tolerances) 
 }
 
 // Students, and each one's strips, come in the order of the file.
-pub fn all_lines(scales: [Scale], all: [Scan], allowed: Tolerances) -> List<Text> {
-  claim every scan in all { tells_of(result, scan) }
+pub fn all_lines(
+  scales: [Scale],
+  all: [Scan],
+  allowed: Tolerances,
+  audience: Audience,
+) -> List<Text> {
+  claim every scan in all {
+    if audience.sees(scan) { tells_of(result, scan) }
+  }
 
-  groups = by_student(all)
+  groups = by_student(all, audience)
   var lines = List<Text>()
   for done, own in groups {
     invariant every index, scan in all {
@@ -312,29 +330,36 @@ pub fn all_lines(scales: [Scale], all: [Scan], allowed: Tolerances) -> List<Text
   lines
 }
 
-// Returns the positions of each student's scans.
-fn by_student(all: [Scan]) -> List<List<Int>> {
-  claim every at, _ in all {
-    any own in result { own.has(at) }
+// For each student in the audience, returns the positions of their scans.
+fn by_student(all: [Scan], audience: Audience) -> List<List<Int>> {
+  claim every at, scan in all {
+    if audience.sees(scan) {
+      any own in result { own.has(at) }
+    }
   }
 
   var found = Map<Text, List<Int>>()
   for at, scan in all {
     invariant every done in 0..at {
-      found.get(all[done].student_key()) is some(own) and own.has(done)
+      if audience.sees(all[done]) {
+        found.get(all[done].student_key()) is some(own) and own.has(done)
+      }
     }
 
-    found.get_or_insert(scan.student_key(), []).push(at)
+    if audience.sees(scan) { found.get_or_insert(scan.student_key(), []).push(at) }
   }
 
   found.values()
 }
 
-pub fn write(scales: [Scale], all: [Scan], allowed: Tolerances) -> Text {
-  claim result == all_lines(scales, all, allowed)
+pub fn write(scales: [Scale], all: [Scan], allowed: Tolerances, audience: Audience) -> Text {
+  claim result == all_lines(scales, all, allowed, audience)
     .flat_map(line => "{printf.replace_control_chars(line)}\n".bytes)
 
   var text = ""
-  for line in all_lines(scales, all, allowed) { text.add("{printf.replace_control_chars(line)}\n") }
+  for line in all_lines(scales, all, allowed, audience) {
+    text.add("{printf.replace_control_chars(line)}\n")
+  }
+
   text
 }
