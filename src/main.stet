@@ -2,6 +2,7 @@
 import cli
 import io
 import system
+import unix { Stderr }
 import ./agreement
 import ./assignment
 import ./cgats { Document, Problem }
@@ -63,6 +64,12 @@ fn check_out_is_no_input(options: Options) {
     if is_input {
       fail Failure { message: "--out would overwrite {input.text()}" }
     }
+  }
+}
+
+fn print_notices(notices: Str) {
+  if not notices.is_empty() and Stderr.write(notices) is :failed(_) {
+    fail Failure { message: "the other corrections couldn't be told, so nothing was saved" }
   }
 }
 
@@ -132,6 +139,8 @@ fn run(options: Options) -> Bool {
   io.write_stdout(report.write(scales, reviewed, allowed, audience)) catch e {
     fail Failure { message: "the report is incomplete, so nothing was saved: {e}" }
   }
+
+  print_notices(report.write_notices(reviewed, audience))
 
   contents = encoding.encode(corrected.write(measured, reviewed), written_in)
   io.save(options.out.path(), contents) catch e {

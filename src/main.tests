@@ -808,3 +808,33 @@ test "the help describes --student, which still needs --out" with scenarios {
     expect outcome.exit_code == 2 and outcome.stdout == "" and outcome.stderr.contains("--out")
   })
 }
+
+test "classmates' corrections are told on standard error, without their grades" with scenarios {
+  ben = repainted(gray, 2, "30 0 0")
+  scanned = class_table([
+    strip_rows("Ben", "A", ben.reversed()),
+    strip_rows("Ana", "A", gray),
+    strip_rows("Ben", "A", ben),
+    strip_rows("", "B", red.reversed()),
+    strip_rows("Cy\u{1b}[2J", "B", repainted(red, 2, "58 36 15").reversed()),
+  ])
+  stdout = """
+    Ana
+      Gray: strip A on lines 12-16
+        No step is too light, too dark or too dull.
+      Red: no strip found
+
+    """
+  stderr = """
+    swatch: left out as a repeat for Ben: strip A on lines 7-11
+    swatch: reversed for an unnamed student: strip B on lines 22-25
+    swatch: reversed for Cy\u{fffd}[2J: strip B on lines 26-29
+
+    """
+  with_gray_and_red("", scanned, () => {
+    expect run_for("Ana") == CommandResult { stdout, stderr }
+    expect run_command("targets scans -o whole").stderr == ""
+    expect read_file("fixed") == read_file("whole")
+    expect run_for("Zoe") == refusal("no student named Zoe in scans")
+  })
+}

@@ -352,14 +352,33 @@ fn by_student(all: [Scan], audience: Audience) -> List<List<Int>> {
   found.values()
 }
 
+fn printable(lines: [Text]) -> Text {
+  claim result == lines.flat_map(line => "{printf.replace_control_chars(line)}\n".bytes)
+
+  var text = ""
+  for line in lines { text.add("{printf.replace_control_chars(line)}\n") }
+  text
+}
+
 pub fn write(scales: [Scale], all: [Scan], allowed: Tolerances, audience: Audience) -> Text {
   claim result == all_lines(scales, all, allowed, audience)
     .flat_map(line => "{printf.replace_control_chars(line)}\n".bytes)
 
-  var text = ""
-  for line in all_lines(scales, all, allowed, audience) {
-    text.add("{printf.replace_control_chars(line)}\n")
-  }
-
-  text
+  printable(all_lines(scales, all, allowed, audience))
 }
+
+// Says that the scan was left out or reversed, and nothing of how well it was painted.
+fn notice(scan: Scan) -> Text? {
+  if scan.replaced_by is none and not scan.is_reversed() { return none }
+  change = if scan.replaced_by is none { "reversed" } else { "left out as a repeat" }
+  name = if scan.is_unnamed() { "an unnamed student" } else { scan.strip.labels.student }
+  "swatch: {change} for {name}: {describe(scan.strip)}"
+}
+
+// The file is corrected for the whole class, whoever the report is for. These lines tell of the
+// corrections that the report doesn't.
+pub fn notices(all: [Scan], audience: Audience) -> List<Text> {
+  all.filter_map(scan => if audience.sees(scan) { none } else { notice(scan) })
+}
+
+pub fn write_notices(all: [Scan], audience: Audience) -> Text { printable(notices(all, audience)) }

@@ -15,3 +15,14 @@ code=0
 test "$code" = 2
 grep -q 'would overwrite' error
 cmp "$examples/measurements.txt" measurements
+
+# Ben's report doesn't tell that Ana's strip was reversed. If standard error can't either, nothing
+# is saved.
+if [ -w /dev/full ]; then
+  code=0
+  "$PROGRAM" "$examples/assignment.txt" measurements --out untold --student Ben \
+    > report 2> /dev/full || code=$?
+  test "$code" = 2
+  grep -q '^Ben$' report
+  test ! -e untold
+fi
