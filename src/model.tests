@@ -1,7 +1,7 @@
 // Makes up a class whose work is known, and checks that the command finds out just that. The
 // expected answers come from how each strip was made, and use none of the program's rules.
 import random
-import server/scenarios { read_file, run_command }
+import server/scenarios { CommandResult, read_file, run_command }
 import ./main
 import ./samples { table_text }
 
@@ -230,6 +230,8 @@ data Class {
   scanned: List<Text> = [],
   corrected: List<Text> = [],
   remarks: List<(Student, Text)> = [],
+  // What's told of each correction beside a classmate's report.
+  notices: List<(Student, Text)> = [],
 }
 
 fn class_of(sheets: [Sheet]) -> Class {
@@ -264,6 +266,13 @@ fn class_of(sheets: [Sheet]) -> Class {
       for remark in pass.remarks(is_left_out, is_found) {
         about = "{pass.hue.name} on lines {above + 1}-{above + rows.size}"
         class.remarks.push((pass.student, "{about}: {remark}"))
+      }
+
+      if is_left_out or (pass.is_whole() and pass.is_backward) {
+        change = if is_left_out { "left out as a repeat" } else { "reversed" }
+        whose = "{if pass.student == :unnamed { "an " } else { "" }}{pass.student.heading}"
+        place = "lines {above + 1}-{above + rows.size}"
+        class.notices.push((pass.student, "swatch: {change} for {whose} on {place}"))
       }
 
       scanned.extend(rows)
@@ -304,6 +313,33 @@ fn targets() -> Text {
   table_text("SCALE LAB_L LAB_A LAB_B", rows.join("\n"))
 }
 
+// The lines on standard error, in lower case and without their strips' names.
+fn notices_in(stderr: Str) -> List<Text> {
+  stderr.lines().map(line => {
+    "{line.cut_last(':').0.lower_ascii()} on {line.cut_text(" on ").1 else "no lines"}"
+  })
+}
+
+// Compares a student's own report with their part of the class's, as it would be cut out by hand.
+fn check_own_report(sheets: [Sheet], class: Class, whole_report: Str, student: Student) {
+  outcome = run_command("targets scans -o {student.name} --student '{student.heading}'")
+  own = sheets.flat_map(sheet => sheet.passes()).filter(pass => pass.student == student)
+  if student == :unnamed or own.is_empty() {
+    stderr = "swatch: no student named {student.heading} in scans\n"
+    expect outcome == CommandResult { exit_code: 2, stderr }
+    expect read_file(student.name) is none
+    return
+  }
+
+  parts = whole_report.trim_end().split_text("\n\n").map(part => "{part}\n")
+  expect parts.filter(part => part.lower_ascii().starts_with("{student.heading}\n"))
+    == [outcome.stdout]
+  expect outcome.exit_code == if own.all(pass => pass.is_whole()) { 0 } else { 1 }
+  expect read_file(student.name) == read_file("fixed")
+  expect notices_in(outcome.stderr)
+    == class.notices.filter(notice => notice.0 != student).map(notice => notice.1)
+}
+
 fn check_class(sheets: [Sheet], line_ending: Str) {
   class = class_of(sheets)
   is_all_whole = sheets.all(sheet => sheet.passes().all(pass => pass.is_whole()))
@@ -318,6 +354,7 @@ fn check_class(sheets: [Sheet], line_ending: Str) {
       for student in Student.all {
         expect remarks_in(outcome.stdout, student)
           == class.remarks.filter(remark => remark.0 == student)
+        check_own_report(sheets, class, outcome.stdout, student)
       }
 
       fixed = read_file("fixed") else panic("the file is saved")
