@@ -3,7 +3,7 @@ import ./assignment { Scale }
 import ./cgats { Document, Keyword, all_keywords, all_rows, have_own_lines }
 import ./corrected
 import ./grading { Tolerances }
-import ./report
+import ./report { Audience }
 import ./scans { Scan }
 import ./strips { Strip }
 
@@ -18,18 +18,32 @@ spec fn reports(told: [Text], line: Int, outcome: Str) -> Bool {
   }
 }
 
+// A notice says `outcome`, and names a range of lines that has this one.
+spec fn notifies(notices: [Text], line: Int, outcome: Str) -> Bool {
+  any notice in notices {
+    notice.starts_with(outcome) and any first: Int {
+      any last: Int {
+        first <= line <= last and report.names_lines(notice, first, last)
+      }
+    }
+  }
+}
+
 // No line of the meter's file changes, but for a row count, unless the report says that it was
-// reversed or left out. A line may only gain the comment that a strip was found there. main.run
-// proves that these are the two outputs, and meets the `require`.
+// reversed or left out, or a notice beside one student's report does. A line may only gain the
+// comment that a strip was found there. main.run proves that these are the outputs, and meets the
+// `require`.
 pub proof fn every_change_is_reported(
   document: Document,
   scales: [Scale],
   all: [Scan],
   allowed: Tolerances,
+  audience: Audience,
 ) {
   require scans.are_from(all, document)
   claim if corrected.new_lines(document, all) returns written
-      and report.all_lines(scales, all, allowed, :class) returns told {
+      and report.all_lines(scales, all, allowed, audience) returns told
+      and report.notices(all, audience) returns notices {
     every index, original in document.lines {
       written[index] == [original]
         or (written[index] is [note, kept]
@@ -38,6 +52,9 @@ pub proof fn every_change_is_reported(
         or corrected.is_stale_count(document, all, index + 1)
         or reports(told, index + 1, "    Reversed, ")
         or reports(told, index + 1, "    Left out, ")
+        or (audience is :student(_)
+          and (notifies(notices, index + 1, "swatch: reversed ")
+            or notifies(notices, index + 1, "swatch: left out ")))
     }
   }
 }

@@ -68,6 +68,10 @@ fn check_out_is_no_input(options: Options) {
 }
 
 fn print_notices(notices: Str) {
+  claim if succeeds and not notices.is_empty() {
+    last Stderr.write(printed) returned :done and printed == notices.bytes
+  }
+
   if not notices.is_empty() and Stderr.write(notices) is :failed(_) {
     fail Failure { message: "the other corrections couldn't be told, so nothing was saved" }
   }
@@ -108,6 +112,8 @@ fn run(options: Options) -> Bool {
         Tolerances { lightness: options.lightness, chroma: options.chroma },
         options.audience(),
       )
+      and last print_notices(notices) returned _
+      and notices == report.write_notices(all, options.audience())
   }
 
   // The strips are compared with the assignment's scales.

@@ -367,8 +367,20 @@ pub fn write(scales: [Scale], all: [Scan], allowed: Tolerances, audience: Audien
   printable(all_lines(scales, all, allowed, audience))
 }
 
+// The line says that the scan was left out or reversed, as it was, and ends with its place.
+spec fn is_notice_of(line: Str, scan: Scan) -> Bool {
+  is_heading(line, scan.strip)
+    and if scan.replaced_by is not none {
+      line.starts_with("swatch: left out ")
+    } else {
+      scan.verdict is :matched(_, :reversed(_)) and line.starts_with("swatch: reversed ")
+    }
+}
+
 // Says that the scan was left out or reversed, and nothing of how well it was painted.
 fn notice(scan: Scan) -> Text? {
+  claim if result is some(line) { is_notice_of(line, scan) }
+
   if scan.replaced_by is none and not scan.is_reversed() { return none }
   change = if scan.replaced_by is none { "reversed" } else { "left out as a repeat" }
   name = if scan.is_unnamed() { "an unnamed student" } else { scan.strip.labels.student }
@@ -378,7 +390,20 @@ fn notice(scan: Scan) -> Text? {
 // The file is corrected for the whole class, whoever the report is for. These lines tell of the
 // corrections that the report doesn't.
 pub fn notices(all: [Scan], audience: Audience) -> List<Text> {
+  claim every scan in all {
+    if scan.replaced_by is not none or scan.verdict is :matched(_, :reversed(_)) {
+      audience.sees(scan) or any line in result { is_notice_of(line, scan) }
+    }
+  }
+
+  claim if audience is :class { result.is_empty() }
+
   all.filter_map(scan => if audience.sees(scan) { none } else { notice(scan) })
 }
 
-pub fn write_notices(all: [Scan], audience: Audience) -> Text { printable(notices(all, audience)) }
+pub fn write_notices(all: [Scan], audience: Audience) -> Text {
+  claim result
+    == notices(all, audience).flat_map(line => "{printf.replace_control_chars(line)}\n".bytes)
+
+  printable(notices(all, audience))
+}
