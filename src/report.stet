@@ -17,6 +17,9 @@ const how_to_mark = `If this is several strips, put the line "# swatch: strip" a
 pub type Audience = class | student(name: Text)
 
 pub fn Audience.sees(self, scan: Scan) -> Bool {
+  // No name finds a strip that has no STUDENT label.
+  claim if scan.strip.labels.student.is_empty() { result == (self is :class) }
+
   match self {
     :class => true
     :student(name) => scan.student_key() == unicode.name_key(name) and not scan.is_unnamed()
@@ -282,12 +285,24 @@ fn student_lines(scales: [Scale], all: [Scan], own: [Int], allowed: Tolerances) 
     if own.has(at) { tells_of(result, scan) }
   }
 
+  claim every line in result[1..] {
+    line.ends_with(": no strip found") or any at in own {
+      scan_lines(scales, all, all[at], graded_among(scales, all, own), allowed).has(line)
+    }
+  }
+
   graded = graded_among(scales, all, own)
   name = all[own[0]].strip.labels.student
   var lines: List<Text> = [if name.is_empty() { "Unnamed student" } else { name }]
   for done, at in own {
     invariant every index, scan in all {
       if own[..done].has(index) { tells_of(lines, scan) }
+    }
+
+    invariant lines.size > 0 and every line in lines[1..] {
+      any index in own[..done] {
+        scan_lines(scales, all, all[index], graded, allowed).has(line)
+      }
     }
 
     lines.append(scan_lines(scales, all, all[at], graded, allowed))
@@ -303,6 +318,27 @@ fn student_lines(scales: [Scale], all: [Scan], own: [Int], allowed: Tolerances) 
   lines + missing
 }
 
+// The positions of the scans whose STUDENT label has this key.
+spec fn positions_of(all: [Scan], key: Str) -> [Int] {
+  claim every at in result {
+    0 <= at < all.size and unicode.name_key(all[at].strip.labels.student) == key
+  }
+
+  claim result.size <= all.size
+
+  last = all.last() else return []
+  earlier = positions_of(all[..all.size - 1], key)
+  if unicode.name_key(last.strip.labels.student) == key {
+    earlier + [all.size - 1]
+  } else {
+    earlier
+  }
+}
+
+spec fn has_part(lines: [Text], part: [Text]) -> Bool {
+  any start in 0..=lines.size - part.size { lines[start..start + part.size] == part }
+}
+
 // Students, and each one's strips, come in the order of the file.
 pub fn all_lines(
   scales: [Scale],
@@ -314,6 +350,14 @@ pub fn all_lines(
     if audience.sees(scan) { tells_of(result, scan) }
   }
 
+  // Each student's part is there whole, and is all that their own report has.
+  claim every scan in all {
+    if audience.sees(scan) {
+      part = student_lines(scales, all, positions_of(all, scan.student_key()), allowed)
+      if audience is :class { has_part(result, part) } else { result == part }
+    }
+  }
+
   groups = by_student(all, audience)
   var lines = List<Text>()
   for done, own in groups {
@@ -322,6 +366,13 @@ pub fn all_lines(
         if groups[group].has(index) { tells_of(lines, scan) }
       }
     }
+
+    invariant every group in 0..done {
+      has_part(lines, student_lines(scales, all, groups[group], allowed))
+    }
+
+    invariant if done == 0 { lines.is_empty() }
+    invariant if done == 1 { lines == student_lines(scales, all, groups[0], allowed) }
 
     if done > 0 { lines.push("") }
     lines.append(student_lines(scales, all, own, allowed))
@@ -338,8 +389,26 @@ fn by_student(all: [Scan], audience: Audience) -> List<List<Int>> {
     }
   }
 
+  claim every scan in all {
+    if audience.sees(scan) {
+      any own in result { own == positions_of(all, scan.student_key()) }
+    }
+  }
+
+  claim if audience is :student(_) { result.size <= 1 }
+
   var found = Map<Text, List<Int>>()
   for at, scan in all {
+    invariant every other in all {
+      if audience.sees(other) {
+        (found.get(other.student_key()) else []) == positions_of(all[..at], other.student_key())
+      }
+    }
+
+    invariant if audience is :student(name) {
+      found.size == if found.has(unicode.name_key(name)) { 1 } else { 0 }
+    }
+
     invariant every done in 0..at {
       if audience.sees(all[done]) {
         found.get(all[done].student_key()) is some(own) and own.has(done)
@@ -350,6 +419,30 @@ fn by_student(all: [Scan], audience: Audience) -> List<List<Int>> {
   }
 
   found.values()
+}
+
+// A student's own report is their whole part of the class's, word for word. Below their name, each
+// line is about a scan with their label, or a scale that they have no strip for.
+pub proof fn own_report_is_own_part(scales: [Scale], all: [Scan], allowed: Tolerances, name: Text) {
+  spec key = unicode.name_key(name)
+
+  require not key.is_empty()
+  require any scan in all { unicode.name_key(scan.strip.labels.student) == key }
+
+  claim if all_lines(scales, all, allowed, :student(name)) returns own
+      and all_lines(scales, all, allowed, :class) returns whole {
+    own == student_lines(scales, all, positions_of(all, key), allowed) and has_part(whole, own)
+  }
+
+  claim if all_lines(scales, all, allowed, :student(name)) returns own
+      and graded_among(scales, all, positions_of(all, key)) returns graded {
+    every line in own[1..] {
+      line.ends_with(": no strip found") or any scan in all {
+        unicode.name_key(scan.strip.labels.student) == key
+          and scan_lines(scales, all, scan, graded, allowed).has(line)
+      }
+    }
+  }
 }
 
 fn printable(lines: [Text]) -> Text {
