@@ -18,6 +18,14 @@ test "$(grep -c 'Reversed' report)" = 10000
 test "$(grep -c ' A1 20 0 0$' corrected)" = 10000
 test "$(grep -c '^S' corrected)" = 50000
 
+# One of them, whose name begins many others'.
+"$PROGRAM" "$(dirname "$0")/../examples/assignment.txt" measurements --out whole --student s1 \
+  > own 2> notices
+awk -v RS= '$1 == "S1"' report | diff - own
+cmp corrected whole
+test "$(grep -c '^swatch: left out' notices)" = 9999
+test "$(grep -c '^swatch: reversed' notices)" = 9999
+
 # As many unnamed students, with a table each, whose rightly named rows count down.
 awk 'BEGIN {
   for (student = 0; student < 10000; student++) {
