@@ -22,6 +22,24 @@ The report begins:
 or 1 if a strip was miscounted or like no scale, though the report and the file are still written.
 It's 2 for a wrong option, a malformed file, or output that couldn't be written.
 
+## One student's report
+    out/swatch examples/assignment.txt examples/measurements.txt --out out/corrected.txt \
+      --student Ana > out/ana.txt
+
+`--student NAME` prints only that student's part of the report, word for word. NAME has to be a
+whole `STUDENT` label, apart from case and the spaces around it, so "Ana" doesn't find "Ana Ruiz".
+No NAME finds the strips that have no label. If it finds no strip, there's no report, nothing is
+saved, and the exit code is 2. The code is 1 only if one of that student's own strips was miscounted
+or like no scale. A malformed file is refused, whoever's row is at fault.
+
+`--out` is still required, and that file still holds the whole class, corrected. So that no change
+goes untold, each other scan that's reversed or left out gets a line on standard error:
+
+    swatch: left out as a repeat for Ben: strip A on lines 20-24
+    swatch: reversed for Ben: strip B on lines 30-34
+
+These have no grades, and aren't part of the report, so `>` or a pipe leaves them out.
+
 ## The files
 Both inputs are CGATS text, as in examples/: keyword lines, column names between
 `BEGIN_DATA_FORMAT` and `END_DATA_FORMAT`, and a row on each line between `BEGIN_DATA` and
@@ -120,9 +138,15 @@ These are proved for every input, of a run that doesn't crash. Each ends with wh
   meter's file into lines, the counts, the choice of line ending, the encoding, and that the file
   reads back.
 - **Changes are reported.** Every row that changes is within lines that the report names, and
-  then says were reversed or left out. The file is only saved once that report has been printed.
-  *Only tested:* that this is under the right student's name, the rest of the wording, and the
-  replacing of control characters as it's printed.
+  then says were reversed or left out. With `--student`, either the report or a line on standard
+  error says so. The file is only saved once all of that has been printed. *Only tested:* that this
+  is under the right student's name, the rest of the wording, and the replacing of control
+  characters as it's printed.
+- **One student's report.** It's that student's whole part of the class's report, word for word.
+  Below the name, each line is one of those written for a scan with their label, or ends in "no
+  strip found". No NAME finds a strip that has no label. This takes the comparing of names as given.
+  *Only tested:* that the lines for their own scans quote nothing of a classmate's, that standard
+  error has no grades, refusing a NAME that finds nobody, and the exit code.
 - **Steps.** The remarks for a graded scan call a step too light, too dark or too dull exactly when
   the patch for that step is past the tolerance. A strip that isn't matched only gets "Not graded".
   *Only tested:* putting the remarks on steps into the report, the numbers that they quote, and the
