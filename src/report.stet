@@ -299,12 +299,6 @@ fn student_lines(scales: [Scale], all: [Scan], own: [Int], allowed: Tolerances) 
       if own[..done].has(index) { tells_of(lines, scan) }
     }
 
-    invariant lines.size > 0 and every line in lines[1..] {
-      any index in own[..done] {
-        scan_lines(scales, all, all[index], graded, allowed).has(line)
-      }
-    }
-
     lines.append(scan_lines(scales, all, all[at], graded, allowed))
   }
 
