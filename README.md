@@ -103,54 +103,60 @@ Differences are CIE 1994 color differences, in which 1 is barely visible.
   colors, and whose errors cancel, may be cut in the wrong place.
 
 ## What's proved, and what's tested
-These are proved for every input, of a run that doesn't crash. Each ends with where its proof stops.
+The rules below are proved for every input, unless the program crashes. They all rest on some jobs
+that are **only tested**:
+
+- reading the options, the assignment's scales, and the files' lines, cells, numbers and labels
+- finding where a strip ends, and giving it its own rows' colors, labels and patch numbers
+- comparing names
+- the formulas for the color difference, its average over a strip, and "more like"
+- the report's wording, beyond what a rule gives, and replacing control characters in it
+
+Where a rule has a gap of its own, it says so.
 
 - **Rows.** Every row that's read is in exactly one scan, in order, also where a strip is divided
-  into passes or by color. A scan is judged by the colors in its own rows' `LAB_` columns. A strip
-  is only divided into passes if it matches no scale whole and its last pass repeats the others.
-  *Only tested:* which lines are rows, reading their cells, numbers, letters and labels, where a
-  strip ends, reading the assignment's scales, and that repeated passes do get divided.
+  into passes or by color. A strip is only divided into passes if it matches no scale whole and its
+  last pass repeats the others. *Only tested:* that repeated passes do get divided.
 - **Dividing by color.** A run is divided by color exactly when there's one way, by the rule above.
-  No other strip is, and so never one that has a name. Each piece that's graded is reported as found
-  by its colors. *Only tested:* reading a piece's own names and numbers, and whether they'd keep it
-  in one strip. This takes the color difference as given.
-- **Scale.** A strip is only matched to a scale with exactly one step for each patch, and never if
-  it was found to have read a patch twice. One that was found to have skipped patches stays whole,
-  and is a miscount of the scale that the rule above names. Any other strip with a `SCALE` label is
-  matched to that scale whenever the counts agree. Without one, it's matched to the nearest scale,
-  in the direction that's chosen, exactly when that's within 20, except that it may be called a
-  miscount if it's 5 units more like a scale of another length. Perfect work is never said to look
-  like no scale. *Only tested:* finding a patch that was read twice, finding that patches were
-  skipped and how many, comparing names, and the formulas for the color difference, its average
-  over a strip and "more like".
-- **Direction.** A matched strip is reversed exactly when that's clearly better, by the rule above,
-  than taking it as scanned for any scale that it could be matched to. This takes the same formulas
-  as given.
-- **Repeats.** A scan is left out exactly when the rule above says so, given the color difference
-  and the comparing of names. So one with no `STUDENT` label is never left out for a scan in another
-  table or under another strip name.
-- **The corrected file.** If a reversed strip was found to count down to 1, its very lines are put
-  last to first, so each number keeps its own reading. Any other reversed row has the very text of
-  its opposite's whole reading, all three values together, beside its own names and labels. A scan
-  that's left out, reversed or found by its colors gets a comment that says the first of those that
-  holds. Every other line is unchanged, including a miscounted strip's, but for `NUMBER_OF_SETS` in
-  a table that loses rows. *Only tested:* finding that the numbers count down to 1, splitting the
-  meter's file into lines, the counts, the choice of line ending, the encoding, and that the file
-  reads back.
-- **Changes are reported.** Every row that changes is within lines that the report names, and
-  then says were reversed or left out. With `--student`, either the report or a line on standard
-  error says so. The file is only saved once all of that has been printed. *Only tested:* that this
-  is under the right student's name, the rest of the wording, and the replacing of control
-  characters as it's printed.
-- **One student's report.** It's that student's whole part of the class's report, word for word.
-  Below the name, each line is one of those written for a scan with their label, or ends in "no
-  strip found". No NAME finds a strip that has no label. This takes the comparing of names as given.
-  *Only tested:* that the lines for their own scans quote nothing of a classmate's, that standard
-  error has no grades, refusing a NAME that finds nobody, and the exit code.
+  No other strip is, and so never one that has a name. Each piece is marked as found by its colors,
+  and the report says so of every graded scan with that mark. *Only tested:* that the mark isn't
+  lost in between, and deciding whether a piece's own names would keep it in one strip.
+- **Wrong count.** A strip is only graded against a scale with exactly one step for each of its
+  rows. It isn't graded if it was found to have read a patch twice. If it was found to have skipped
+  patches, it stays whole, and is a miscount of the scale that the rule above names. *Only tested:*
+  finding doubled and skipped patches. **A doubled patch can be missed** if its table has a name
+  that's unlike the others, such as "Paper". The strip may then be graded (see REVIEWS.md).
+- **Scale.** Unless it's refused for a doubled or skipped patch, a strip with a `SCALE` label is
+  matched to that scale whenever the counts agree. One without a label is matched to the nearest
+  scale of its length exactly when that's within 20, except that it may be called a miscount if it's
+  5 units more like a scale of another length.
+- **Direction.** A matched strip is reversed exactly when its best fit backward is clearly better,
+  by the rule above, than its best fit as scanned.
+- **Repeats.** A scan is left out exactly when the rule above says so. So one with no `STUDENT`
+  label is never left out for a scan in another table or under another strip name.
+- **The corrected file.** Reversing moves each reading whole, with the digits that were read. If the
+  strip was found to count down to 1, its whole lines move, so each number keeps its own reading.
+  Otherwise the names and labels stay in place. A scan that's left out, reversed or marked as found
+  by its colors gets one comment, for the first of those that holds. Every other line is unchanged,
+  including a miscounted strip's, but for `NUMBER_OF_SETS` in a table that loses rows. *Only
+  tested:* finding that the numbers count down to 1, the counts that are written, the line ending,
+  the encoding, and that the file reads back.
+- **Changes are reported.** For every row that changes, the report names its scan's lines, and says
+  that they were reversed or left out. With `--student`, either the report or a line on standard
+  error says so. The file is only saved once all of that has been printed. *Only tested:* that the
+  right student's name is shown with it.
+- **One student's report.** It tells of every scan with that student's label, and all of it is in
+  the class's report, word for word. Below the name, each line was written for one of those scans,
+  or ends in "no strip found". No NAME finds a strip that has no label. *Only tested:* that
+  `--student` prints this report and not the class's, that the class's tells them nothing more, that
+  their lines quote nothing of a classmate's, that standard error has no grades, and refusing a NAME
+  that finds nobody.
 - **Steps.** The remarks for a graded scan call a step too light, too dark or too dull exactly when
-  the patch for that step is past the tolerance. A strip that isn't matched only gets "Not graded".
-  *Only tested:* putting the remarks on steps into the report, the numbers that they quote, and the
-  exit code.
+  the patch for that step is past the tolerance. A strip that isn't matched gets "Not graded", and
+  no remarks on its steps. *Only tested:* putting the remarks on steps into the report, and the
+  numbers that they quote.
+
+The exit code, and which scales get "no strip found", are only tested.
 
 Checked on every run: the output isn't one of the inputs. It's proved that this check passes before
 the save, and that no other file is written.
