@@ -1,11 +1,7 @@
 # Notes
 
 ## Open questions
-- **Is standard error the place to tell of classmates' corrections?** With `--student`, the file is
-  still corrected for the whole class, but the report is one student's. Rule 2 and SPEC.md want
-  every change reported. So each other scan that's reversed or left out gets a line on standard
-  error, with the student's name and no grades. It shows in a terminal, but not in a report that's
-  saved by `>`.
+None.
 
 ## Rules that must always hold
 1. My strip is reversed only when that fits clearly better.
