@@ -838,3 +838,38 @@ test "classmates' corrections are told on standard error, without their grades" 
     expect run_for("Zoe") == refusal("no student named Zoe in scans")
   })
 }
+
+// Rows of one student's grays, as in "A1 20, A2 50", for a `class_table`.
+fn own_rows(student: Str, listed: Str) -> Text {
+  gray_rows(listed).lines().map(row => "{student} {row}").join("\n")
+}
+
+test "a pass goes by its own numbers, though an earlier one has an empty name" with scenarios {
+  backward = "A4 72.5, A3 55, A2 37.5, A1 20"
+  skipping = "A2 37.5, A4 72.5, A5 90"
+  scanned = class_table([
+    own_rows("Ana", "\"\" 90, {backward}, A5 90, {backward}"),
+    own_rows("Ben", "\"\" 20, {skipping}, A1 20, {skipping}"),
+  ])
+  stdout = """
+    Ana
+      Five: the strip on lines 7-11
+        Left out, as it was scanned backward, and repeated by the strip on lines 12-16.
+      Five: the strip on lines 12-16
+        Reversed, as it was scanned backward (average difference 0.00, not 42.00).
+        No step is too light, too dark or too dull.
+      Four: no strip found
+
+    Ben
+      Four: the strip on lines 17-24
+        Not graded: it has 8 patches for 4 steps. Scan it again.
+        If this is several strips, put the line "# swatch: strip" above each.
+      Five: no strip found
+
+    """
+  with_grays([five, "Four 20, Four 43.3, Four 66.7, Four 90"], scanned, () => {
+    expect run_command(command) == CommandResult { exit_code: 1, stdout }
+    kept = own_rows("Ana", "A1 20, A2 37.5, A3 55, A4 72.5, A5 90")
+    expect read_file("fixed")?.contains(kept) == true
+  })
+}
