@@ -1,5 +1,5 @@
 import ./assignment
-import ./samples { table_text }
+import ./samples { Naming, table_text }
 
 // Corrects a file for an assignment of one gray scale.
 fn correct(text: Str) -> Text {
@@ -63,6 +63,33 @@ test "a pass, or a strip beside a row such as Paper, goes by its own numbers" {
   expect beside_darkest("STEP", ["3", "2", "1", "3", "2", "1"]) == "1"
   expect beside_darkest("SAMPLE_ID", ["6", "5", "4", "3", "2", "1"]) == "1"
   expect beside_darkest("STRIP SAMPLE_ID", ["a A3", "a A2", "a A1", "b Paper"]) == "a A1"
+}
+
+test "the last pass is corrected by its own numbers, whatever the earlier ones are named" (
+  earlier: List<(Naming, Naming, Naming)>,
+  own: Naming,
+  counts_down: Bool,
+  has_row_ids: Bool,
+) {
+  // The empty name keeps the others from dividing the passes.
+  var cells: List<Text> = [`""`, "A2", "A3"]
+  for names in earlier {
+    cells.append([names.0.cell(3), names.1.cell(2), names.2.cell(1)])
+  }
+
+  cells.append(List.filled_by(3, at => own.cell(if counts_down { 3 - at } else { at + 1 })))
+
+  // Of two columns that only count, SAMPLE_NAME is the one that's used.
+  rows = List.filled_by(cells.size, at => {
+    "{cells[at]} {if has_row_ids { at + 1 } else { 0 }} {80 - 30 * (at % 3)} 0 0"
+  })
+
+  names = "SAMPLE_NAME {if has_row_ids { "SAMPLE_ID" } else { "NOTE" }} LAB_L LAB_A LAB_B"
+  text = correct("STUDENT Ana\n" + table_text(names, rows.join("\n")))
+  kept = cgats.parse(text).tables[0].rows
+  expect kept.map(row => row.cells[2]) == ["20", "50", "80"]
+  numbers = if counts_down and not own.has_numbers() { [3, 2, 1] } else { [1, 2, 3] }
+  expect kept.map(row => row.cells[0]) == numbers.map(number => own.cell(number))
 }
 
 test "all else is kept as it was, even a backward strip that's a patch short" {

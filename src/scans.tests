@@ -1,5 +1,5 @@
 import ./cgats
-import ./samples { table_text }
+import ./samples { Naming, table_text }
 
 // Reviews unmarked rows of these grays against a scale of 20, 50 and 80.
 fn outline(lightnesses: [Int]) -> Text {
@@ -109,6 +109,21 @@ test "a strip that skipped a patch isn't cut into passes, and no pass may skip o
   // This gap is between the passes, and spans no scale.
   expect numbered_verdicts("1 40, 2 43, 3 46, 21 40, 22 43, 23 46")
     is [:matched(_, _), :matched(_, _)]
+}
+
+test "a pass that skipped a patch isn't graded, whatever the other is named" (
+  own: Naming,
+  other: (Naming, Naming),
+  is_first: Bool,
+) {
+  skipping = "{own.cell(1)} 40, {own.cell(2)} 43, {own.cell(4)} 46"
+  rest = "Black 40, {other.0.cell(2)} 43, {other.1.cell(3)} 46"
+  found = numbered_verdicts(if is_first { "{skipping}, {rest}" } else { "{rest}, {skipping}" })
+  expect found.all(verdict => verdict is not :matched(_, _)) == own.has_numbers()
+}
+
+test "letters are patch numbers in a pass that has no A of its own" {
+  expect numbered_verdicts("A1 40, B1 43, C1 46, E1 40, F1 43, H1 46") is [:miscounted(_)]
 }
 
 test "the widest gap that numbers can have spans no scale" {
