@@ -13,8 +13,8 @@ None.
 7. The meter's file and the assignment are never overwritten.
 8. A scan with no STUDENT label is never left out for a scan in another table or under another strip
    name.
-9. Where a strip's numbers count down by ones to 1, each number keeps its own reading, digit for
-   digit.
+9. Where a strip's or a pass's numbers count down by ones to 1, each number keeps its own reading,
+   digit for digit.
 10. A run is divided by color exactly when there's just one way to make whole strips of all its
     rows. No row is dropped, shared or made up to get there.
 11. A strip that has a name is never divided by color.
@@ -42,6 +42,8 @@ None.
 - A run of rows is divided into passes, with nothing to mark them, only if it matches no scale whole
   and every pass is a complete scan that the last one repeats. It isn't divided if the whole run, or
   any pass, is a miscount for skipped patches.
+- A pass goes by its own rows' numbers, whatever the other rows are named. Its letters are patch
+  numbers if they would be in a table of its own, or if they are in the whole table.
 - A piece of a run is judged as if its rows were all that the table had. So even beside a "Paper"
   row, its own names have to be those of one scan of one strip, with no patch read twice.
 - A long run that stays whole gets the advice on "# swatch: strip" even if it's like no scale, or
@@ -63,7 +65,7 @@ None.
   SAMPLE_NAME, SAMPLE_LOC, STUDENT, SCALE, STRIP, STEP, RGB_* and CMYK_* stay in place. Where whole
   rows move instead, each line keeps its spacing too.
 - A STEP column counts down only if each of the strip's cells is a plain number, such as 5 or 5.0.
-  If one isn't, the patch numbers aren't used in its place. A pass goes by its own rows' numbers.
+  If one isn't, the patch numbers aren't used in its place.
 - The corrected file keeps every other line, and corrects NUMBER_OF_SETS, keeping its comment. It
   has one kind of line ending, and no byte order mark. Its `# swatch:` comments divide strips when
   it's read again, and the numbers of a strip that was reversed, or found by its colors, don't run

@@ -316,16 +316,19 @@ fn scans_of(strip: Strip, scales: [Scale], targets: [List<Lab>]) -> List<Scan> {
     or (verdict_for(strip, scales, targets) is not :matched(_, _)
       and every pass in result { is_repeat(pass, result[result.size - 1]) })
 
-  // One that skipped patches always does.
-  claim if skipped_scale(strip, targets) is not none { result is [only] and only.strip == strip }
+  // One that doubled or skipped patches always does.
+  claim if strip.doubled is not none or skipped_scale(strip, targets) is not none {
+    result is [only] and only.strip == strip
+  }
 
   verdict = verdict_for(strip, scales, targets)
-  if verdict is not :matched(_, _) and skipped_scale(strip, targets) is none {
+  is_refused = strip.doubled is not none or skipped_scale(strip, targets) is not none
+  if verdict is not :matched(_, _) and not is_refused {
     for steps in targets {
       if repeated_passes(strip, steps.size, scales, targets) is some(passes) { return passes }
     }
 
-    if strip.labels.strip.is_empty() and strip.doubled is none {
+    if strip.labels.strip.is_empty() {
       return found_by_color(strip, scales, targets)
         else [Scan { strip, verdict, division: :whole_run }]
     }

@@ -188,3 +188,8 @@ test "a piece goes by its own numbers, though other rows of the run have none" {
   expect piece_sizes(scales, "A1 10, A2 20, {each("A4", "A1", "B3")} 30, Pale 80, White 90") == []
   expect piece_sizes(scales, "A1 10, A2 20, A2 20, A3 30, Pale 80, White 90") == []
 }
+
+test "a pass whose names share a number has read no patch twice" {
+  expect numbered_verdicts("Black 40, Gray 43, White 46, B3 40, B7 43, C7 46")
+    is [:matched(_, _), :matched(_, _)]
+}

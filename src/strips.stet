@@ -25,8 +25,8 @@ pub const found_note_end = " rows by its colors"
 pub data Labels { student: Text, scale: Text, strip: Text }
 
 pub data Strip {
-  table_index: Int,         // Which of the file's tables it's in.
-  name_columns: List<Int>,  // Where that table has its position columns.
+  table_index: Int,                // Which of the file's tables it's in.
+  name_columns: List<NameColumn>,  // That table's position columns.
   labels: Labels,
   patches: List<Patch>,
   numbers: List<Int>?,  // Each patch's number, if they all have one.
@@ -68,21 +68,12 @@ pub spec fn Strip.is_in_order(self) -> Bool {
 pub fn Strip.divided(self, size: Int) -> List<Strip> {
   require size > 0
   claim result.flat_map(part => part.labeled_patches()) == @labeled_patches()
-  claim every part in result { part.doubled == @doubled }
 
   var parts = List<Strip>(), start = 0
   while start < @patches.size {
-    patches = @patches[start..].first_items(size)
-    parts.push(Strip {
-      table_index: @table_index,
-      name_columns: @name_columns,
-      labels: @labels,
-      patches,
-      numbers: @numbers.map(known => copy known[start..start + patches.size]),
-      doubled: @doubled,
-    })
-
-    start += patches.size
+    end = start + min(size, @patches.size - start)
+    parts.push(@piece(start, end))
+    start = end
   }
 
   parts
@@ -91,7 +82,7 @@ pub fn Strip.divided(self, size: Int) -> List<Strip> {
 // The positions that some of its patches would have, if their table had no other rows.
 fn Strip.positions_alone(self, start: Int, end: Int) -> List<Position>? {
   rows = @patches[start..end].map(patch => patch.row)
-  read_positions(@name_columns.map(index => NameColumn(index, rows)), rows)
+  read_positions(@name_columns.map(column => column.narrowed_to(rows)), rows)
 }
 
 // Some of its patches, as a strip with their own numbers.
@@ -101,13 +92,16 @@ pub fn Strip.piece(self, start: Int, end: Int) -> Strip {
   claim result.labeled_patches() == @labeled_patches()[start..end]
 
   numbers = @positions_alone(start, end).map(known => known.map(position => position.number))
+
+  // B7 and A7 share a number, but aren't one patch.
+  is_one_scan = @holds_together(start, end)
   Strip {
     table_index: @table_index,
     name_columns: @name_columns,
     labels: @labels,
     patches: @patches[start..end],
     numbers,
-    doubled: if numbers is some(known) { numbering.doubled_patch(known) } else { none },
+    doubled: if is_one_scan { numbering.doubled_patch(numbers else []) } else { none },
   }
 }
 
@@ -156,11 +150,17 @@ fn parse_position(text: Str) -> Position? {
 }
 
 // One of a table's position columns. In a lettered one, "B7" is patch 2 of strip 7.
-type NameColumn { index: Int, is_lettered: Bool }
+pub type NameColumn { index: Int, is_lettered: Bool }
 
 fn NameColumn.new(index: Int, rows: [Row]) -> NameColumn {
   names = rows.filter_map(row => lettering.parse(cgats.unquoted(row.cells[index])))
   NameColumn { index, is_lettered: names.size == rows.size and lettering.runs_along_strips(names) }
+}
+
+// The column as it's read for just these rows. Letters that run along the whole table's strips do
+// so in any part of it, though that may have no A.
+fn NameColumn.narrowed_to(self, rows: [Row]) -> NameColumn {
+  if @is_lettered { self } else { NameColumn(@index, rows) }
 }
 
 fn NameColumn.position(self, row: Row) -> Position? {
@@ -242,9 +242,9 @@ fn strips_in(document: Document, table_index: Int) -> List<Strip> {
   }
 
   source = document.tables[table_index]
-  name_columns = position_columns.filter_map(name => source.column(name))
-  columns = name_columns.map(index => NameColumn(index, source.rows))
-  positions = read_positions(columns, source.rows)
+  indexes = position_columns.filter_map(name => source.column(name))
+  name_columns = indexes.map(index => NameColumn(index, source.rows))
+  positions = read_positions(name_columns, source.rows)
   numbers = positions.map(known => known.map(position => position.number))
   labels = read_labels(source, positions)
   all = patches.read_all(source)
@@ -267,7 +267,7 @@ fn strips_in(document: Document, table_index: Int) -> List<Strip> {
     }
 
     // A row such as "Paper" elsewhere in the table doesn't hide the strip's own numbers.
-    own = read_positions(columns, source.rows[start..end])
+    own = read_positions(name_columns, source.rows[start..end])
     found.push(Strip {
       table_index,
       name_columns,
