@@ -873,3 +873,62 @@ test "a pass goes by its own numbers, though an earlier one has an empty name" w
     expect read_file("fixed")?.contains(kept) == true
   })
 }
+
+const five_step_red: List<Text> = ["45 60 35", "55 48 28", "65 36 21", "75 24 14", "85 12 7"]
+const lighter_gray: List<Text> = ["21 0 0", "38.5 0 0", "56 0 0", "73.5 0 0", "91 0 0"]
+
+fn with_five_step_red(contents: Str, scene: fn()) {
+  rows = gray.map(step => "Gray {step}") + five_step_red.map(step => "Red {step}")
+  with_scans(contents, () => {
+    write_file("targets", meter_table("SCALE", rows.join("\n")))
+    scene()
+  })
+}
+
+test "unnamed strips A and B are both kept beside a strip named 1 to 5" with scenarios {
+  names = "A1 A2 A3 A4 A5 B1 B2 B3 B4 B5 1 2 3 4 5"
+  scanned = named_colors("SAMPLE_NAME", names, gray + lighter_gray + five_step_red, "")
+  stdout = """
+    Unnamed student
+      Gray: the strip on lines 7-11
+        Found by its colors in lines 7-21.
+        One of 2 strips for this scale that may be different work, so each is kept.
+        No step is too light, too dark or too dull.
+      Gray: the strip on lines 12-16
+        Found by its colors in lines 7-21.
+        One of 2 strips for this scale that may be different work, so each is kept.
+        No step is too light, too dark or too dull.
+      Red: the strip on lines 17-21
+        Found by its colors in lines 7-21.
+        No step is too light, too dark or too dull.
+
+    """
+  with_five_step_red(scanned, () => { expect run_command(command) == CommandResult { stdout } })
+}
+
+// Marks a strip by hand above each row that has one of these names.
+fn with_marks(text: Str, names: [Str]) -> Text {
+  var changed = copy text
+  for name in names {
+    changed = changed.replace("\n{name} ", "\n# swatch: strip\n{name} ")
+  }
+
+  changed
+}
+
+const b_and_paper = "B1 21, B2 38.5, B3 56, B4 73.5, B5 91, Paper 95"
+
+test "they're both kept beside a Paper row" with scenarios {
+  scanned = named_grays("A1 20, A2 37.5, A3 55, A4 72.5, A5 90, {b_and_paper}")
+  with_grays([five], with_marks(scanned, ["Paper", each("A1", "B1")]), () => {
+    expect run_command(command).stdout.count("may be different work, so each is kept") == 2
+    expect read_file("fixed")?.contains("A1 20 0 0") == true
+  })
+}
+
+test "nor does unnamed strip B excuse strip A's miscount there" with scenarios {
+  scanned = named_grays("A1 20, A2 37.5, A3 55, A4 72.5, {b_and_paper}")
+  with_grays([five], with_marks(scanned, ["B1", "Paper"]), () => {
+    expect run_command(command).stdout.contains("4 patches for 5 steps. Scan it again.")
+  })
+}
