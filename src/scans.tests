@@ -1,12 +1,16 @@
 import ./cgats
 import ./samples { Naming, table_text }
 
-// Reviews unmarked rows of these grays against a scale of 20, 50 and 80.
-fn outline(lightnesses: [Int]) -> Text {
+// Reviews a file against a gray scale of 20, 50 and 80.
+fn review_gray(text: Str) -> List<Scan> {
   targets = table_text("SCALE LAB_L LAB_A LAB_B", "Gray 20 0 0\nGray 50 0 0\nGray 80 0 0")
+  review(assignment.read_scales(cgats.parse(targets)), strips.read_strips(cgats.parse(text)))
+}
+
+// What becomes of unmarked rows of these grays.
+fn outline(lightnesses: [Int]) -> Text {
   rows = lightnesses.map(lightness => "{lightness} 0 0").join("\n")
-  found = strips.read_strips(cgats.parse(table_text("LAB_L LAB_A LAB_B", rows)))
-  reviewed = review(assignment.read_scales(cgats.parse(targets)), found)
+  reviewed = review_gray(table_text("LAB_L LAB_A LAB_B", rows))
   reviewed.map(scan => "{scan.strip.patches.size} {scan.is_graded()}").join(", ")
 }
 
@@ -24,6 +28,35 @@ test "any other long strip is left whole, and isn't graded" {
   expect outline([20, 20, 50, 50, 80, 80]) == "6 false"
   expect outline([20, 50, 80, 20, 71, 80]) == "6 false"
   expect outline([20, 50, 80, 20, 50]) == "5 false"
+}
+
+// The strip that these names would put a scan in, if it had a table to itself.
+table strip_named_by(naming: Naming) -> Str {
+  :strip_a                   => "A"
+  :strip_b                   => "b"
+  :letters                   => "7"
+  :letters_last              => "8"
+  :plain or :words or :empty => ""
+}
+
+test "an unnamed scan is left out just for a later one of its own strip, whatever is beside it" (
+  namings: List<Naming>,
+  is_marked: Bool,
+  has_row_ids: Bool,
+) {
+  var rows: List<Text> = ["Paper 0 95 0 0", "# swatch: strip"]
+  for at, naming in namings {
+    if is_marked { rows.push("# swatch: strip") }
+    for step in 0..3 {
+      rows.push("{naming.cell(step + 1)} {3 * at + step + 1} {20 + 30 * step} 0 0")
+    }
+  }
+
+  columns = "SAMPLE_NAME {if has_row_ids { "SAMPLE_ID" } else { "NOTE" }} LAB_L LAB_A LAB_B"
+  reviewed = review_gray(table_text(columns, rows.join("\n")))
+  expect reviewed[1..].map(scan => scan.is_graded()) == List.filled_by(namings.size, at => {
+    namings[at + 1..].all(later => strip_named_by(later) != strip_named_by(namings[at]))
+  })
 }
 
 // A gray scale of each length from 2 to 12, so that any piece of a strip has one to fit.
