@@ -11,8 +11,8 @@ None.
 5. A scan is left out only when a later scan of mine, with nearly the same readings, is kept.
 6. I'm told that a step is too light, too dark or too dull exactly when it is.
 7. The meter's file and the assignment are never overwritten.
-8. A scan with no STUDENT label is never left out for a scan in another table or under another strip
-   name.
+8. A scan with no STUDENT label is never left out for a scan in another table, under another strip
+   name, or whose patch names put it in another strip.
 9. Where a strip's or a pass's numbers count down by ones to 1, each number keeps its own reading,
    digit for digit.
 10. A run is divided by color exactly when there's just one way to make whole strips of all its
@@ -49,7 +49,10 @@ None.
 - A long run that stays whole gets the advice on "# swatch: strip" even if it's like no scale, or
   its SCALE label names none. "Long" goes by the assignment's longest scale, whatever the label.
 - An unnamed miscount says "Another scan of this scale was graded" only if that scan is in the same
-  table, with the same strip name or none on either. Otherwise it says "Scan it again".
+  table, with the same strip name or none on either, as for repeats. Otherwise it says "Scan it
+  again".
+- If a strip with no name would be several strips in a table of its own, as A1 A2 B1 would, it goes
+  by all their names for repeats. A STRIP label outranks patch names there, as it does everywhere.
 - Only patch numbers show skipped patches. A STEP column doesn't.
 - A strip that's as long as one scale, but 5 units more like a scale of another length, is reported
   as a miscount of that one. A SCALE label overrides this, and the limit of 20.

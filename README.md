@@ -81,8 +81,9 @@ Differences are CIE 1994 color differences, in which 1 is barely visible.
 - **Repeats.** A scan is left out if the same student has a later one for that scale that's kept,
   and is within 3 at every patch. Strips that differ more are all kept and graded. With no `STUDENT`
   label, the later scan also has to be in the same table, with the same strip name or none on
-  either. Unnamed students who share both table and strip name can't be told apart, so one's scan
-  may be left out as a repeat of another's.
+  either. For this, a strip or pass with no name goes by the one, if any, that it would have with
+  the table to itself. Unnamed students who share both table and strip name can't be told apart, so
+  one's scan may be left out as a repeat of another's.
 - **Wrong count.** A strip with too few or too many patches is reported, isn't graded, and stays in
   the file as it was. So is one that read a patch twice on its way, as in A1 A2 A2 A3.
 - **Skipped patches.** A strip with no `SCALE` label whose patch numbers go up or down by unequal
@@ -133,7 +134,8 @@ Where a rule has a gap of its own, it says so.
 - **Direction.** A matched strip is reversed exactly when its best fit backward is clearly better,
   by the rule above, than its best fit as scanned.
 - **Repeats.** A scan is left out exactly when the rule above says so. So one with no `STUDENT`
-  label is never left out for a scan in another table or under another strip name.
+  label is never left out for a scan in another table or under another strip name. *Only tested:*
+  finding the name that a strip would have with the table to itself.
 - **The corrected file.** Reversing moves each reading whole, with the digits that were read. If the
   strip was found to count down to 1, its whole lines move, so each number keeps its own reading.
   Otherwise the names and labels stay in place. A scan that's left out, reversed or marked as found

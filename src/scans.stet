@@ -34,7 +34,7 @@ pub fn Scan.is_unnamed(self) -> Bool { @student_key().is_empty() }
 
 pub fn Scan.owner(self) -> Owner {
   if @is_unnamed() {
-    :unnamed(@strip.table_index, unicode.name_key(@strip.labels.strip))
+    :unnamed(@strip.table_index, @strip.name_for_repeats())
   } else {
     :named(@student_key())
   }
@@ -70,13 +70,19 @@ pub spec fn Scan.painted(self) -> [Patch] {
   if @verdict is :matched(_, :reversed(_)) { @strip.patches.reversed() } else { @strip.patches }
 }
 
+// A strip with no name goes by the one that it would have with the table to itself.
+spec fn has_same_name(first: Strip, second: Strip) -> Bool {
+  first_name = if first.labels.strip.is_empty() { first.name_alone } else { first.labels.strip }
+  second_name = if second.labels.strip.is_empty() { second.name_alone } else { second.labels.strip }
+  unicode.name_key(first_name) == unicode.name_key(second_name)
+}
+
 // They have one student's name. Or neither has any, and they share their table and strip name.
 spec fn has_same_painter(first: Strip, second: Strip) -> Bool {
   student = unicode.name_key(first.labels.student)
   student == unicode.name_key(second.labels.student)
     and if student.is_empty() {
-      first.table_index == second.table_index
-        and unicode.name_key(first.labels.strip) == unicode.name_key(second.labels.strip)
+      first.table_index == second.table_index and has_same_name(first, second)
     }
 }
 
@@ -428,7 +434,7 @@ pub fn review(scales: [Scale], found: [Strip]) -> List<Scan> {
     if scan.strip.labels.student.is_empty() and scan.replaced_by is some(later) {
       result.get(later) is some(kept)
         and kept.strip.table_index == scan.strip.table_index
-        and unicode.name_key(kept.strip.labels.strip) == unicode.name_key(scan.strip.labels.strip)
+        and has_same_name(kept.strip, scan.strip)
     }
   }
 

@@ -59,6 +59,22 @@ test "an unnamed scan is left out just for a later one of its own strip, whateve
   })
 }
 
+// Which of these unnamed scans of one paint are graded, if each is marked off beside a Paper row.
+fn graded_beside_paper(scans: [Str]) -> List<Bool> {
+  rows = scans.map(names => {
+    cells = names.words().list()
+    "# swatch: strip\n{cells[0]} 20 0 0\n{cells[1]} 50 0 0\n{cells[2]} 80 0 0"
+  })
+
+  text = table_text("SAMPLE_NAME LAB_L LAB_A LAB_B", "Paper 95 0 0\n{rows.join("\n")}")
+  review_gray(text)[1..].map(scan => scan.is_graded())
+}
+
+test "a scan whose names are those of several strips only repeats one that has the same" {
+  expect graded_beside_paper(["A1 A2 B1", each("A1 A2 A3", "1 2 3", "A1 A2 C1")]) == [true, true]
+  expect graded_beside_paper(["A1 a2 B1", "a1 A2 b1"]) == [false, true]
+}
+
 // A gray scale of each length from 2 to 12, so that any piece of a strip has one to fit.
 fn scales_of_every_length() -> List<Scale> {
   rows = List.filled_by(11, index => {
@@ -127,12 +143,12 @@ test "a scan that skipped patches on its way is a miscount of its own scale" (
   }
 }
 
-// The verdicts on grays of these numbers and lightnesses, as in "1 40, 2 43", among scales of 3, 4
-// and 7 steps.
+// The verdicts on Ana's grays of these numbers and lightnesses, as in "1 40, 2 43", among scales of
+// 3, 4 and 7 steps.
 fn numbered_verdicts(listed: Str) -> List<Verdict> {
   scales = scales_of_every_length().filter(scale => scale.steps.size is 3 | 4 | 7)
   rows = listed.replace(", ", " 0 0\n") + " 0 0"
-  verdicts(scales, table_text("SAMPLE_ID LAB_L LAB_A LAB_B", rows))
+  verdicts(scales, "STUDENT Ana\n" + table_text("SAMPLE_ID LAB_L LAB_A LAB_B", rows))
 }
 
 test "a strip that skipped a patch isn't cut into passes, and no pass may skip one" {

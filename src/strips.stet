@@ -31,6 +31,12 @@ pub data Strip {
   patches: List<Patch>,
   numbers: List<Int>?,  // Each patch's number, if they all have one.
   doubled: Int?,        // The number of a patch that the meter read again before it went on.
+  name_alone: Text,     // What its patch names would call it, if it had the table to itself.
+}
+
+// A classmate's row can take a strip's name away, but mustn't make it the same strip as another.
+pub fn Strip.name_for_repeats(self) -> Text {
+  unicode.name_key(if @labels.strip.is_empty() { @name_alone } else { @labels.strip })
 }
 
 pub fn Strip.colors(self) -> List<Lab> {
@@ -91,7 +97,8 @@ pub fn Strip.piece(self, start: Int, end: Int) -> Strip {
   claim result.patches == @patches[start..end] and result.labels == @labels
   claim result.labeled_patches() == @labeled_patches()[start..end]
 
-  numbers = @positions_alone(start, end).map(known => known.map(position => position.number))
+  alone = @positions_alone(start, end)
+  numbers = alone.map(known => known.map(position => position.number))
 
   // B7 and A7 share a number, but aren't one patch.
   is_one_scan = @holds_together(start, end)
@@ -102,6 +109,7 @@ pub fn Strip.piece(self, start: Int, end: Int) -> Strip {
     patches: @patches[start..end],
     numbers,
     doubled: if is_one_scan { numbering.doubled_patch(numbers else []) } else { none },
+    name_alone: strip_name(alone else []),
   }
 }
 
@@ -140,6 +148,14 @@ fn Labels.key(self) -> List<Text> {
 
 // "B7" is patch 7 of strip B, and "7" is patch 7 of a strip with no name.
 type Position { strip: Text, number: Int }
+
+// The strip that these positions are in. If they're in several, it's all of those, so that it can't
+// be taken for any one of them. No strip's own name has a slash.
+fn strip_name(positions: [Position]) -> Text {
+  var names = positions.chunks_by(position => position.strip[..]).map(run => copy run[0].strip)
+  names.dedup_by(name => unicode.name_key(name))
+  names.join("/")
+}
 
 // A color's name, such as Munsell's "5R 4/12" or "N2.5", isn't a position.
 fn parse_position(text: Str) -> Position? {
@@ -267,7 +283,9 @@ fn strips_in(document: Document, table_index: Int) -> List<Strip> {
     }
 
     // A row such as "Paper" elsewhere in the table doesn't hide the strip's own numbers.
-    own = read_positions(name_columns, source.rows[start..end])
+    rows = source.rows[start..end]
+    own = read_positions(name_columns, rows)
+    alone = read_positions(name_columns.map(column => column.narrowed_to(rows)), rows)
     found.push(Strip {
       table_index,
       name_columns,
@@ -275,6 +293,7 @@ fn strips_in(document: Document, table_index: Int) -> List<Strip> {
       patches: all[start..end],
       numbers: own.map(known => known.map(position => position.number)),
       doubled,
+      name_alone: strip_name(alone else []),
     })
 
     start = end
