@@ -932,3 +932,35 @@ test "nor does unnamed strip B excuse strip A's miscount there" with scenarios {
     expect run_command(command).stdout.contains("4 patches for 5 steps. Scan it again.")
   })
 }
+
+test "a doubled patch isn't graded beside a classmate's unlike names" with scenarios {
+  scanned = class_table([
+    strip_rows("Ben", "", gray),
+    own_rows("Ana", "A1 20, A2 37.5, A2 37.5, A3 55, A4 72.5"),
+    strip_rows("Cy", "A", gray),
+    own_rows("Cy", "A5 90, A4 72.5, A3 55, A2 37.5, A1 20"),
+  ])
+  stdout = """
+    Ben
+      Gray: the strip on lines 7-11
+        No step is too light, too dark or too dull.
+      Red: no strip found
+
+    Ana
+      Gray: the strip on lines 12-16
+        Not graded: patch 2 was read more than once. Scan it again.
+      Red: no strip found
+
+    Cy
+      Gray: the strip on lines 17-21
+        Left out, as it was repeated by the strip on lines 22-26.
+      Gray: the strip on lines 22-26
+        Reversed, as it was scanned backward (average difference 0.00, not 38.86).
+        No step is too light, too dark or too dull.
+      Red: no strip found
+
+    """
+  with_five_step_red(scanned.replace("\"Ben\" 1 ", each("Ben 1 ", "Ben Paper ")), () => {
+    expect run_command(command) == CommandResult { exit_code: 1, stdout }
+  })
+}
