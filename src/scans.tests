@@ -111,6 +111,57 @@ test "a scan that read patches again on its way stays whole, and is matched to n
   expect reviewed.map(scan => scan.strip.patches.size) == [rows.size]
 }
 
+// Ana's scans, where her rows have these names and follow her classmates'. Each row is the next
+// step of a gray, so that any part of them fits some scale.
+fn scans_beside(classmates: [Naming], names: [Text], has_row_ids: Bool) -> List<Scan> {
+  others = classmates.flat_map(naming => [1, 2].map(number => "Ben {naming.cell(number)}"))
+  cells = others + names.map(name => "Ana {name}")
+  rows = List.filled_by(cells.size, at => {
+    "{cells[at]} {at + 1} {40 + 3 * max(at - others.size, 0)} 0 0"
+  })
+
+  columns = "STUDENT SAMPLE_NAME {if has_row_ids { "SAMPLE_ID" } else { "NOTE" }} LAB_L LAB_A LAB_B"
+  found = strips.read_strips(cgats.parse(table_text(columns, rows.join("\n"))))
+  review(scales_of_every_length(), found).filter(scan => scan.strip.labels.student == "Ana")
+}
+
+test "no part of it is graded either, whatever a classmate's rows are named" (
+  steps: Steps,
+  slips: Slips,
+  counts_down: Bool,
+  classmates: List<Naming>,
+  has_row_ids: Bool,
+) {
+  own: Naming = each(:strip_a, :plain, :letters, :letters_last)
+  numbers =
+    (List.filled_by(steps, at => at + 1) + slips.map(slip => 2 + slip % (steps - 2))).sorted()
+  names = numbers.map(number => own.cell(number))
+  found = scans_beside(classmates, if counts_down { names.reversed() } else { names }, has_row_ids)
+  expect found.all(scan => scan.verdict is not :matched(_, _))
+}
+
+type Number = Int where 1 <= it <= 3
+type Names = List<(Naming, Number)> where 1 <= it.size <= 10
+
+test "no graded scan has a numbered name twice in a row, however it and the table are named" (
+  drawn: Names,
+  doubled_at: u8,
+  classmates: List<Naming>,
+  has_row_ids: Bool,
+) {
+  var names = drawn.map(((naming, number)) => naming.cell(number))
+  at = doubled_at % names.size
+  names.insert(at, copy names[at])
+  for scan in scans_beside(classmates, names, has_row_ids) {
+    if scan.verdict is not :matched(_, _) { continue }
+    cells = scan.strip.patches.map(patch => copy patch.row.cells[1])
+    for index in 1..cells.size {
+      ends_with_number = cells[index].bytes.last()?.is_digit() == true
+      expect not (ends_with_number and cells[index] == cells[index - 1])
+    }
+  }
+}
+
 fn verdicts(scales: [Scale], text: Str) -> List<Verdict> {
   review(scales, strips.read_strips(cgats.parse(text))).map(scan => scan.verdict)
 }
