@@ -1,7 +1,10 @@
 # Notes
 
 ## Open questions
-None.
+- **Is a second column that gives a whole strip one name, such as "Gray 1", a doubled patch?** A
+  strip with the same numbered name twice in a row is never to be graded. But with A1 to A5 in
+  `SAMPLE_LOC`, such a `SAMPLE_NAME` shows no patch read twice, so the strip is graded. A column is
+  let off only if the strip goes by another, and each of its names comes at least twice in a row.
 
 ## Rules that must always hold
 1. My strip is reversed only when that fits clearly better.
@@ -21,6 +24,7 @@ None.
 12. If I'm graded on a strip that was found by its colors, I'm told.
 13. In my own report, I'm told all that the class's report would tell me, in the same words.
 14. My own report never shows how a classmate's steps were graded.
+15. A strip whose names show a doubled patch is never graded, whatever my classmates' rows are named.
 
 ## Other rules
 - Names of students, scales, strips, columns and keywords are compared without regard to case.
@@ -35,6 +39,10 @@ None.
   own patch numbers.
 - A scan's first or last patch number that comes twice in a row begins another scan. So A1 to A5 and
   then A5 again is a whole strip, which is graded, and a stray patch, which is reported.
+- Where names divide nothing, as beside a "Paper" row, rows with a numbered name twice in a row are
+  never graded whole. They may still be divided there, into passes or by color, unless the count
+  goes on the same way after it. If they stay whole, they're told that the patch was read again.
+  Letters are patch numbers for this if they would be in a table of those rows alone.
 - A strip's rows have to be together, in the order that they were scanned. Their numbers may count
   up or down, and don't decide which way the strip is graded.
 - Where the count turns round, as at the 1 in 3 1 2 3 4, that patch stays with the earlier scan,

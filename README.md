@@ -85,7 +85,8 @@ Differences are CIE 1994 color differences, in which 1 is barely visible.
   the table to itself. Unnamed students who share both table and strip name can't be told apart, so
   one's scan may be left out as a repeat of another's.
 - **Wrong count.** A strip with too few or too many patches is reported, isn't graded, and stays in
-  the file as it was. So is one that read a patch twice on its way, as in A1 A2 A2 A3.
+  the file as it was. So is one that has the same numbered name twice in a row, as in A1 A2 A2 A3,
+  whatever else its table holds. A1 to A5 and then A5 to A1 is two scans.
 - **Skipped patches.** A strip with no `SCALE` label whose patch numbers go up or down by unequal
   amounts, as in A1 A2 A4 A5, is counted from its lowest number to its highest. If a scale has that
   many steps and is like the strip (within 20), the strip is a miscount of it. Of several, that's
@@ -125,8 +126,7 @@ Where a rule has a gap of its own, it says so.
 - **Wrong count.** A strip is only graded against a scale with exactly one step for each of its
   rows. It isn't graded if it was found to have read a patch twice. If it was found to have skipped
   patches, it stays whole, and is a miscount of the scale that the rule above names. *Only tested:*
-  finding doubled and skipped patches. **A doubled patch can be missed** if its table has a name
-  that's unlike the others, such as "Paper". The strip may then be graded (see REVIEWS.md).
+  finding doubled and skipped patches.
 - **Scale.** Unless it's refused for a doubled or skipped patch, a strip with a `SCALE` label is
   matched to that scale whenever the counts agree. One without a label is matched to the nearest
   scale of its length exactly when that's within 20, except that it may be called a miscount if it's

@@ -933,6 +933,21 @@ test "nor does unnamed strip B excuse strip A's miscount there" with scenarios {
   })
 }
 
+test "beside a Paper row, a scan and one that counts back are still two" with scenarios {
+  (third, remark) = each(("55", "Left out"), ("65", "One of 2 strips"))
+  scanned = class_table([
+    own_rows("Cy", "A1 20, A2 37.5, A3 55, A4 72.5, A5 90"),
+    own_rows("Cy", "A5 90, A4 72.5, A3 {third}, A2 37.5, A1 20"),
+    own_rows("Studio", "Paper 95"),
+  ])
+  peak = "{five}, Five 90, Five 72.5, Five 55, Five 37.5, Five 20".replace("Five", "Peak")
+  with_grays([peak, five], scanned, () => {
+    outcome = run_for("Cy")
+    expect outcome.exit_code == 0 and outcome.stdout.contains(remark)
+    expect outcome.stdout.ends_with("Peak: no strip found\n")
+  })
+}
+
 test "a doubled patch isn't graded beside a classmate's unlike names" with scenarios {
   scanned = class_table([
     strip_rows("Ben", "", gray),

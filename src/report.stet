@@ -3,6 +3,7 @@ import printf
 import unicode
 import ./assignment { Scale }
 import ./color { Lab, rounded }
+import ./doubling { Doubled }
 import ./grading { Fault, Tolerances }
 import ./matching { Direction, Fit }
 import ./patches { Patch }
@@ -126,13 +127,13 @@ spec fn direction_remarks(scan: Scan) -> Int {
 
 fn patch_count(strip: Strip) -> Text { strip.patches.size.with_noun("patch", "patches") }
 
-fn read_again(number: Int) -> Text { "patch {number} was read more than once" }
+fn read_again(doubled: Doubled) -> Text { "patch {doubled.number} was read more than once" }
 
 fn unrecognized_line(strip: Strip) -> Text {
   if not strip.labels.scale.is_empty() {
     "Not graded: the assignment has no scale named {strip.labels.scale}."
-  } else if strip.doubled is some(number) {
-    "Not graded: {read_again(number)}. Scan it again."
+  } else if strip.doubled is some(doubled) {
+    "Not graded: {read_again(doubled)}. Scan it again."
   } else {
     "Not graded: with {patch_count(strip)}, it looks like no scale. Give it a SCALE label."
   }
@@ -141,7 +142,7 @@ fn unrecognized_line(strip: Strip) -> Text {
 fn miscounted_line(scale: Scale, strip: Strip, has_graded_scan: Bool) -> Text {
   steps = scale.steps.size.with_noun("step", "steps")
   advice = if has_graded_scan { "Another scan of this scale was graded." } else { "Scan it again." }
-  if strip.doubled is some(number) { return "Not graded: {read_again(number)}. {advice}" }
+  if strip.doubled is some(doubled) { return "Not graded: {read_again(doubled)}. {advice}" }
   "Not graded: it has {patch_count(strip)} for {steps}. {advice}"
 }
 

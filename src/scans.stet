@@ -295,7 +295,7 @@ fn scans_of(strip: Strip, scales: [Scale], targets: [List<Lab>]) -> List<Scan> {
 
   spec is_run = strip.labels.strip.is_empty()
     and verdict_for(strip, scales, targets) is not :matched(_, _)
-    and strip.doubled is none
+    and not strip.is_doubled_mid_scan()
     and skipped_scale(strip, targets) is none
     and every steps in targets { repeated_passes(strip, steps.size, scales, targets) is none }
 
@@ -322,13 +322,13 @@ fn scans_of(strip: Strip, scales: [Scale], targets: [List<Lab>]) -> List<Scan> {
     or (verdict_for(strip, scales, targets) is not :matched(_, _)
       and every pass in result { is_repeat(pass, result[result.size - 1]) })
 
-  // One that doubled or skipped patches always does.
-  claim if strip.doubled is not none or skipped_scale(strip, targets) is not none {
+  // One that skipped patches, or doubled one partway through a scan, always does.
+  claim if strip.is_doubled_mid_scan() or skipped_scale(strip, targets) is not none {
     result is [only] and only.strip == strip
   }
 
   verdict = verdict_for(strip, scales, targets)
-  is_refused = strip.doubled is not none or skipped_scale(strip, targets) is not none
+  is_refused = strip.is_doubled_mid_scan() or skipped_scale(strip, targets) is not none
   if verdict is not :matched(_, _) and not is_refused {
     for steps in targets {
       if repeated_passes(strip, steps.size, scales, targets) is some(passes) { return passes }
@@ -404,7 +404,7 @@ pub fn review(scales: [Scale], found: [Strip]) -> List<Scan> {
     is_judged(scan, scales, scales.map(scale => scale.targets()))
   }
 
-  // One that read a patch twice on its way is never graded, reversed or left out.
+  // One that read a patch twice in a row is never graded, reversed or left out.
   claim every scan in result {
     if scan.strip.doubled is not none {
       scan.verdict is not :matched(_, _) and not scan.is_changed()

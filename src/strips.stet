@@ -2,6 +2,7 @@
 import unicode
 import ./cgats { Document, Row, Table }
 import ./color { Lab }
+import ./doubling { Doubled }
 import ./lettering
 import ./numbering
 import ./patches { Patch }
@@ -30,9 +31,12 @@ pub data Strip {
   labels: Labels,
   patches: List<Patch>,
   numbers: List<Int>?,  // Each patch's number, if they all have one.
-  doubled: Int?,        // The number of a patch that the meter read again before it went on.
-  name_alone: Text,     // What its patch names would call it, if it had the table to itself.
+  doubled: Doubled?,
+  name_alone: Text,  // What its patch names would call it, if it had the table to itself.
 }
+
+// Such a strip isn't divided, since no part of it can be trusted to be a whole scan.
+pub fn Strip.is_doubled_mid_scan(self) -> Bool { @doubled is some(found) and found.is_mid_scan }
 
 // A classmate's row can take a strip's name away, but mustn't make it the same strip as another.
 pub fn Strip.name_for_repeats(self) -> Text {
@@ -85,10 +89,8 @@ pub fn Strip.divided(self, size: Int) -> List<Strip> {
   parts
 }
 
-// The positions that some of its patches would have, if their table had no other rows.
-fn Strip.positions_alone(self, start: Int, end: Int) -> List<Position>? {
-  rows = @patches[start..end].map(patch => patch.row)
-  read_positions(@name_columns.map(column => column.narrowed_to(rows)), rows)
+fn Strip.read_alone(self, start: Int, end: Int) -> Alone {
+  Alone(@name_columns, @patches[start..end].map(patch => patch.row))
 }
 
 // Some of its patches, as a strip with their own numbers.
@@ -97,26 +99,22 @@ pub fn Strip.piece(self, start: Int, end: Int) -> Strip {
   claim result.patches == @patches[start..end] and result.labels == @labels
   claim result.labeled_patches() == @labeled_patches()[start..end]
 
-  alone = @positions_alone(start, end)
-  numbers = alone.map(known => known.map(position => position.number))
-
-  // B7 and A7 share a number, but aren't one patch.
-  is_one_scan = @holds_together(start, end)
+  alone = @read_alone(start, end)
   Strip {
     table_index: @table_index,
     name_columns: @name_columns,
     labels: @labels,
     patches: @patches[start..end],
-    numbers,
-    doubled: if is_one_scan { numbering.doubled_patch(numbers else []) } else { none },
-    name_alone: strip_name(alone else []),
+    numbers: alone.positions.map(known => known.map(position => position.number)),
+    doubled: alone.doubled,
+    name_alone: strip_name(alone.positions else []),
   }
 }
 
 // Whether some of its patches would be taken for one strip, if their table had no other rows. A row
 // such as "Paper" may be all that keeps their names from dividing them.
 pub fn Strip.holds_together(self, start: Int, end: Int) -> Bool {
-  known = @positions_alone(start, end) else return true
+  known = @read_alone(start, end).positions else return true
   name = unicode.name_key(known[0].strip)
   known.all(position => unicode.name_key(position.strip) == name)
     and numbering.first_scan_size(known.map(position => position.number)) == known.size
@@ -147,7 +145,7 @@ fn Labels.key(self) -> List<Text> {
 }
 
 // "B7" is patch 7 of strip B, and "7" is patch 7 of a strip with no name.
-type Position { strip: Text, number: Int }
+pub data Position { strip: Text, number: Int }
 
 // The strip that these positions are in. If they're in several, it's all of those, so that it can't
 // be taken for any one of them. No strip's own name has a slash.
@@ -199,6 +197,16 @@ fn read_positions(columns: [NameColumn], rows: [Row]) -> List<Position>? {
   }
 
   counted
+}
+
+// What some rows' names would say, if their table had no other rows.
+type Alone { positions: List<Position>?, doubled: Doubled? }
+
+fn Alone.new(name_columns: [NameColumn], rows: [Row]) -> Alone {
+  columns = name_columns.map(column => column.narrowed_to(rows))
+  positions = read_positions(columns, rows)
+  names = columns.map(column => rows.map(row => column.position(row)))
+  Alone { doubled: doubling.find(names, positions else []), positions }
 }
 
 fn has_note_between(document: Document, above: Row, below: Row) -> Bool {
@@ -273,27 +281,28 @@ fn strips_in(document: Document, table_index: Int) -> List<Strip> {
       section_end += section_size(document, source.rows[start..], labels[start..])
     }
 
-    var end = section_end, doubled: Int? = none
+    var end = section_end, doubled: Doubled? = none
     if numbers is some(known) {
       // A strip ends where its note says, though the next may count on from it.
       rest = known[start..section_end]
       limit = noted_count(document, source.rows[start]) else rest.size
       end = start + numbering.first_scan_size(rest.first_items(limit))
       doubled = numbering.doubled_patch(known[start..end])
+        .map(number => Doubled { number, is_mid_scan: true })
     }
 
     // A row such as "Paper" elsewhere in the table doesn't hide the strip's own numbers.
     rows = source.rows[start..end]
     own = read_positions(name_columns, rows)
-    alone = read_positions(name_columns.map(column => column.narrowed_to(rows)), rows)
+    alone = Alone(name_columns, rows)
     found.push(Strip {
       table_index,
       name_columns,
       labels: labels[start],
       patches: all[start..end],
       numbers: own.map(known => known.map(position => position.number)),
-      doubled,
-      name_alone: strip_name(alone else []),
+      doubled: doubled else alone.doubled,
+      name_alone: strip_name(alone.positions else []),
     })
 
     start = end

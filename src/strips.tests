@@ -52,7 +52,7 @@ test "that takes an A, more shared numbers than letters, and no other kind of na
 
 test "a strip is read as its whole column is, whatever its own names are like" {
   lettered = read_strips(cgats.parse(named("A1 B1 B1 C1 B2 C2 E2")))
-  expect lettered[0].doubled == 2 and lettered[1].numbers == [2, 3, 5]
+  expect lettered[0].doubled?.number == 2 and lettered[1].numbers == [2, 3, 5]
 
   rows = ["x A1", "x B1", "x D1", "y Paper"]
   expect read_strips(cgats.parse(labeled("STRIP SAMPLE_NAME", rows)))[0].numbers == [1, 1, 1]
@@ -169,4 +169,38 @@ test "a piece is read as its rows would be alone, even beside a row such as Pape
       expect piece.numbers == only.numbers and piece.doubled == only.doubled
     }
   }
+}
+
+// The doubled patch of a strip that has these cells for SAMPLE_LOC and SAMPLE_NAME, beside a Paper
+// row.
+fn doubled_among(cells: [Str]) -> Doubled? {
+  rows = cells.map(names => "Ana {names}") + ["Studio Paper Paper"]
+  text = table_text(
+    "STUDENT SAMPLE_LOC SAMPLE_NAME LAB_L LAB_A LAB_B",
+    rows.join(" 50 0 0\n") + " 50 0 0",
+  )
+  read_strips(cgats.parse(text))[0].doubled
+}
+
+fn doubled_name(listed: Str) -> Doubled? {
+  cells = listed.words().map(name => "x {name}")
+  doubled_among(cells.map(names => names[..]))
+}
+
+test doubled_name {
+  "A1 a02 A-2 A3"           => Doubled { number: 2, is_mid_scan: true }
+  "1A 1B 1B 1C"             => Doubled { number: 2, is_mid_scan: true }
+  "A1 Gray A3 A3 A4"        => Doubled { number: 3, is_mid_scan: true }
+  "A1 A2 A2 A1 B1 B3 B3 B4" => Doubled { number: 3, is_mid_scan: true }
+  "A1 A2 A3 A3 A2 A1"       => Doubled { number: 3, is_mid_scan: false }
+  "Black A2 A2 White"       => Doubled { number: 2, is_mid_scan: false }
+  "A2 A2 A2"                => Doubled { number: 2, is_mid_scan: false }
+  "A1 A2 B2 B3"             => none
+  "A2 Gray A2"              => none
+  "Gray Gray 5R 5R"         => none
+}
+
+test "any column may show a doubled patch, unless it only names the strips" {
+  expect doubled_among(["A1 1", "A2 2", "A3 2", "A4 3"])?.number == 2
+  expect doubled_among(["A1 Gray1", "A2 Gray1", "B1 Gray2", "B2 Gray2"]) is none
 }

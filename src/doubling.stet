@@ -1,0 +1,51 @@
+// Finds a patch that was read twice in a row, from the names that one strip's own rows have.
+import unicode
+import ./strips { Position }
+
+// Unless it's partway through a scan, it may only be where one scan ends and the next begins, as in
+// A1 A2 A3 A3 A2 A1.
+pub data Doubled { number: Int, is_mid_scan: Bool }
+
+// A numbered name, and how many rows in a row have it.
+type Visit { strip: Text, number: Int, rows: Int }
+
+fn visits(names: [Position?]) -> List<Visit> {
+  keys = names.map(name => name.map(known => (unicode.name_key(known.strip), known.number)))
+  keys.chunks_by(key => copy key).filter_map(run => {
+    (strip, number) = try run[0]
+    Visit { strip, number, rows: run.size }
+  })
+}
+
+// Whether the count keeps going the same way, along the same strip, through this visit.
+fn counts_through(all: [Visit], at: Int) -> Bool {
+  if at == 0 or at == all.size - 1 { return false }
+  (before, visit, after) = (all[at - 1], all[at], all[at + 1])
+  before.strip == visit.strip
+    and after.strip == visit.strip
+    and (before.number < visit.number < after.number or before.number > visit.number > after.number)
+}
+
+// `columns` has each position column's names for the strip's rows, and `used` has those that it
+// goes by. A patch that's doubled partway through a scan is returned before any other.
+pub fn find(columns: [List<Position?>], used: [Position]) -> Doubled? {
+  var found: Doubled? = none
+  for names in columns {
+    all = visits(names)
+
+    // A second column may give all of a strip's patches one name, such as "Gray 1".
+    names_strips = names.all(name => name is not none) and all.all(visit => visit.rows > 1)
+    if names_strips and not used.is_empty() and names.filter_map(name => copy name) != used {
+      continue
+    }
+
+    for at, visit in all {
+      if visit.rows == 1 { continue }
+      doubled = Doubled { number: visit.number, is_mid_scan: counts_through(all, at) }
+      if doubled.is_mid_scan { return doubled }
+      if found is none { found = doubled }
+    }
+  }
+
+  found
+}
