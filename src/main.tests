@@ -979,3 +979,83 @@ test "a doubled patch isn't graded beside a classmate's unlike names" with scena
     expect run_command(command) == CommandResult { exit_code: 1, stdout }
   })
 }
+
+const ten =
+  "Ten 20, Ten 27.8, Ten 35.6, Ten 43.3, Ten 51.1, Ten 58.9, Ten 66.7, Ten 74.4, Ten 82.2, Ten 90"
+
+const low = "Low 20, Low 27.5, Low 35, Low 42.5, Low 50"
+const high = "High 60, High 67.5, High 75, High 82.5, High 90"
+
+// One student's rows, numbered straight through, for strips that have the grays of these scales.
+fn painted_as(student: Str, scales: [Str]) -> Text {
+  steps = scales.join(", ").split_text(", ").list()
+  colors = steps.map(step => "{step.words().last() else panic("a step has a lightness")} 0 0")
+  strip_rows(student, "", colors)
+}
+
+fn by_sample_id(rows: [Text]) -> Text { meter_table("STUDENT SAMPLE_ID", rows.join("\n")) }
+
+test "a strip that's scanned twice isn't graded as a scale twice as long" with scenarios {
+  scanned =
+    by_sample_id([painted_as("Ana", [five, five]), painted_as("Ben", [ten.replace("51.1", "75")])])
+  stdout = """
+    Ana
+      Five: the strip on lines 7-11
+        Left out, as it was repeated by the strip on lines 12-16.
+      Five: the strip on lines 12-16
+        No step is too light, too dark or too dull.
+      Ten: no strip found
+
+    Ben
+      Ten: the strip on lines 17-26
+        Step 5 is too light: lightness 75, target 51.1.
+      Five: no strip found
+
+    """
+  with_grays([five, ten], scanned, () => {
+    expect run_command(command) == CommandResult { stdout }
+  })
+}
+
+test "nor are four scans of it taken for two passes over that scale" with scenarios {
+  stdout = """
+    Ana
+      Five: the strip on lines 7-11
+        Left out, as it was repeated by the strip on lines 22-26.
+      Five: the strip on lines 12-16
+        Left out, as it was repeated by the strip on lines 22-26.
+      Five: the strip on lines 17-21
+        Left out, as it was repeated by the strip on lines 22-26.
+      Five: the strip on lines 22-26
+        No step is too light, too dark or too dull.
+      Ten: no strip found
+
+    """
+  with_grays([ten, five], by_sample_id([painted_as("Ana", [five, five, five, five])]), () => {
+    expect run_command(command) == CommandResult { stdout }
+  })
+}
+
+test "two strips are told from one longer scale if they fit clearly better" with scenarios {
+  scanned = by_sample_id([painted_as("Ana", [high, low]), painted_as("Ben", [low, high])])
+  stdout = """
+    Ana
+      High: the strip on lines 7-11
+        Found by its colors in lines 7-16.
+        No step is too light, too dark or too dull.
+      Low: the strip on lines 12-16
+        Found by its colors in lines 7-16.
+        No step is too light, too dark or too dull.
+      Ten: no strip found
+
+    Ben
+      Ten: the strip on lines 17-26
+        No step is too light, too dark or too dull.
+      Low: no strip found
+      High: no strip found
+
+    """
+  with_grays([ten, low, high], scanned, () => {
+    expect run_command(command) == CommandResult { stdout }
+  })
+}
