@@ -19,7 +19,8 @@
 9. Where a strip's or a pass's numbers count down by ones to 1, each number keeps its own reading,
    digit for digit.
 10. A run is divided by color exactly when there's just one way to make whole strips of all its
-    rows. No row is dropped, shared or made up to get there.
+    rows, and that fits clearly better than any scale that it matches whole. No row is dropped,
+    shared or made up to get there.
 11. A strip that has a name is never divided by color.
 12. If I'm graded on a strip that was found by its colors, I'm told.
 13. In my own report, I'm told all that the class's report would tell me, in the same words.
@@ -47,9 +48,10 @@
   up or down, and don't decide which way the strip is graded.
 - Where the count turns round, as at the 1 in 3 1 2 3 4, that patch stays with the earlier scan,
   unless the later one would be more complete and counts evenly from it.
-- A run of rows is divided into passes, with nothing to mark them, only if it matches no scale whole
-  and every pass is a complete scan that the last one repeats. It isn't divided if the whole run, or
-  any pass, is a miscount for skipped patches.
+- A strip isn't divided into passes if the whole of it, or any pass, is a miscount for skipped
+  patches.
+- A strip that could be passes is never divided by color, even if it's then graded whole. A pass or
+  a piece isn't divided again.
 - A pass goes by its own rows' numbers, whatever the other rows are named. Its letters are patch
   numbers if they would be in a table of its own, or if they are in the whole table.
 - A piece of a run is judged as if its rows were all that the table had. So even beside a "Paper"

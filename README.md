@@ -93,16 +93,23 @@ Differences are CIE 1994 color differences, in which 1 is barely visible.
   the most like, and the first on a tie. But a scan that lacks only its first or last patches,
   counts evenly, as A1 A3 A5 does, or has no patch numbers shows no gap. Without a `SCALE` label, it
   may be graded as a shorter scale of similar colors.
-- **Dividing by color.** A *run* is a strip with no name that isn't graded whole, isn't repeated
-  passes over one strip, and isn't refused for a doubled or skipped patch. It's divided if there's
-  exactly one way to cut all its rows into consecutive pieces. Each has to have at least two
-  patches, be graded whole if it stood alone with its own labels and numbers, and have every patch
-  within 20 of its step, in the direction that it's graded in. Each piece is then a scan like any
-  other, and the report says of each that's kept that it was found by its colors. Each has a comment
-  in the corrected file, which so reads back as the same strips. With no way, or several, the run
-  stays whole. If it has at least two more patches than the longest scale has steps, the report says
-  how to mark it by hand. Colors can't settle everything: two miscounted strips that meet in similar
+- **Passes.** A strip is divided into passes of equal length, with nothing to mark them, if each is
+  a whole scan that the last one repeats. Of several ways, the one with the lowest average
+  difference is taken, and the first scale's on a tie.
+- **Dividing by color.** A *run* is a strip with no name that isn't repeated passes over one strip,
+  and isn't refused for a doubled or skipped patch. It's divided if there's exactly one way to cut
+  all its rows into two or more consecutive pieces. Each has to have at least two patches, be graded
+  whole if it stood alone with its own labels and numbers, and have every patch within 20 of its
+  step, in the direction that it's graded in. Each piece is then a scan like any other, and the
+  report says of each that's kept that it was found by its colors. Each has a comment in the
+  corrected file, which so reads back as the same strips. With no way, or several, the run stays
+  whole. If it has at least two more patches than the longest scale has steps, the report says how
+  to mark it by hand. Colors can't settle everything: two miscounted strips that meet in similar
   colors, and whose errors cancel, may be cut in the wrong place.
+- **One strip or several.** A strip that matches a scale whole is only divided if the average
+  difference over all its patches then falls: by any amount for passes, and to at most two thirds,
+  and by at least 2, for pieces found by color. Otherwise it's graded whole. So badly painted strips
+  may still be taken for one.
 
 ## What's proved, and what's tested
 The rules below are proved for every input, unless the program crashes. They all rest on some jobs
@@ -117,12 +124,14 @@ that are **only tested**:
 Where a rule has a gap of its own, it says so.
 
 - **Rows.** Every row that's read is in exactly one scan, in order, also where a strip is divided
-  into passes or by color. A strip is only divided into passes if it matches no scale whole and its
-  last pass repeats the others. *Only tested:* that repeated passes do get divided.
-- **Dividing by color.** A run is divided by color exactly when there's one way, by the rule above.
-  No other strip is, and so never one that has a name. Each piece is marked as found by its colors,
-  and the report says so of every graded scan with that mark. *Only tested:* that the mark isn't
-  lost in between, and deciding whether a piece's own names would keep it in one strip.
+  into passes or by color. A strip is only divided into passes if its last pass repeats the others.
+  Of the ways that are found, the one that fits best is taken, unless the strip fits a scale as well
+  whole. *Only tested:* that every way to make passes is found, and the choice on a tie.
+- **Dividing by color.** A run is divided by color exactly when there's one way, and that fits
+  clearly better than any scale that it matches whole, by the rules above. No other strip is, and so
+  never one that has a name. Each piece is marked as found by its colors, and the report says so of
+  every graded scan with that mark. *Only tested:* that the mark isn't lost in between, and deciding
+  whether a piece's own names would keep it in one strip.
 - **Wrong count.** A strip is only graded against a scale with exactly one step for each of its
   rows. It isn't graded if it was found to have read a patch twice. If it was found to have skipped
   patches, it stays whole, and is a miscount of the scale that the rule above names. *Only tested:*

@@ -14,10 +14,10 @@ import ./strips { Labels, Strip }
 // A strip is only found by its colors if none of its patches is further than this from its step.
 const piece_limit: Units = 20
 
-// A run is a strip with no name that can't be graded whole, and so may be several.
+// A run is a strip with no name, which may be several. One that's graded whole counts as `no_run`.
 pub type Division =
   | no_run
-  | whole_run               // Its colors give no way to divide it, or more than one.
+  | whole_run               // It matches no scale, and its colors give no one way to divide it.
   | piece(run_lines: Text)  // It was found by its colors.
 
 // `replaced_by` is the position of the later scan of the same paint that counts in its place.
@@ -200,6 +200,44 @@ fn repeated_passes(strip: Strip, size: Int, scales: [Scale], targets: [List<Lab>
   if passes.all(pass => repeats.is_repeated_by(pass.reading(), last)) { passes } else { none }
 }
 
+// How far the patches of the matched scans are from their steps, all together. Two ways to divide
+// one strip have as many patches, so their totals compare as their averages would, with no
+// rounding.
+fn total_difference(all: [Scan], targets: [List<Lab>]) -> Units {
+  var total: Units = 0
+  for scan in all {
+    :matched(fit, _) = scan.verdict else continue
+    for step, target in targets[fit.scale] {
+      total += color.distance(target, scan.patch_for(step).color)
+    }
+  }
+
+  total
+}
+
+// Of the ways to make passes, returns the one that fits best, and the first scale's on a tie.
+fn best_passes(strip: Strip, scales: [Scale], targets: [List<Lab>]) -> List<Scan>? {
+  claim (result is none)
+    == every steps in targets { repeated_passes(strip, steps.size, scales, targets) is none }
+  claim if result is some(best) {
+    any steps in targets { repeated_passes(strip, steps.size, scales, targets) == best }
+  }
+
+  claim if result is some(best) {
+    every steps in targets {
+      if repeated_passes(strip, steps.size, scales, targets) is some(other) {
+        total_difference(best, targets) <= total_difference(other, targets)
+      }
+    }
+  }
+
+  sizes = Set.of(targets.map(steps => steps.size)).keys()
+  ways = sizes.filter_map(size => repeated_passes(strip, size, scales, targets))
+  ways.min_by(
+    passes => (total_difference(passes, targets), passes[0].scale() else panic("a pass is matched"))
+  )
+}
+
 fn is_near_each_step(steps: [Lab], patches: [Patch], is_reversed: Bool) -> Bool {
   steps.size == patches.size and every step, target in steps {
     at = if is_reversed { patches.size - 1 - step } else { step }
@@ -254,7 +292,8 @@ Run is cutting.Rows {
   fn count(self) -> Size { @strip.patches.size }
   fn longest_piece(self) -> Size { most_steps(@targets) }
   fn is_piece(self, start: Int, end: Int) -> Bool {
-    is_piece(@strip, start, end, @scales, @targets)
+    // The whole isn't a way to divide it.
+    end - start < @strip.patches.size and is_piece(@strip, start, end, @scales, @targets)
   }
 }
 
@@ -289,23 +328,42 @@ fn found_by_color(run: Strip, scales: [Scale], targets: [List<Lab>]) -> List<Sca
   pieces
 }
 
+// Whether the average over this many patches falls to at most two thirds, and by at least 2.
+fn falls_clearly(whole: Units, divided: Units, patches: Int) -> Bool {
+  claim result
+    == (3 * divided.units <= 2 * whole.units and divided.units + 2_000_000 * patches <= whole.units)
+
+  divided * 3 <= whole * 2 and (whole - divided).units >= 2_000_000 * patches
+}
+
 fn scans_of(strip: Strip, scales: [Scale], targets: [List<Lab>]) -> List<Scan> {
   claim labeled_patches(result) == strip.labeled_patches()
   claim every scan in result { is_judged(scan, scales, targets) }
 
-  spec is_run = strip.labels.strip.is_empty()
-    and verdict_for(strip, scales, targets) is not :matched(_, _)
-    and not strip.is_doubled_mid_scan()
-    and skipped_scale(strip, targets) is none
-    and every steps in targets { repeated_passes(strip, steps.size, scales, targets) is none }
+  spec whole = Scan { strip, verdict: verdict_for(strip, scales, targets) }
+  spec is_matched = whole.verdict is :matched(_, _)
+  spec is_refused = strip.is_doubled_mid_scan() or skipped_scale(strip, targets) is not none
+  spec is_run =
+    strip.labels.strip.is_empty() and not is_refused and best_passes(strip, scales, targets) is none
 
-  // Only a run is divided by color, and it is exactly when there's one way.
+  // Only a run is divided by color, and it is exactly when there's one way. If it matches a scale
+  // whole, that way also has to fit clearly better.
+  spec is_found = is_run
+    and has_one_way(strip, scales, targets)
+    and if is_matched {
+      found_by_color(strip, scales, targets) is some(pieces)
+        and falls_clearly(
+          total_difference([whole], targets),
+          total_difference(pieces, targets),
+          strip.patches.size,
+        )
+    }
+
   claim every scan in result {
     match scan.division {
-      :no_run => not is_run
-      :whole_run => is_run and not has_one_way(strip, scales, targets) and scan.strip == strip
-      :piece(run_lines) =>
-        is_run and has_one_way(strip, scales, targets) and run_lines == strip.line_range()
+      :no_run => not is_found and (is_matched or not is_run)
+      :whole_run => is_run and not is_matched and not is_found and scan.strip == strip
+      :piece(run_lines) => is_found and run_lines == strip.line_range()
     }
   }
 
@@ -315,32 +373,52 @@ fn scans_of(strip: Strip, scales: [Scale], targets: [List<Lab>]) -> List<Scan> {
     }
   }
 
-  // Otherwise a strip stays whole, unless it matches no scale whole and its last pass repeats every
-  // other.
+  // The best passes are always taken, unless it fits a scale as well whole.
+  claim if not is_refused and best_passes(strip, scales, targets) is some(passes) {
+    if is_matched and total_difference([whole], targets) <= total_difference(passes, targets) {
+      result == [whole]
+    } else {
+      result == passes
+    }
+  }
+
+  // Otherwise a strip stays whole, unless its last pass repeats every other.
   claim (result is [only] and only.strip == strip)
     or (every scan in result { scan.division is :piece(_) })
-    or (verdict_for(strip, scales, targets) is not :matched(_, _)
-      and every pass in result { is_repeat(pass, result[result.size - 1]) })
+    or (every pass in result { is_repeat(pass, result[result.size - 1]) })
 
-  // One that skipped patches, or doubled one partway through a scan, always does.
-  claim if strip.is_doubled_mid_scan() or skipped_scale(strip, targets) is not none {
-    result is [only] and only.strip == strip
+  // Work that could be graded whole is never cut up into parts that fit no better.
+  claim if is_matched {
+    result == [whole] or total_difference(result, targets) < total_difference([whole], targets)
   }
+
+  // One that skipped patches, or doubled one partway through a scan, always stays whole.
+  claim if is_refused { result is [only] and only.strip == strip }
 
   verdict = verdict_for(strip, scales, targets)
-  is_refused = strip.is_doubled_mid_scan() or skipped_scale(strip, targets) is not none
-  if verdict is not :matched(_, _) and not is_refused {
-    for steps in targets {
-      if repeated_passes(strip, steps.size, scales, targets) is some(passes) { return passes }
-    }
+  undivided: List<Scan> = [Scan { strip, verdict }]
+  if strip.is_doubled_mid_scan() or skipped_scale(strip, targets) is not none { return undivided }
 
-    if strip.labels.strip.is_empty() {
-      return found_by_color(strip, scales, targets)
-        else [Scan { strip, verdict, division: :whole_run }]
-    }
+  if best_passes(strip, scales, targets) is some(passes) {
+    is_better = verdict is not :matched(_, _)
+      or total_difference(passes, targets) < total_difference(undivided, targets)
+    return if is_better { passes } else { undivided }
   }
 
-  [Scan { strip, verdict }]
+  if not strip.labels.strip.is_empty() { return undivided }
+  found = found_by_color(strip, scales, targets)
+  if verdict is not :matched(_, _) {
+    return found else [Scan { strip, verdict, division: :whole_run }]
+  }
+
+  pieces = found else return undivided
+  is_clearly_better = falls_clearly(
+    total_difference(undivided, targets),
+    total_difference(pieces, targets),
+    strip.patches.size,
+  )
+
+  if is_clearly_better { pieces } else { undivided }
 }
 
 // A scan is left out exactly when a later one that's kept repeats it.

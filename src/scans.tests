@@ -230,13 +230,17 @@ test "the widest gap that numbers can have spans no scale" {
   expect numbered_verdicts("0 40, 1 43, {Int.max_value()} 46") is [:matched(_, _)]
 }
 
-// The sizes of the strips that are found by their colors. Each row is a gray, given by its scale or
-// its name and then its lightness, as in "A1 20, A2 50".
-fn piece_sizes(assigned: Str, listed: Str, keyword: Str = "") -> List<Int> {
+// Each row is a gray, given by its scale or its name and then its lightness, as in "A1 20, A2 50".
+fn review_listed(assigned: Str, listed: Str, keyword: Str = "") -> List<Scan> {
   targets = table_text("SCALE LAB_L LAB_A LAB_B", assigned.replace(", ", " 0 0\n") + " 0 0")
   text = table_text("SAMPLE_ID LAB_L LAB_A LAB_B", listed.replace(", ", " 0 0\n") + " 0 0")
   found = strips.read_strips(cgats.parse("{keyword}\n{text}"))
-  reviewed = review(assignment.read_scales(cgats.parse(targets)), found)
+  review(assignment.read_scales(cgats.parse(targets)), found)
+}
+
+// The sizes of the strips that are found by their colors.
+fn piece_sizes(assigned: Str, listed: Str, keyword: Str = "") -> List<Int> {
+  reviewed = review_listed(assigned, listed, keyword)
   reviewed.filter(scan => scan.division is :piece(_)).map(scan => scan.strip.patches.size)
 }
 
@@ -292,4 +296,33 @@ test "a piece goes by its own numbers, though other rows of the run have none" {
 test "a pass whose names share a number has read no patch twice" {
   expect numbered_verdicts("Black 40, Gray 43, White 46, B3 40, B7 43, C7 46")
     is [:matched(_, _), :matched(_, _)]
+}
+
+test "pieces replace a scale that's matched whole from exactly two thirds, and 2 less" {
+  halves = "Dark 10, Dark 20, Light 70, Light 80"
+  listed = "1 10, 2 20, 3 70, 4 80"
+  expect piece_sizes("{halves}, Four 10, Four 28, Four 70, Four 80", listed) == [2, 2]
+  expect piece_sizes("{halves}, Four 10, Four 27.999999, Four 70, Four 80", listed) == []
+
+  smudged = "1 15, 2 25, 3 75, 4 85"
+  expect piece_sizes("{halves}, Four 0, Four 20, Four 70, Four 80", smudged) == [2, 2]
+  expect piece_sizes("{halves}, Four 0.000001, Four 20, Four 70, Four 80", smudged) == []
+}
+
+fn scales_matched(assigned: Str, listed: Str) -> List<Int?> {
+  review_listed(assigned, listed).map(scan => scan.scale())
+}
+
+test "passes replace it if they fit better by any amount, even under a name" {
+  listed = "A1 10, A2 20, A3 10, A4 20"
+  twice = "Two 10, Two 20, Four 10, Four 20, Four 10"
+  expect scales_matched("{twice}, Four 20.000001", listed) == [0, 0]
+  expect scales_matched("{twice}, Four 20", listed) == [1]
+}
+
+test "of two ways to make passes that fit as well, the first scale's is taken" {
+  listed = "1 10, 2 20, 3 10, 4 20, 5 10, 6 20, 7 10, 8 20"
+  (two, four) = ("Two 10, Two 20", "Four 10, Four 20, Four 10, Four 20")
+  expect scales_matched("Pale 80, Pale 90, {two}, {four}", listed) == [1, 1, 1, 1]
+  expect scales_matched("Pale 80, Pale 90, {four}, {two}", listed) == [1, 1]
 }
