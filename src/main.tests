@@ -1059,3 +1059,44 @@ test "two strips are told from one longer scale if they fit clearly better" with
     expect run_command(command) == CommandResult { stdout }
   })
 }
+
+// A table with no column of names, under this keyword line, which is its second.
+fn under_keyword(line: Str, colors: [Text]) -> Text {
+  meter_table("", colors.join("\n")).replace("CGATS.17\n", "CGATS.17\n{line}\n")
+}
+
+test "a name whose number would be read as a comment is refused, in either input" with scenarios {
+  advice = "would be read as a comment, so put the name in quotes"
+  scanned =
+    under_keyword("STUDENT Student #1", gray) + under_keyword("STUDENT Student #2", lighter_gray)
+  with_five_step_red(scanned, () => {
+    expect run_command(command) == refusal("scans:2: #1 {advice}")
+    write_file("targets", under_keyword("SCALE Gray #2", gray))
+    expect run_command(command) == refusal("targets:2: #2 {advice}")
+    expect read_file("fixed") is none
+  })
+}
+
+test "in quotes, such names are two students, and other comments stay comments" with scenarios {
+  scanned = under_keyword(`STUDENT "Student #1"`, gray)
+    + under_keyword(`STUDENT "Student #2" #2nd period`, lighter_gray)
+    + under_keyword("STUDENT Ana # 2 tries", repainted(five_step_red, 4, "75 12 16"))
+  stdout = """
+    Student #1
+      Gray: the strip on lines 8-12
+        No step is too light, too dark or too dull.
+      Red: no strip found
+
+    Student #2
+      Gray: the strip on lines 21-25
+        No step is too light, too dark or too dull.
+      Red: no strip found
+
+    Ana
+      Red: the strip on lines 34-38
+        Step 4 is too dull: chroma 20.00, target 27.78.
+      Gray: no strip found
+
+    """
+  with_five_step_red(scanned, () => { expect run_command(command) == CommandResult { stdout } })
+}
