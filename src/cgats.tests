@@ -75,3 +75,46 @@ test "a malformed table is refused" {
   expect problem_in("{format}BEGIN_DATA\nEND_DATA") == "2: the file has no rows"
   expect problem_in("{format}1 2\nEND_DATA") == "3: END_DATA has nothing to end"
 }
+
+table Name    | written: Str | is_label: Bool {
+  student     | "STUDENT"    | true
+  lower_scale | "scale"      | true
+  strip       | "\tStrip"    | true
+  other       | "SERIAL"     | false
+  longer      | "STUDENTS"   | false
+}
+
+table Word | written: Str | meant: Str | is_quoted: Bool {
+  bare     | "Ana"        | "Ana"      | false
+  joined   | "Ana#1"      | "Ana#1"    | false
+  quoted   | `"Ana #1"`   | "Ana #1"   | true
+  empty    | `""`         | ""         | true
+}
+
+table Comment | written: Str | is_number: Bool {
+  absent      | ""           | false
+  number      | "#7"         | true
+  ordinal     | "#02nd try"  | true
+  spaced      | "# 2"        | false
+  sign        | "#"          | false
+  word        | "#a1"        | false
+  two_signs   | "##1"        | false
+}
+
+test "no label loses its number to a comment, and every other keyword line is read" (
+  words: List<Word>,
+  is_below_columns: Bool,
+) {
+  (name, comment) = (each(Name.all), each(Comment.all))
+  line = "{name.written} {words.map(word => word.written).join(" ")} {comment.written}\n"
+  text = "{if is_below_columns { format + line } else { line + format }}BEGIN_DATA\n1 2\nEND_DATA"
+  is_in_quotes = not words.is_empty() and words.all(word => word.is_quoted)
+  if name.is_label and comment.is_number and not is_in_quotes {
+    expect problem_in(text).starts_with(if is_below_columns { "2: " } else { "1: " })
+    expect problem_in(text).ends_with("put the name in quotes")
+  } else {
+    [keyword] = parse(text).tables[0].keywords else panic("there's one keyword line")
+    expect keyword.value == words.map(word => word.meant).join(" ")
+    expect keyword.comment == comment.written
+  }
+}
