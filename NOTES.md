@@ -30,6 +30,7 @@
 ## Other rules
 - Names of students, scales, strips, columns and keywords are compared without regard to case.
 - A keyword covers only its own table.
+- A value that's only partly in quotes counts as unquoted, so `STUDENT "Ana" Ruiz #2` is refused.
 - Where letters run along the strips, a name is one of A to Z and some digits, with nothing between
   them. A01 and B1 are both in strip 1. That's decided for a table's whole column, and not by strip.
   So a "Paper" row stops letters from being patch numbers, and beside it, a strip A1 B1 D1 E1 that's

@@ -47,7 +47,10 @@ Both inputs are CGATS text, as in examples/: keyword lines, column names between
 A file may hold several tables, so a class's files can be joined with `cat`, if each ends with a
 line break. Label each student's work, since strips without a `STUDENT` are all reported together.
 
-A label is a column, or a keyword line for a whole table, such as `STUDENT "Ana Ruiz"`.
+A label is a column, or a keyword line for a whole table, such as `STUDENT "Ana Ruiz"`. A `#`
+after a space begins a comment. So in either input, a label's keyword line is refused if its value
+is unquoted or missing, and its comment is `#` followed at once by a digit. Write
+`STUDENT "Student #1"`, with the quotes.
 
 | Label | In the assignment | In the measurements, where each is optional |
 |-|-|-|

@@ -128,6 +128,14 @@ fn Reader.read_columns(edit self, line: Int, names: [Text]) {
   }
 }
 
+// Whether a comment may be the end of a label's name, as in STUDENT Student #1.
+fn is_name_cut_short(keyword: Str, values: [Text], comment: Str) -> Bool {
+  is_in_quotes = not values.is_empty() and values.all(cell => cell.starts_with("\""))
+  keyword is "STUDENT" | "SCALE" | "STRIP"
+    and not is_in_quotes
+    and comment.get(1) is some('0'..='9')
+}
+
 fn Reader.read_keyword(edit self, line: Int, name: Str, values: [Text], comment: Str) {
   claim @rows() == (old self).rows()
   claim every keyword in @keywords() { keyword.line == line or (old self).keywords().has(keyword) }
@@ -155,6 +163,13 @@ fn Reader.read_keyword(edit self, line: Int, name: Str, values: [Text], comment:
     }
     "END_DATA" | "END_DATA_FORMAT" => fail Problem { line, message: "{name} has nothing to end" }
     else => {
+      if is_name_cut_short(name, values, comment) {
+        fail Problem {
+          line,
+          message: "{comment} would be read as a comment, so put the name in quotes",
+        }
+      }
+
       value = values.map(cell => unquoted(cell)).join(" ")
       @current.keywords.push(Keyword { line, name, value, comment })
     }
