@@ -1080,7 +1080,7 @@ test "a name whose number would be read as a comment is refused, in either input
 test "in quotes, such names are two students, and other comments stay comments" with scenarios {
   scanned = under_keyword(`STUDENT "Student #1"`, gray)
     + under_keyword(`STUDENT "Student #2" #2nd period`, lighter_gray)
-    + under_keyword("STUDENT Ana # 2 tries", repainted(five_step_red, 4, "75 12 16"))
+    + under_keyword("STUDENT Ana # 2 tries", repainted(five_step_red, 4, "75 13.42 15.238"))
   stdout = """
     Student #1
       Gray: the strip on lines 8-12
@@ -1094,7 +1094,7 @@ test "in quotes, such names are two students, and other comments stay comments" 
 
     Ana
       Red: the strip on lines 34-38
-        Step 4 is too dull: chroma 20.00, target 27.78.
+        Step 4 is too dull: chroma 20.31, target 27.78.
       Gray: no strip found
 
     """
