@@ -88,6 +88,8 @@
   had, or is UTF-8 if they had both.
 - A number may have a decimal comma or an exponent, has to be from -1000 to 1000, and is compared to
   six places.
+- A chroma is shown to the nearest hundredth. An exact tie goes the way of its nearest binary float,
+  so 20.305 is shown as 20.30, and 20.125 as 20.13.
 - A file is refused whole if it's cut short, has no rows, or contradicts its own declared counts.
 - `--student "Unnamed student"` finds only the strips whose STUDENT label has those very words.
 - If the report can't be printed in full, as when a pipe closes early, no file is saved. The same

@@ -69,3 +69,13 @@ pub fn distance(reference: Lab, sample: Lab) -> Distance {
 
 // Shows a computed value to two places. Measured values are shown by their own text instead.
 pub fn rounded(value: Units) -> Text { F64(value).to_fixed(2) }
+
+// Shows the chroma to two places. If cutting it to six made it look like a tie, it's past halfway.
+pub fn Lab.rounded_chroma(self) -> Text {
+  chroma = @chroma()
+  if chroma.units * chroma.units == @a.units * @a.units + @b.units * @b.units {
+    return rounded(chroma)
+  }
+
+  rounded(chroma.round(2, :half_up) else panic("a chroma is at most 1500"))
+}

@@ -38,7 +38,7 @@ fn fault_text(fault: Fault, target: Patch, painted: Patch) -> Text {
     :too_light => "too light: {lightness}"
     :too_dark => "too dark: {lightness}"
     :too_dull => {
-      "too dull: chroma {rounded(painted.color.chroma())}, target {rounded(target.color.chroma())}"
+      "too dull: chroma {painted.color.rounded_chroma()}, target {target.color.rounded_chroma()}"
     }
   }
 }
