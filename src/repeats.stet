@@ -2,7 +2,7 @@
 import ./color { Lab, Units }
 
 // Brushwork makes two readings of one patch differ, but not by more than this.
-const repeat_limit: Units = 3
+pub const repeat_limit: Units = 3
 
 // Whose work a scan is, as far as the file shows. With no student's name, that's only whoever
 // painted the strip of that name in that table.

@@ -187,6 +187,15 @@ fn repeated_passes(strip: Strip, size: Int, scales: [Scale], targets: [List<Lab>
   }
 
   if size < 2 or size >= strip.patches.size or strip.patches.size % size != 0 { return none }
+
+  // The first patch has to be read again at one end of the last pass. This rules most strips out,
+  // and costs far less than their verdicts.
+  first = strip.patches[0].color
+  ends = [strip.patches.size - size, strip.patches.size - 1]
+  if ends.all(at => color.distance(strip.patches[at].color, first) > repeats.repeat_limit) {
+    return none
+  }
+
   parts = strip.divided(size)
   passes = parts.map(part => Scan { strip: part, verdict: verdict_for(part, scales, targets) })
   proof flat_map_same(
@@ -204,6 +213,8 @@ fn repeated_passes(strip: Strip, size: Int, scales: [Scale], targets: [List<Lab>
 // one strip have as many patches, so their totals compare as their averages would, with no
 // rounding.
 fn total_difference(all: [Scan], targets: [List<Lab>]) -> Units {
+  claim result >= 0
+
   var total: Units = 0
   for scan in all {
     :matched(fit, _) = scan.verdict else continue
@@ -406,19 +417,21 @@ fn scans_of(strip: Strip, scales: [Scale], targets: [List<Lab>]) -> List<Scan> {
   }
 
   if not strip.labels.strip.is_empty() { return undivided }
-  found = found_by_color(strip, scales, targets)
   if verdict is not :matched(_, _) {
-    return found else [Scan { strip, verdict, division: :whole_run }]
+    return found_by_color(strip, scales, targets)
+      else [Scan { strip, verdict, division: :whole_run }]
   }
 
-  pieces = found else return undivided
-  is_clearly_better = falls_clearly(
-    total_difference(undivided, targets),
-    total_difference(pieces, targets),
-    strip.patches.size,
-  )
+  // Most strips fit so well that even perfect pieces wouldn't be clearly better.
+  difference = total_difference(undivided, targets)
+  size = strip.patches.size
+  if falls_clearly(difference, 0, size)
+      and found_by_color(strip, scales, targets) is some(pieces)
+      and falls_clearly(difference, total_difference(pieces, targets), size) {
+    return pieces
+  }
 
-  if is_clearly_better { pieces } else { undivided }
+  undivided
 }
 
 // A scan is left out exactly when a later one that's kept repeats it.

@@ -72,3 +72,20 @@ code=0
 test "$code" = 1
 grep -q 'If this is several strips' report
 cmp measurements corrected
+
+# 10,000 students who scanned a five-step gray twice, which is as long as a ten-step one.
+awk 'BEGIN {
+  print "BEGIN_DATA_FORMAT SCALE LAB_L LAB_A LAB_B END_DATA_FORMAT\nBEGIN_DATA"
+  for (step = 0; step < 10; step++) print "Ten", 20 + 70 * step / 9, 0, 0
+  for (step = 0; step < 5; step++) print "Five", 20 + 17.5 * step, 0, 0
+  print "END_DATA"
+}' > assignment
+awk 'BEGIN {
+  print "BEGIN_DATA_FORMAT STUDENT SAMPLE_ID LAB_L LAB_A LAB_B END_DATA_FORMAT\nBEGIN_DATA"
+  for (row = 0; row < 100000; row++) print "S" int(row / 10), row + 1, 20 + 17.5 * (row % 5), 0, 0
+  print "END_DATA"
+}' > measurements
+
+"$PROGRAM" assignment measurements --out corrected > report
+test "$(grep -c 'Left out' report)" = 10000
+test "$(grep -c 'Ten: no strip found' report)" = 10000
