@@ -399,7 +399,7 @@ fn scans_of(strip: Strip, scales: [Scale], targets: [List<Lab>]) -> List<Scan> {
     or (every pass in result { is_repeat(pass, result[result.size - 1]) })
 
   // Work that could be graded whole is never cut up into parts that fit no better.
-  claim if is_matched {
+  claim if is_matched and strip.patches.size > 0 {
     result == [whole] or total_difference(result, targets) < total_difference([whole], targets)
   }
 
