@@ -5,6 +5,9 @@
   strip with the same numbered name twice in a row is never to be graded. But with A1 to A5 in
   `SAMPLE_LOC`, such a `SAMPLE_NAME` shows no patch read twice, so the strip is graded. A column is
   let off only if the strip goes by another, and each of its names comes at least twice in a row.
+- **Should a pass be divided again?** High, Low, High, Low, numbered 1 to 20, is two passes that
+  each match a ten-step gray. The last is graded as that, though alone it would be found to be two
+  strips.
 
 ## Rules that must always hold
 1. My strip is reversed only when that fits clearly better.
@@ -25,7 +28,8 @@
 12. If I'm graded on a strip that was found by its colors, I'm told.
 13. In my own report, I'm told all that the class's report would tell me, in the same words.
 14. My own report never shows how a classmate's steps were graded.
-15. A strip whose names show a doubled patch is never graded, whatever my classmates' rows are named.
+15. A strip whose names show a doubled patch is never graded, whatever my classmates' rows are
+    named.
 
 ## Other rules
 - Names of students, scales, strips, columns and keywords are compared without regard to case.
@@ -51,8 +55,7 @@
   unless the later one would be more complete and counts evenly from it.
 - A strip isn't divided into passes if the whole of it, or any pass, is a miscount for skipped
   patches.
-- A strip that could be passes is never divided by color, even if it's then graded whole. A pass or
-  a piece isn't divided again.
+- A strip that could be passes is never divided by color, even if it's then graded whole.
 - A pass goes by its own rows' numbers, whatever the other rows are named. Its letters are patch
   numbers if they would be in a table of its own, or if they are in the whole table.
 - A piece of a run is judged as if its rows were all that the table had. So even beside a "Paper"

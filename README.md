@@ -89,7 +89,8 @@ Differences are CIE 1994 color differences, in which 1 is barely visible.
   one's scan may be left out as a repeat of another's.
 - **Wrong count.** A strip with too few or too many patches is reported, isn't graded, and stays in
   the file as it was. So is one that has the same numbered name twice in a row, as in A1 A2 A2 A3,
-  whatever else its table holds. A1 to A5 and then A5 to A1 is two scans.
+  whatever else its table holds, unless that column only names the strips (see NOTES.md). A1 to A5
+  and then A5 to A1 is two scans.
 - **Skipped patches.** A strip with no `SCALE` label whose patch numbers go up or down by unequal
   amounts, as in A1 A2 A4 A5, is counted from its lowest number to its highest. If a scale has that
   many steps and is like the strip (within 20), the strip is a miscount of it. Of several, that's
@@ -112,7 +113,8 @@ Differences are CIE 1994 color differences, in which 1 is barely visible.
 - **One strip or several.** A strip that matches a scale whole is only divided if the average
   difference over all its patches then falls: by any amount for passes, and to at most two thirds,
   and by at least 2, for pieces found by color. Otherwise it's graded whole. So badly painted strips
-  may still be taken for one.
+  may still be taken for one. So may two strips that are scanned together twice, since a pass isn't
+  divided again until the corrected file is read.
 
 ## What's proved, and what's tested
 The rules below are proved for every input, unless the program crashes. They all rest on some jobs
@@ -139,10 +141,10 @@ Where a rule has a gap of its own, it says so.
   rows. It isn't graded if it was found to have read a patch twice. If it was found to have skipped
   patches, it stays whole, and is a miscount of the scale that the rule above names. *Only tested:*
   finding doubled and skipped patches.
-- **Scale.** Unless it's refused for a doubled or skipped patch, a strip with a `SCALE` label is
-  matched to that scale whenever the counts agree. One without a label is matched to the nearest
-  scale of its length exactly when that's within 20, except that it may be called a miscount if it's
-  5 units more like a scale of another length.
+- **Scale.** Unless it's divided, or refused for a doubled or skipped patch, a strip with a `SCALE`
+  label is matched to that scale whenever the counts agree. One without a label is matched to the
+  nearest scale of its length exactly when that's within 20, except that it may be called a miscount
+  if it's 5 units more like a scale of another length.
 - **Direction.** A matched strip is reversed exactly when its best fit backward is clearly better,
   by the rule above, than its best fit as scanned.
 - **Repeats.** A scan is left out exactly when the rule above says so. So one with no `STUDENT`
@@ -176,5 +178,6 @@ Checked on every run: the output isn't one of the inputs. It's proved that this 
 the save, and that no other file is written.
 
 The tests include a model of a whole class, with several tables, shuffled columns, scales of four
-lengths, and different ways to mark students and strips. They also cut the power while saving, and
-run files of 100,000 rows, some of which are a single run. No file from a real meter was at hand.
+lengths, and different ways to mark students and strips. Another lists every way to cut a short
+strip. They also cut the power while saving, and run files of 100,000 rows, some of which are a
+single run. No file from a real meter was at hand.

@@ -1,4 +1,5 @@
 # Reviews
+Each tells of the program at the commit that it names. The three bugs below have since been mended.
 
 ## 2027-01-08, at cb1d9f1
 One bug was found. The assignment below is examples/assignment.txt unless another is given, and a
