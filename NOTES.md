@@ -4,7 +4,8 @@
 - **Is a second column that gives a whole strip one name, such as "Gray 1", a doubled patch?** A
   strip with the same numbered name twice in a row is never to be graded. But with A1 to A5 in
   `SAMPLE_LOC`, such a `SAMPLE_NAME` shows no patch read twice, so the strip is graded. A column is
-  let off only if the strip goes by another, and each of its names comes at least twice in a row.
+  let off only if the strip goes by another, and its names are of one kind and each come at least
+  twice in a row.
 - **Should a pass be divided again?** High, Low, High, Low, numbered 1 to 20, is two passes that
   each match a ten-step gray. The last is graded as that, though alone it would be found to be two
   strips.

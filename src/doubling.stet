@@ -26,6 +26,12 @@ fn counts_through(all: [Visit], at: Int) -> Bool {
     and (before.number < visit.number < after.number or before.number > visit.number > after.number)
 }
 
+// A second column may give all of a strip's patches one name, such as "Gray 1", or one number.
+fn only_names_strips(names: [Position?], all: [Visit]) -> Bool {
+  names.all(name => name is not none)
+    and all.all(visit => visit.rows > 1 and visit.strip.is_empty() == all[0].strip.is_empty())
+}
+
 // `columns` has each position column's names for the strip's rows, and `used` has those that it
 // goes by. A patch that's doubled partway through a scan is returned before any other.
 pub fn find(columns: [List<Position?>], used: [Position]) -> Doubled? {
@@ -33,12 +39,8 @@ pub fn find(columns: [List<Position?>], used: [Position]) -> Doubled? {
   for names in columns {
     all = visits(names)
 
-    // A second column may give all of a strip's patches one name, such as "Gray 1".
-    names_strips = names.all(name => name is not none) and all.all(visit => visit.rows > 1)
-    if names_strips and not used.is_empty() and names.filter_map(name => copy name) != used {
-      continue
-    }
-
+    is_used = names.filter_map(name => copy name) == used
+    if not is_used and only_names_strips(names, all) { continue }
     for at, visit in all {
       if visit.rows == 1 { continue }
       doubled = Doubled { number: visit.number, is_mid_scan: counts_through(all, at) }

@@ -202,5 +202,7 @@ test doubled_name {
 
 test "any column may show a doubled patch, unless it only names the strips" {
   expect doubled_among(["A1 1", "A2 2", "A3 2", "A4 3"])?.number == 2
+  expect doubled_among(["1 B1", "2 B1", "3 1", "4 1"])?.number == 1
+  expect doubled_among(["A1 7", "A2 7", "A3 7"]) is none
   expect doubled_among(["A1 Gray1", "A2 Gray1", "B1 Gray2", "B2 Gray2"]) is none
 }
