@@ -85,7 +85,16 @@ test "the last pass is corrected by its own numbers, whatever the earlier ones a
   })
 
   names = "SAMPLE_NAME {if has_row_ids { "SAMPLE_ID" } else { "NOTE" }} LAB_L LAB_A LAB_B"
-  text = correct("STUDENT Ana\n" + table_text(names, rows.join("\n")))
+  scanned = "STUDENT Ana\n" + table_text(names, rows.join("\n"))
+  text = correct(scanned)
+
+  // A2 A3 A3 and then A7 is a patch that's doubled partway through a scan, so nothing is graded.
+  next_numbered = cells[4..].first_where(cell => cell.bytes.last()?.is_digit() == true)
+  if cells[3] == "A3" and next_numbered == "A7" {
+    expect text == scanned
+    return
+  }
+
   kept = cgats.parse(text).tables[0].rows
   expect kept.map(row => row.cells[2]) == ["20", "50", "80"]
   numbers = if counts_down and not own.has_numbers() { [3, 2, 1] } else { [1, 2, 3] }

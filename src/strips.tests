@@ -191,6 +191,7 @@ test doubled_name {
   "A1 a02 A-2 A3"           => Doubled { number: 2, is_mid_scan: true }
   "1A 1B 1B 1C"             => Doubled { number: 2, is_mid_scan: true }
   "A1 Gray A3 A3 A4"        => Doubled { number: 3, is_mid_scan: true }
+  `A2 A3 A3 "" A7`          => Doubled { number: 3, is_mid_scan: true }
   "A1 A2 A2 A1 B1 B3 B3 B4" => Doubled { number: 3, is_mid_scan: true }
   "A1 A2 A3 A3 A2 A1"       => Doubled { number: 3, is_mid_scan: false }
   "Black A2 A2 White"       => Doubled { number: 2, is_mid_scan: false }
