@@ -1,15 +1,6 @@
-import ./assignment
-import ./samples { Naming, table_text }
+import ./samples { Naming, color_table, counted_table, review_file, table_text, three_grays }
 
-// Corrects a file for an assignment of one gray scale.
-fn correct(text: Str) -> Text {
-  targets = table_text("SCALE LAB_L LAB_A LAB_B", "Gray 20 0 0\nGray 50 0 0\nGray 80 0 0")
-  document = cgats.parse(text)
-  write(
-    document,
-    scans.review(assignment.read_scales(cgats.parse(targets)), strips.read_strips(document)),
-  )
-}
+fn correct(text: Str) -> Text { write(cgats.parse(text), review_file(three_grays, text)) }
 
 const columns = "SAMPLE_ID RGB_R LAB_L LAB_A LAB_B SPECTRAL_400"
 
@@ -43,7 +34,7 @@ test "rows that count down to 1 move whole, with their spacing and their comment
 // What's beside the darkest reading, once a backward scan of rows with these cells is corrected.
 fn beside_darkest(names: Str, cells: [Str]) -> Text {
   rows = List.filled_by(cells.size, at => "{cells[at]} {80 - 30 * (at % 3)} 0 0")
-  text = correct(table_text("{names} LAB_L LAB_A LAB_B", rows.join("\n")))
+  text = correct(color_table(names, rows))
   line = text.lines().first_where(line => line.ends_with(" 20 0 0")) else panic("a scan is kept")
   line.trim_suffix(" 20 0 0")
 }
@@ -80,12 +71,8 @@ test "the last pass is corrected by its own numbers, whatever the earlier ones a
   cells.append(List.filled_by(3, at => own.cell(if counts_down { 3 - at } else { at + 1 })))
 
   // Of two columns that only count, SAMPLE_NAME is the one that's used.
-  rows = List.filled_by(cells.size, at => {
-    "{cells[at]} {if has_row_ids { at + 1 } else { 0 }} {80 - 30 * (at % 3)} 0 0"
-  })
-
-  names = "SAMPLE_NAME {if has_row_ids { "SAMPLE_ID" } else { "NOTE" }} LAB_L LAB_A LAB_B"
-  scanned = "STUDENT Ana\n" + table_text(names, rows.join("\n"))
+  rows = List.filled_by(cells.size, at => "{cells[at]} {80 - 30 * (at % 3)} 0 0")
+  scanned = "STUDENT Ana\n" + counted_table("SAMPLE_NAME", rows, has_row_ids)
   text = correct(scanned)
 
   // A2 A3 A3 and then A7 is a patch that's doubled partway through a scan, so nothing is graded.
@@ -98,7 +85,7 @@ test "the last pass is corrected by its own numbers, whatever the earlier ones a
   kept = cgats.parse(text).tables[0].rows
   expect kept.map(row => row.cells[2]) == ["20", "50", "80"]
   numbers = if counts_down and not own.has_numbers() { [3, 2, 1] } else { [1, 2, 3] }
-  expect kept.map(row => row.cells[0]) == numbers.map(number => own.cell(number))
+  expect kept.map(row => row.cells[1]) == numbers.map(number => own.cell(number))
 }
 
 test "all else is kept as it was, even a backward strip that's a patch short" {

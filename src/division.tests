@@ -1,13 +1,9 @@
 // Lists every way to cut a short strip of grays, and chooses among them by README.md's words. Only
 // matching one uncut part to its scale is left to the program.
 import random { Rng }
-import ./assignment
-import ./cgats
 import ./color { Coordinate }
 import ./matching
-import ./samples { grays, table_text }
-import ./scans
-import ./strips
+import ./samples { color_table, grays, numbered, review_file }
 
 type Grays = List<Int>
 
@@ -68,13 +64,9 @@ fn expected_sizes(scales: [Grays], lightnesses: [Int], has_name: Bool) -> List<I
 }
 
 fn actual_sizes(scales: [Grays], lightnesses: [Int], has_name: Bool) -> List<Int> {
-  targets = List.filled_by(scales.size, at => scales[at].map(step => "S{at} {step} 0 0\n").join(""))
-  assigned = cgats.parse(table_text("SCALE LAB_L LAB_A LAB_B", targets.join("")))
-  name = if has_name { "A" } else { "" }
-  rows = List.filled_by(lightnesses.size, at => "{name}{at + 1} {lightnesses[at]} 0 0")
-  found =
-    strips.read_strips(cgats.parse(table_text("SAMPLE_ID LAB_L LAB_A LAB_B", rows.join("\n"))))
-  scans.review(assignment.read_scales(assigned), found).map(scan => scan.strip.patches.size)
+  targets = List.filled_by(scales.size, at => scales[at].map(step => "S{at} {step} 0 0")).join([])
+  rows = numbered(if has_name { "A" } else { "" }, lightnesses.map(lightness => "{lightness} 0 0"))
+  review_file(targets, color_table("SAMPLE_ID", rows)).map(scan => scan.strip.patches.size)
 }
 
 // Each is moved by up to an amount that's often small, or nothing, so that there are ties.

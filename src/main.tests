@@ -3,7 +3,7 @@ import server/scenarios {
   CommandResult, check_all_or_nothing, check_concurrent, read_file, read_file_bytes, run_command,
   start_command, write_file,
 }
-import ./samples { table_text }
+import ./samples { table_text, with_marks }
 
 const targets = table_text(
   "SCALE LAB_L LAB_A LAB_B",
@@ -904,16 +904,6 @@ test "unnamed strips A and B are both kept beside a strip named 1 to 5" with sce
 
     """
   with_five_step_red(scanned, () => { expect run_command(command) == CommandResult { stdout } })
-}
-
-// Marks a strip by hand above each row that has one of these names.
-fn with_marks(text: Str, names: [Str]) -> Text {
-  var changed = copy text
-  for name in names {
-    changed = changed.replace("\n{name} ", "\n# swatch: strip\n{name} ")
-  }
-
-  changed
 }
 
 const b_and_paper = "B1 21, B2 38.5, B3 56, B4 73.5, B5 91, Paper 95"

@@ -1,16 +1,11 @@
-import ./cgats
-import ./samples { Naming, table_text }
-
-// Reviews a file against a gray scale of 20, 50 and 80.
-fn review_gray(text: Str) -> List<Scan> {
-  targets = table_text("SCALE LAB_L LAB_A LAB_B", "Gray 20 0 0\nGray 50 0 0\nGray 80 0 0")
-  review(assignment.read_scales(cgats.parse(targets)), strips.read_strips(cgats.parse(text)))
+import ./samples {
+  Naming, color_table, counted_table, gray_rows, review_file, three_grays, with_marks,
 }
 
 // What becomes of unmarked rows of these grays.
 fn outline(lightnesses: [Int]) -> Text {
-  rows = lightnesses.map(lightness => "{lightness} 0 0").join("\n")
-  reviewed = review_gray(table_text("LAB_L LAB_A LAB_B", rows))
+  rows = lightnesses.map(lightness => "{lightness} 0 0")
+  reviewed = review_file(three_grays, color_table("", rows))
   reviewed.map(scan => "{scan.strip.patches.size} {scan.is_graded()}").join(", ")
 }
 
@@ -44,16 +39,14 @@ test "an unnamed scan is left out just for a later one of its own strip, whateve
   is_marked: Bool,
   has_row_ids: Bool,
 ) {
-  var rows: List<Text> = ["Paper 0 95 0 0", "# swatch: strip"]
-  for at, naming in namings {
-    if is_marked { rows.push("# swatch: strip") }
-    for step in 0..3 {
-      rows.push("{naming.cell(step + 1)} {3 * at + step + 1} {20 + 30 * step} 0 0")
-    }
-  }
+  rows = gray_rows("Paper 95") + namings.flat_map(naming => {
+    gray_rows("{naming.cell(1)} 20, {naming.cell(2)} 50, {naming.cell(3)} 80")
+  })
 
-  columns = "SAMPLE_NAME {if has_row_ids { "SAMPLE_ID" } else { "NOTE" }} LAB_L LAB_A LAB_B"
-  reviewed = review_gray(table_text(columns, rows.join("\n")))
+  // The first scan is always marked off from the Paper row.
+  first_rows = List.filled_by(if is_marked { namings.size } else { 1 }, at => "{2 + 3 * at}")
+  text = with_marks(counted_table("SAMPLE_NAME", rows, has_row_ids), first_rows)
+  reviewed = review_file(three_grays, text)
   expect reviewed[1..].map(scan => scan.is_graded()) == List.filled_by(namings.size, at => {
     namings[at + 1..].all(later => strip_named_by(later) != strip_named_by(namings[at]))
   })
@@ -66,8 +59,8 @@ fn graded_beside_paper(scans: [Str]) -> List<Bool> {
     "# swatch: strip\n{cells[0]} 20 0 0\n{cells[1]} 50 0 0\n{cells[2]} 80 0 0"
   })
 
-  text = table_text("SAMPLE_NAME LAB_L LAB_A LAB_B", "Paper 95 0 0\n{rows.join("\n")}")
-  review_gray(text)[1..].map(scan => scan.is_graded())
+  text = color_table("SAMPLE_NAME", gray_rows("Paper 95") + rows)
+  review_file(three_grays, text)[1..].map(scan => scan.is_graded())
 }
 
 test "a scan whose names are those of several strips only repeats one that has the same" {
@@ -76,13 +69,11 @@ test "a scan whose names are those of several strips only repeats one that has t
 }
 
 // A gray scale of each length from 2 to 12, so that any piece of a strip has one to fit.
-fn scales_of_every_length() -> List<Scale> {
-  rows = List.filled_by(11, index => {
-    List.filled_by(index + 2, step => "Gray{index + 2} {40 + 3 * step} 0 0").join("\n")
+const every_length: List<Text> = List
+  .filled_by(11, index => {
+    List.filled_by(index + 2, step => "Gray{index + 2} {40 + 3 * step} 0 0")
   })
-
-  assignment.read_scales(cgats.parse(table_text("SCALE LAB_L LAB_A LAB_B", rows.join("\n"))))
-}
+  .join([])
 
 type Steps = Int where 3 <= it <= 9
 
@@ -105,8 +96,7 @@ test "a scan that read patches again on its way stays whole, and is matched to n
 
   // The label names the scale that it has come to be as long as.
   label = if is_labeled { "SCALE Gray{rows.size}\n" } else { "" }
-  document = cgats.parse(label + table_text("SAMPLE_NAME LAB_L LAB_A LAB_B", rows.join("\n")))
-  reviewed = review(scales_of_every_length(), strips.read_strips(document))
+  reviewed = review_file(every_length, label + color_table("SAMPLE_NAME", rows))
   expect reviewed.all(scan => scan.verdict is not :matched(_, _))
   expect reviewed.map(scan => scan.strip.patches.size) == [rows.size]
 }
@@ -116,13 +106,9 @@ test "a scan that read patches again on its way stays whole, and is matched to n
 fn scans_beside(classmates: [Naming], names: [Text], has_row_ids: Bool) -> List<Scan> {
   others = classmates.flat_map(naming => [1, 2].map(number => "Ben {naming.cell(number)}"))
   cells = others + names.map(name => "Ana {name}")
-  rows = List.filled_by(cells.size, at => {
-    "{cells[at]} {at + 1} {40 + 3 * max(at - others.size, 0)} 0 0"
-  })
-
-  columns = "STUDENT SAMPLE_NAME {if has_row_ids { "SAMPLE_ID" } else { "NOTE" }} LAB_L LAB_A LAB_B"
-  found = strips.read_strips(cgats.parse(table_text(columns, rows.join("\n"))))
-  review(scales_of_every_length(), found).filter(scan => scan.strip.labels.student == "Ana")
+  rows = List.filled_by(cells.size, at => "{cells[at]} {40 + 3 * max(at - others.size, 0)} 0 0")
+  text = counted_table("STUDENT SAMPLE_NAME", rows, has_row_ids)
+  review_file(every_length, text).filter(scan => scan.strip.labels.student == "Ana")
 }
 
 test "no part of it is graded either, whatever a classmate's rows are named" (
@@ -154,16 +140,12 @@ test "no graded scan has a numbered name twice in a row, however it and the tabl
   names.insert(at, copy names[at])
   for scan in scans_beside(classmates, names, has_row_ids) {
     if scan.verdict is not :matched(_, _) { continue }
-    cells = scan.strip.patches.map(patch => copy patch.row.cells[1])
+    cells = scan.strip.patches.map(patch => copy patch.row.cells[2])
     for index in 1..cells.size {
       ends_with_number = cells[index].bytes.last()?.is_digit() == true
       expect not (ends_with_number and cells[index] == cells[index - 1])
     }
   }
-}
-
-fn verdicts(scales: [Scale], text: Str) -> List<Verdict> {
-  review(scales, strips.read_strips(cgats.parse(text))).map(scan => scan.verdict)
 }
 
 test "a scan that skipped patches on its way is a miscount of its own scale" (
@@ -182,24 +164,23 @@ test "a scan that skipped patches on its way is a miscount of its own scale" (
     "Ana A{number} {40 + 3 * step} 0 0"
   })
 
-  paper = if has_paper_row { "\nStudio Paper 95 0 0" } else { "" }
-  text = table_text("STUDENT SAMPLE_NAME LAB_L LAB_A LAB_B", rows.join("\n") + paper)
-  found = verdicts(scales_of_every_length(), text)
+  paper = if has_paper_row { gray_rows("Studio Paper 95") } else { [] }
+  verdict = review_file(every_length, color_table("STUDENT SAMPLE_NAME", rows + paper))[0].verdict
 
   // If what's left counts evenly, as A1 A3 A5 does, nothing shows that a patch is missing.
   if List.filled_by(visited.size, at => at * visited[1]) == visited {
-    expect found[0] is :matched(_, _)
+    expect verdict is :matched(_, _)
   } else {
-    expect found[0] == :miscounted(steps - 2)
+    expect verdict == :miscounted(steps - 2)
   }
 }
 
 // The verdicts on Ana's grays of these numbers and lightnesses, as in "1 40, 2 43", among scales of
 // 3, 4 and 7 steps.
 fn numbered_verdicts(listed: Str) -> List<Verdict> {
-  scales = scales_of_every_length().filter(scale => scale.steps.size is 3 | 4 | 7)
-  rows = listed.replace(", ", " 0 0\n") + " 0 0"
-  verdicts(scales, "STUDENT Ana\n" + table_text("SAMPLE_ID LAB_L LAB_A LAB_B", rows))
+  targets = every_length.filter(row => row.cut(' ').0 is "Gray3" | "Gray4" | "Gray7")
+  text = "STUDENT Ana\n" + color_table("SAMPLE_ID", gray_rows(listed))
+  review_file(targets, text).map(scan => scan.verdict)
 }
 
 test "a strip that skipped a patch isn't cut into passes, and no pass may skip one" {
@@ -230,17 +211,10 @@ test "the widest gap that numbers can have spans no scale" {
   expect numbered_verdicts("0 40, 1 43, {Int.max_value()} 46") is [:matched(_, _)]
 }
 
-// Each row is a gray, given by its scale or its name and then its lightness, as in "A1 20, A2 50".
-fn review_listed(assigned: Str, listed: Str, keyword: Str = "") -> List<Scan> {
-  targets = table_text("SCALE LAB_L LAB_A LAB_B", assigned.replace(", ", " 0 0\n") + " 0 0")
-  text = table_text("SAMPLE_ID LAB_L LAB_A LAB_B", listed.replace(", ", " 0 0\n") + " 0 0")
-  found = strips.read_strips(cgats.parse("{keyword}\n{text}"))
-  review(assignment.read_scales(cgats.parse(targets)), found)
-}
-
-// The sizes of the strips that are found by their colors.
+// The sizes of the strips that are found by their colors. Both files are given as for `gray_rows`.
 fn piece_sizes(assigned: Str, listed: Str, keyword: Str = "") -> List<Int> {
-  reviewed = review_listed(assigned, listed, keyword)
+  text = "{keyword}\n" + color_table("SAMPLE_ID", gray_rows(listed))
+  reviewed = review_file(gray_rows(assigned), text)
   reviewed.filter(scan => scan.division is :piece(_)).map(scan => scan.strip.patches.size)
 }
 
@@ -310,7 +284,8 @@ test "pieces replace a scale that's matched whole from exactly two thirds, and 2
 }
 
 fn scales_matched(assigned: Str, listed: Str) -> List<Int?> {
-  review_listed(assigned, listed).map(scan => scan.scale())
+  text = color_table("SAMPLE_ID", gray_rows(listed))
+  review_file(gray_rows(assigned), text).map(scan => scan.scale())
 }
 
 test "passes replace it if they fit better by any amount, even under a name" {
