@@ -1,4 +1,7 @@
-import ./samples { Naming, color_table, counted_table, review_file, table_text, three_grays }
+import ./samples {
+  Naming, color_table, counted_table, ends_with_number, gray_rows, review_file, table_text,
+  three_grays,
+}
 
 fn correct(text: Str) -> Text { write(cgats.parse(text), review_file(three_grays, text)) }
 
@@ -56,7 +59,30 @@ test "a pass, or a strip beside a row such as Paper, goes by its own numbers" {
   expect beside_darkest("STRIP SAMPLE_ID", ["a A3", "a A2", "a A1", "b Paper"]) == "a A1"
 }
 
-test "the last pass is corrected by its own numbers, whatever the earlier ones are named" (
+// Whether a name comes twice in a row, while the numbered names on either side count through it
+// along its strip. Each number has one digit, so one strip's names sort as their numbers do.
+fn doubles_patch_mid_scan(names: [Text]) -> Bool {
+  for at in 1..names.size {
+    name = names[at]
+    if name != names[at - 1] or not ends_with_number(name) { continue }
+    before = names[..at - 1].last_where(other => ends_with_number(other)) else continue
+    after = names[at + 1..].first_where(other => ends_with_number(other)) else continue
+    is_one_strip = [before, after].all(other => other[..other.size - 1] == name[..name.size - 1])
+    if is_one_strip and (before < name < after or before > name > after) { return true }
+  }
+
+  false
+}
+
+test "passes are left as they were if a patch is doubled where they meet, and the count goes on" {
+  // The second pass's A7 is meant as a letter along strip 7, but reads as a patch of strip A.
+  rows = gray_rows(`"" 80, A2 50, A3 20, A3 80, "" 50, A7 20, A1 80, A2 50, A3 20`)
+  scanned = color_table("SAMPLE_NAME", rows)
+  expect doubles_patch_mid_scan(rows.map(row => copy row.cut(' ').0))
+  expect correct(scanned) == scanned
+}
+
+test "the last pass is corrected by its own numbers, unless any names double a patch mid-scan" (
   earlier: List<(Naming, Naming, Naming)>,
   own: Naming,
   counts_down: Bool,
@@ -74,10 +100,7 @@ test "the last pass is corrected by its own numbers, whatever the earlier ones a
   rows = List.filled_by(cells.size, at => "{cells[at]} {80 - 30 * (at % 3)} 0 0")
   scanned = "STUDENT Ana\n" + counted_table("SAMPLE_NAME", rows, has_row_ids)
   text = correct(scanned)
-
-  // A2 A3 A3 and then A7 is a patch that's doubled partway through a scan, so nothing is graded.
-  next_numbered = cells[4..].first_where(cell => cell.bytes.last()?.is_digit() == true)
-  if cells[3] == "A3" and next_numbered == "A7" {
+  if doubles_patch_mid_scan(cells) {
     expect text == scanned
     return
   }

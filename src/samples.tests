@@ -69,3 +69,5 @@ pub fn Naming.cell(self, number: Int) -> Text {
 }
 
 pub fn Naming.has_numbers(self) -> Bool { self is not :words | :empty }
+
+pub fn ends_with_number(name: Str) -> Bool { name.bytes.last()?.is_digit() == true }

@@ -1,5 +1,6 @@
 import ./samples {
-  Naming, color_table, counted_table, gray_rows, review_file, three_grays, with_marks,
+  Naming, color_table, counted_table, ends_with_number, gray_rows, review_file, three_grays,
+  with_marks,
 }
 
 // What becomes of unmarked rows of these grays.
@@ -142,8 +143,7 @@ test "no graded scan has a numbered name twice in a row, however it and the tabl
     if scan.verdict is not :matched(_, _) { continue }
     cells = scan.strip.patches.map(patch => copy patch.row.cells[2])
     for index in 1..cells.size {
-      ends_with_number = cells[index].bytes.last()?.is_digit() == true
-      expect not (ends_with_number and cells[index] == cells[index - 1])
+      expect not (ends_with_number(cells[index]) and cells[index] == cells[index - 1])
     }
   }
 }
