@@ -3,7 +3,10 @@ import server/scenarios {
   CommandResult, check_all_or_nothing, check_concurrent, read_file, read_file_bytes, run_command,
   start_command, write_file,
 }
-import ./samples { table_text, with_marks }
+import ./command/setup {
+  class_table, five_step_red, gray, labeled, lighter_gray, meter_table, named, red, repainted,
+}
+import ./samples { gray_rows, numbered, table_text, with_marks }
 
 const targets = table_text(
   "SCALE LAB_L LAB_A LAB_B",
@@ -158,21 +161,6 @@ test "a strip whose direction is unclear is graded as scanned, with a warning" w
   })
 }
 
-// A table with the whole heading that a meter writes. Its first row is on line 7, or 8 if it names
-// a student.
-fn meter_table(columns: Str, rows: Str, student: Str = "") -> Text {
-  label = if student.is_empty() { "" } else { "STUDENT \"{student}\"\n" }
-  format = "BEGIN_DATA_FORMAT\n{columns} LAB_L LAB_A LAB_B\nEND_DATA_FORMAT"
-  "CGATS.17\n{label}{format}\nNUMBER_OF_SETS {rows.lines().size}\nBEGIN_DATA\n{rows}\nEND_DATA\n"
-}
-
-// Rows of grays, each given by its cells up to the lightness, as in "A1 20, A2 50".
-fn gray_rows(listed: Str) -> Text { listed.replace(", ", " 0 0\n") + " 0 0" }
-
-fn named_grays(listed: Str, student: Str = "") -> Text {
-  meter_table("SAMPLE_NAME", gray_rows(listed), student)
-}
-
 const five = "Five 20, Five 37.5, Five 55, Five 72.5, Five 90"
 
 fn with_grays(scales: [Str], contents: Str, scene: fn()) {
@@ -183,8 +171,8 @@ fn with_grays(scales: [Str], contents: Str, scene: fn()) {
 }
 
 test "unnamed students in different tables each keep their work" with scenarios {
-  scanned = named_grays("A1 20, A2 37.5, A3 58.5, A4 72.5, A5 90")
-    + named_grays("A1 21, A2 38.5, A3 56, A4 73.5, A5 91")
+  scanned = meter_table("SAMPLE_NAME", gray_rows("A1 20, A2 37.5, A3 58.5, A4 72.5, A5 90"))
+    + meter_table("SAMPLE_NAME", numbered("A", lighter_gray))
   stdout = """
     Unnamed student
       Five: strip A on lines 7-11
@@ -202,11 +190,8 @@ test "unnamed students in different tables each keep their work" with scenarios 
 }
 
 test "an unnamed scan is only repeated under its own strip name" with scenarios {
-  listed = [
-    "A1 20, A2 37.5, A3 55, A4 72.5, A5 90",
-    "A1 20.2, A2 37.4, A3 55.1, A4 72.6, A5 89.9",
-    "B1 21, B2 38.5, B3 56, B4 73.5, B5 91",
-  ]
+  again = gray_rows("20.2, 37.4, 55.1, 72.6, 89.9")
+  rows = numbered("A", gray) + numbered("A", again) + numbered("B", lighter_gray)
   stdout = """
     Unnamed student
       Five: strip A on lines 7-11
@@ -219,14 +204,14 @@ test "an unnamed scan is only repeated under its own strip name" with scenarios 
         No step is too light, too dark or too dull.
 
     """
-  with_grays([five], named_grays(listed.join(", ")), () => {
+  with_grays([five], meter_table("SAMPLE_NAME", rows), () => {
     expect run_command(command) == CommandResult { stdout }
   })
 }
 
 test "a named student's scan is repeated in any table, under any strip name" with scenarios {
-  scanned = named_grays("A1 20, A2 37.5, A3 55, A4 72.5, A5 90", "Ana")
-    + named_grays("B1 21, B2 38.5, B3 56, B4 73.5, B5 91", "Ana")
+  scanned = meter_table("SAMPLE_NAME", numbered("A", gray), "Ana")
+    + meter_table("SAMPLE_NAME", numbered("B", lighter_gray), "Ana")
   stdout = """
     Ana
       Five: strip A on lines 8-12
@@ -239,8 +224,9 @@ test "a named student's scan is repeated in any table, under any strip name" wit
 }
 
 test "an unnamed miscount isn't excused by a scan that may be a classmate's" with scenarios {
-  short = "A1 20, A2 37.5, A3 55, A4 72.5"
-  scanned = named_grays("{short}, {short}, A5 90, {short.replace("A", "B")}") + named_grays(short)
+  short = numbered("A", gray[..4])
+  scanned = meter_table("SAMPLE_NAME", short + numbered("A", gray) + numbered("B", gray[..4]))
+    + meter_table("SAMPLE_NAME", short)
   stdout = """
     Unnamed student
       Gray: strip A on lines 7-10
@@ -262,8 +248,8 @@ test "only a named student's miscount is excused by a scan in another table" wit
   (student, advice) =
     each(("Ana", "Another scan of this scale was graded."), ("", "Scan it again."))
   miscount = each("A1 20, A2 37.5, A3 55, A4 72.5", "A1 20, A2 37.5, A2 37.5, A3 55, A4 72.5")
-  scanned =
-    named_grays(miscount, student) + named_grays("B1 20, B2 37.5, B3 55, B4 72.5, B5 90", student)
+  scanned = meter_table("SAMPLE_NAME", gray_rows(miscount), student)
+    + meter_table("SAMPLE_NAME", numbered("B", gray), student)
   with_grays([five], scanned, () => {
     expect run_command(command).stdout.lines()[2].ends_with(advice)
   })
@@ -272,7 +258,7 @@ test "only a named student's miscount is excused by a scan in another table" wit
 const four = "Four 20, Four 43, Four 67, Four 90"
 
 test "a strip that skipped a patch isn't graded as a shorter scale" with scenarios {
-  scanned = named_grays("A1 20, A2 37.5, A4 72.5, A5 90", "Ana")
+  scanned = meter_table("SAMPLE_NAME", gray_rows("A1 20, A2 37.5, A4 72.5, A5 90"), "Ana")
   stdout = """
     Ana
       Five: strip A on lines 8-11
@@ -327,11 +313,15 @@ test "names that count down to 1 keep their readings" with scenarios {
         Step 3 is too light: lightness 60, target 55.
 
     """
-  with_grays([five], named_grays("A5 90.0, A4 72.50, A3 60, A2 37.5, A1 20", "Ana"), () => {
-    expect run_command(command) == CommandResult { stdout }
-    expect read_file("fixed")
-      == reversed_into("SAMPLE_NAME", "A1 20, A2 37.5, A3 60, A4 72.50, A5 90.0")
-  })
+  with_grays(
+    [five],
+    meter_table("SAMPLE_NAME", gray_rows("A5 90.0, A4 72.50, A3 60, A2 37.5, A1 20"), "Ana"),
+    () => {
+      expect run_command(command) == CommandResult { stdout }
+      expect read_file("fixed")
+        == reversed_into("SAMPLE_NAME", "A1 20, A2 37.5, A3 60, A4 72.50, A5 90.0")
+    },
+  )
 }
 
 test "steps that count down to 1 keep their readings" with scenarios {
@@ -349,28 +339,26 @@ test "steps that count down to 1 keep their readings" with scenarios {
   })
 }
 
-const gray: List<Text> = ["20 0 0", "37.5 0 0", "55 0 0", "72.5 0 0", "90 0 0"]
-const red: List<Text> = ["45 60 35", "58 44 26", "71 28 16", "85 12 7"]
-
 // The assignment has the scales Gray and Red, and then any in the rows `others`.
-fn with_gray_and_red(others: Str, contents: Str, scene: fn()) {
-  rows = gray.map(step => "Gray {step}\n") + red.map(step => "Red {step}\n")
+fn with_gray_and_red(others: [Text], contents: Str, scene: fn()) {
+  rows = gray.map(step => "Gray {step}") + red.map(step => "Red {step}")
   with_scans(contents, () => {
-    write_file("targets", meter_table("SCALE", "{rows.join("")}{others}".trim()))
+    write_file("targets", meter_table("SCALE", rows + others))
     scene()
   })
 }
 
-// A table that has each of the words of `names` in this column, beside its color.
-fn named_colors(column: Str, names: Str, colors: [Text], student: Str) -> Text {
-  cells = names.words().list()
-  rows = List.filled_by(colors.size, at => "{cells[at]} {colors[at]}")
-  meter_table(column, rows.join("\n"), student)
-}
-
 test "letters along a strip are its patch numbers" with scenarios {
-  ana = named_colors("SAMPLE_NAME", "A1 B1 C1 D1 E1 D2 C2 B2 A2", gray + red.reversed(), "Ana")
-  ben = named_colors("SAMPLE_LOC", "1a 1b 1d 1e 2a 2b 2c 2d", gray[..2] + gray[3..] + red, "Ben")
+  ana = meter_table(
+    "SAMPLE_NAME",
+    named("A1 B1 C1 D1 E1 D2 C2 B2 A2", gray + red.reversed()),
+    "Ana",
+  )
+  ben = meter_table(
+    "SAMPLE_LOC",
+    named("1a 1b 1d 1e 2a 2b 2c 2d", gray[..2] + gray[3..] + red),
+    "Ben",
+  )
   stdout = """
     Ana
       Gray: strip 1 on lines 8-12
@@ -395,8 +383,7 @@ test "letters along a strip are its patch numbers" with scenarios {
 }
 
 fn numbered_through(colors: [Text], student: Str) -> Text {
-  numbers = List.filled_by(colors.size, at => "{at + 1}")
-  named_colors("SAMPLE_ID", numbers.join(" "), colors, student)
+  meter_table("SAMPLE_ID", numbered("", colors), student)
 }
 
 test "strips that are numbered straight through are found by their colors" with scenarios {
@@ -416,7 +403,7 @@ test "strips that are numbered straight through are found by their colors" with 
   fixed = numbered_through(painted + red, "Ana")
     .replace("\n1 ", "\n# swatch: found a strip of 5 rows by its colors\n1 ")
     .replace("\n6 ", "\n{reversal}\n6 ")
-  with_gray_and_red("", numbered_through(painted + red.reversed(), "Ana"), () => {
+  with_gray_and_red([], numbered_through(painted + red.reversed(), "Ana"), () => {
     expect run_command(command) == CommandResult { stdout }
     expect read_file("fixed") == fixed
     again = run_command("targets fixed -o again")
@@ -444,7 +431,7 @@ test "strips that were found by their colors may repeat each other, or differ" w
         Step 2 is too dark: lightness 31, target 37.5.
 
     """
-  with_gray_and_red("", meter_table("", (gray.reversed() + red + [later]).join("\n")), () => {
+  with_gray_and_red([], meter_table("", gray.reversed() + red + later), () => {
     expect run_command(command) == CommandResult { stdout }
   })
 }
@@ -466,7 +453,7 @@ test "a run that can't be divided stays whole, and a long one is told how to mar
       Red: no strip found
 
     """
-  with_gray_and_red("", scanned, () => {
+  with_gray_and_red([], scanned, () => {
     expect run_command(command) == CommandResult { exit_code: 1, stdout }
     expect read_file("fixed") == scanned
   })
@@ -476,7 +463,7 @@ test "that's told from two patches too many, even if it's like no scale, but onl
     with scenarios {
   colors: List<Text> = List.filled(7, each("55 0 0", "50 -60 60"))
   (names, is_told) = each(("1 2 3 4 5 6 7", true), ("1 2 3 3 4 5 6", false))
-  with_gray_and_red("", named_colors("SAMPLE_ID", names, colors, "Ana"), () => {
+  with_gray_and_red([], meter_table("SAMPLE_ID", named(names, colors), "Ana"), () => {
     expect run_command(command).stdout.contains("If this is several strips") == is_told
   })
 }
@@ -501,7 +488,7 @@ test "a patch may be exactly 20 from its step, in a strip that's found by its co
       Gray: no strip found
 
     """
-  with_gray_and_red("", scanned, () => {
+  with_gray_and_red([], scanned, () => {
     expect run_command(command) == CommandResult { exit_code: 1, stdout }
   })
 }
@@ -536,8 +523,8 @@ test "a run that could be divided two ways stays whole, unless it's marked by ha
 
 test "a strip that has a name isn't divided, and Munsell's hues name no strip" with scenarios {
   hues: List<Text> = ["50 50 25", "80 0 70", "50 -45 15", "50 -20 -30", "40 35 -30"]
-  scanned = named_colors("SAMPLE_NAME", "A1 A2 A3 A4 A5 A6 A7 A8 A9", gray + red, "Ana")
-    + named_colors("SAMPLE_NAME", "5R 5Y 5G 5B 5P", hues, "Ben")
+  scanned = meter_table("SAMPLE_NAME", numbered("A", gray + red), "Ana")
+    + meter_table("SAMPLE_NAME", named("5R 5Y 5G 5B 5P", hues), "Ben")
   stdout = """
     Ana
       Red: strip A on lines 8-16
@@ -552,7 +539,7 @@ test "a strip that has a name isn't divided, and Munsell's hues name no strip" w
       Red: no strip found
 
     """
-  with_gray_and_red(hues.map(step => "Hues {step}").join("\n"), scanned, () => {
+  with_gray_and_red(hues.map(step => "Hues {step}"), scanned, () => {
     expect run_command(command) == CommandResult { exit_code: 1, stdout }
   })
 }
@@ -659,24 +646,12 @@ test "two runs with one output act as if one ran after the other" with scenarios
 
 fn run_for(name: Str) -> CommandResult { run_command("{command} --student '{name}'") }
 
-// One strip's rows, for a `class_table`.
-fn strip_rows(student: Str, strip: Str, colors: [Text]) -> Text {
-  List.filled_by(colors.size, at => "\"{student}\" {strip}{at + 1} {colors[at]}").join("\n")
-}
-
-fn class_table(rows: [Text]) -> Text { meter_table("STUDENT SAMPLE_NAME", rows.join("\n")) }
-
-// Steps count from 1.
-fn repainted(colors: [Text], step: Int, paint: Text) -> List<Text> {
-  colors[..step - 1] + [paint] + colors[step..]
-}
-
 test "a student's own report has only their part, and the file has the whole class" with scenarios {
   scanned = class_table([
-    strip_rows("Ben", "A", repainted(gray, 2, "30.10 0 0")),
-    strip_rows("Ana", "A", repainted(gray, 3, "60.80 0 0").reversed()),
-    strip_rows("Ana", "B", repainted(red, 2, "58 36 15")),
-    strip_rows("Cy", "B", red),
+    ("Ben", numbered("A", repainted(gray, 2, "30.10 0 0"))),
+    ("Ana", numbered("A", repainted(gray, 3, "60.80 0 0").reversed())),
+    ("Ana", numbered("B", repainted(red, 2, "58 36 15"))),
+    ("Cy", numbered("B", red)),
   ])
   stdout = """
     Ana
@@ -687,7 +662,7 @@ test "a student's own report has only their part, and the file has the whole cla
         Step 2 is too dull: chroma 39.00, target 51.11.
 
     """
-  with_gray_and_red("", scanned, () => {
+  with_gray_and_red([], scanned, () => {
     expect run_for("Ana") == CommandResult { stdout }
     expect run_command("targets scans -o whole").exit_code == 0
     expect read_file("fixed") == read_file("whole")
@@ -696,9 +671,13 @@ test "a student's own report has only their part, and the file has the whole cla
 
 test "a student is found in every table, whatever the case and the spaces around" with scenarios {
   last = gray + repainted(red, 4, "80.25 12 7")
-  scanned = named_grays("A1 20.5, A2 37.5, A3 55, A4 72.5, A5 90", "Ana Ruiz")
-    + named_grays("A1 20, A2 37.5, A3 55, A4 80, A5 90", "Ana")
-    + named_colors("SAMPLE_NAME", "A1 A2 A3 A4 A5 B1 B2 B3 B4", last, "ANA RUIZ")
+  scanned = meter_table(
+    "SAMPLE_NAME",
+    gray_rows("A1 20.5, A2 37.5, A3 55, A4 72.5, A5 90"),
+    "Ana Ruiz",
+  )
+    + meter_table("SAMPLE_NAME", gray_rows("A1 20, A2 37.5, A3 55, A4 80, A5 90"), "Ana")
+    + meter_table("SAMPLE_NAME", named("A1 A2 A3 A4 A5 B1 B2 B3 B4", last), "ANA RUIZ")
   stdout = """
     Ana Ruiz
       Gray: strip A on lines 8-12
@@ -709,14 +688,14 @@ test "a student is found in every table, whatever the case and the spaces around
         Step 4 is too dark: lightness 80.25, target 85.
 
     """
-  with_gray_and_red("", scanned, () => { expect run_for(" ana ruiz ") == CommandResult { stdout } })
+  with_gray_and_red([], scanned, () => { expect run_for(" ana ruiz ") == CommandResult { stdout } })
 }
 
 test "only a student's own strips make their exit code 1" with scenarios {
   scanned = class_table([
-    strip_rows("Ana", "A", gray),
-    strip_rows("Ben", "A", gray[..4]),
-    strip_rows("Ben", "B", red),
+    ("Ana", numbered("A", gray)),
+    ("Ben", numbered("A", gray[..4])),
+    ("Ben", numbered("B", red)),
   ])
   ana = """
     Ana
@@ -733,19 +712,19 @@ test "only a student's own strips make their exit code 1" with scenarios {
         No step is too light, too dark or too dull.
 
     """
-  with_gray_and_red("", scanned, () => {
+  with_gray_and_red([], scanned, () => {
     expect run_for("Ana") == CommandResult { stdout: ana }
     expect run_for("ben") == CommandResult { exit_code: 1, stdout: ben }
-    write_file("scans", scanned + class_table([strip_rows("Cy", "A", ["50 -60 60"])]))
+    write_file("scans", scanned + class_table([("Cy", numbered("A", ["50 -60 60"]))]))
     expect run_for("Ana").exit_code == 0 and run_for("Cy").exit_code == 1
   })
 }
 
 test "options set the tolerances in a student's own report" with scenarios {
   scanned = class_table([
-    strip_rows("Ana", "B", repainted(red, 1, "35 60 35")),
-    strip_rows("Ben", "A", gray[..1] + ["43.5 0 0", "61.01 0 0"] + gray[3..]),
-    strip_rows("Ben", "B", repainted(red, 3, "71 24 18")),
+    ("Ana", numbered("B", repainted(red, 1, "35 60 35"))),
+    ("Ben", numbered("A", gray[..1] + ["43.5 0 0", "61.01 0 0"] + gray[3..])),
+    ("Ben", numbered("B", repainted(red, 3, "71 24 18"))),
   ])
   stdout = """
     Ben
@@ -755,25 +734,25 @@ test "options set the tolerances in a student's own report" with scenarios {
         Step 3 is too dull: chroma 30.00, target 32.25.
 
     """
-  with_gray_and_red("", scanned, () => {
+  with_gray_and_red([], scanned, () => {
     expect run_command("{command} --student Ben --lightness 6 --chroma 2")
       == CommandResult { stdout }
   })
 }
 
 test "part of a name finds nobody, and nothing is saved" with scenarios {
-  scanned = class_table([strip_rows("Ana Ruiz", "A", gray), strip_rows("Ben", "A", gray)])
-  with_gray_and_red("", scanned, () => {
+  scanned = class_table([("Ana Ruiz", numbered("A", gray)), ("Ben", numbered("A", gray))])
+  with_gray_and_red([], scanned, () => {
     expect run_for("Ana") == refusal("no student named Ana in scans")
     expect read_file("fixed") is none
   })
 }
 
-const unlabeled = named_grays("A1 20, A2 37.5, A3 55, A4 72.5, A5 90")
+const unlabeled = meter_table("SAMPLE_NAME", numbered("A", gray))
 
 test "no name finds the strips that have no STUDENT label" with scenarios {
   name = each("Unnamed student", "", " ")
-  with_gray_and_red("", unlabeled + named_colors("SAMPLE_NAME", "B1 B2 B3 B4", red, "Ben"), () => {
+  with_gray_and_red([], unlabeled + meter_table("SAMPLE_NAME", numbered("B", red), "Ben"), () => {
     expect run_for(name) == refusal("no student named {name} in scans")
     expect read_file("fixed") is none
   })
@@ -787,14 +766,17 @@ test "a student who's labeled Unnamed student gets only the strips with that lab
       Gray: no strip found
 
     """
-  with_gray_and_red("", unlabeled + class_table([strip_rows("Unnamed student", "B", red)]), () => {
+  with_gray_and_red([], unlabeled + class_table([("Unnamed student", numbered("B", red))]), () => {
     expect run_for("Unnamed student") == CommandResult { stdout }
   })
 }
 
 test "a classmate's malformed row still has the file refused" with scenarios {
-  rows = [strip_rows("Ana", "A", gray), strip_rows("Ben", "A", repainted(gray, 3, "5x 0 0"))]
-  with_gray_and_red("", class_table(rows), () => {
+  scanned = class_table([
+    ("Ana", numbered("A", gray)),
+    ("Ben", numbered("A", repainted(gray, 3, "5x 0 0"))),
+  ])
+  with_gray_and_red([], scanned, () => {
     expect run_for("Ana")
       == refusal("scans:14: LAB_L is 5x, which isn't a number from -1000 to 1000")
     expect read_file("fixed") is none
@@ -812,11 +794,11 @@ test "the help describes --student, which still needs --out" with scenarios {
 test "classmates' corrections are told on standard error, without their grades" with scenarios {
   ben = repainted(gray, 2, "30 0 0")
   scanned = class_table([
-    strip_rows("Ben", "A", ben.reversed()),
-    strip_rows("Ana", "A", gray),
-    strip_rows("Ben", "A", ben),
-    strip_rows("", "B", red.reversed()),
-    strip_rows("Cy\u{1b}[2J", "B", repainted(red, 2, "58 36 15").reversed()),
+    ("Ben", numbered("A", ben.reversed())),
+    ("Ana", numbered("A", gray)),
+    ("Ben", numbered("A", ben)),
+    ("", numbered("B", red.reversed())),
+    ("Cy\u{1b}[2J", numbered("B", repainted(red, 2, "58 36 15").reversed())),
   ])
   stdout = """
     Ana
@@ -831,7 +813,7 @@ test "classmates' corrections are told on standard error, without their grades" 
     swatch: reversed for Cy\u{fffd}[2J: strip B on lines 26-29
 
     """
-  with_gray_and_red("", scanned, () => {
+  with_gray_and_red([], scanned, () => {
     expect run_for("Ana") == CommandResult { stdout, stderr }
     expect run_command("targets scans -o whole").stderr == ""
     expect read_file("fixed") == read_file("whole")
@@ -839,17 +821,12 @@ test "classmates' corrections are told on standard error, without their grades" 
   })
 }
 
-// Rows of one student's grays, as in "A1 20, A2 50", for a `class_table`.
-fn own_rows(student: Str, listed: Str) -> Text {
-  gray_rows(listed).lines().map(row => "{student} {row}").join("\n")
-}
-
 test "a pass goes by its own numbers, though an earlier one has an empty name" with scenarios {
   backward = "A4 72.5, A3 55, A2 37.5, A1 20"
   skipping = "A2 37.5, A4 72.5, A5 90"
   scanned = class_table([
-    own_rows("Ana", "\"\" 90, {backward}, A5 90, {backward}"),
-    own_rows("Ben", "\"\" 20, {skipping}, A1 20, {skipping}"),
+    ("Ana", gray_rows("\"\" 90, {backward}, A5 90, {backward}")),
+    ("Ben", gray_rows("\"\" 20, {skipping}, A1 20, {skipping}")),
   ])
   stdout = """
     Ana
@@ -869,25 +846,22 @@ test "a pass goes by its own numbers, though an earlier one has an empty name" w
     """
   with_grays([five, "Four 20, Four 43.3, Four 66.7, Four 90"], scanned, () => {
     expect run_command(command) == CommandResult { exit_code: 1, stdout }
-    kept = own_rows("Ana", "A1 20, A2 37.5, A3 55, A4 72.5, A5 90")
+    kept = labeled([("Ana", numbered("A", gray))]).join("\n")
     expect read_file("fixed")?.contains(kept) == true
   })
 }
 
-const five_step_red: List<Text> = ["45 60 35", "55 48 28", "65 36 21", "75 24 14", "85 12 7"]
-const lighter_gray: List<Text> = ["21 0 0", "38.5 0 0", "56 0 0", "73.5 0 0", "91 0 0"]
-
 fn with_five_step_red(contents: Str, scene: fn()) {
   rows = gray.map(step => "Gray {step}") + five_step_red.map(step => "Red {step}")
   with_scans(contents, () => {
-    write_file("targets", meter_table("SCALE", rows.join("\n")))
+    write_file("targets", meter_table("SCALE", rows))
     scene()
   })
 }
 
 test "unnamed strips A and B are both kept beside a strip named 1 to 5" with scenarios {
   names = "A1 A2 A3 A4 A5 B1 B2 B3 B4 B5 1 2 3 4 5"
-  scanned = named_colors("SAMPLE_NAME", names, gray + lighter_gray + five_step_red, "")
+  scanned = meter_table("SAMPLE_NAME", named(names, gray + lighter_gray + five_step_red))
   stdout = """
     Unnamed student
       Gray: the strip on lines 7-11
@@ -906,10 +880,10 @@ test "unnamed strips A and B are both kept beside a strip named 1 to 5" with sce
   with_five_step_red(scanned, () => { expect run_command(command) == CommandResult { stdout } })
 }
 
-const b_and_paper = "B1 21, B2 38.5, B3 56, B4 73.5, B5 91, Paper 95"
+const b_and_paper = numbered("B", lighter_gray) + gray_rows("Paper 95")
 
 test "they're both kept beside a Paper row" with scenarios {
-  scanned = named_grays("A1 20, A2 37.5, A3 55, A4 72.5, A5 90, {b_and_paper}")
+  scanned = meter_table("SAMPLE_NAME", numbered("A", gray) + b_and_paper)
   with_grays([five], with_marks(scanned, ["Paper", each("A1", "B1")]), () => {
     expect run_command(command).stdout.count("may be different work, so each is kept") == 2
     expect read_file("fixed")?.contains("A1 20 0 0") == true
@@ -917,7 +891,7 @@ test "they're both kept beside a Paper row" with scenarios {
 }
 
 test "nor does unnamed strip B excuse strip A's miscount there" with scenarios {
-  scanned = named_grays("A1 20, A2 37.5, A3 55, A4 72.5, {b_and_paper}")
+  scanned = meter_table("SAMPLE_NAME", numbered("A", gray[..4]) + b_and_paper)
   with_grays([five], with_marks(scanned, ["B1", "Paper"]), () => {
     expect run_command(command).stdout.contains("4 patches for 5 steps. Scan it again.")
   })
@@ -926,9 +900,9 @@ test "nor does unnamed strip B excuse strip A's miscount there" with scenarios {
 test "beside a Paper row, a scan and one that counts back are still two" with scenarios {
   (third, remark) = each(("55", "Left out"), ("65", "One of 2 strips"))
   scanned = class_table([
-    own_rows("Cy", "A1 20, A2 37.5, A3 55, A4 72.5, A5 90"),
-    own_rows("Cy", "A5 90, A4 72.5, A3 {third}, A2 37.5, A1 20"),
-    own_rows("Studio", "Paper 95"),
+    ("Cy", numbered("A", gray)),
+    ("Cy", gray_rows("A5 90, A4 72.5, A3 {third}, A2 37.5, A1 20")),
+    ("Studio", gray_rows("Paper 95")),
   ])
   peak = "{five}, Five 90, Five 72.5, Five 55, Five 37.5, Five 20".replace("Five", "Peak")
   with_grays([peak, five], scanned, () => {
@@ -940,10 +914,10 @@ test "beside a Paper row, a scan and one that counts back are still two" with sc
 
 test "a doubled patch isn't graded beside a classmate's unlike names" with scenarios {
   scanned = class_table([
-    strip_rows("Ben", "", gray),
-    own_rows("Ana", "A1 20, A2 37.5, A2 37.5, A3 55, A4 72.5"),
-    strip_rows("Cy", "A", gray),
-    own_rows("Cy", "A5 90, A4 72.5, A3 55, A2 37.5, A1 20"),
+    ("Ben", named(each("1 2 3 4 5", "Paper 2 3 4 5"), gray)),
+    ("Ana", gray_rows("A1 20, A2 37.5, A2 37.5, A3 55, A4 72.5")),
+    ("Cy", numbered("A", gray)),
+    ("Cy", gray_rows("A5 90, A4 72.5, A3 55, A2 37.5, A1 20")),
   ])
   stdout = """
     Ben
@@ -965,7 +939,7 @@ test "a doubled patch isn't graded beside a classmate's unlike names" with scena
       Red: no strip found
 
     """
-  with_five_step_red(scanned.replace("\"Ben\" 1 ", each("Ben 1 ", "Ben Paper ")), () => {
+  with_five_step_red(scanned, () => {
     expect run_command(command) == CommandResult { exit_code: 1, stdout }
   })
 }
@@ -977,17 +951,17 @@ const low = "Low 20, Low 27.5, Low 35, Low 42.5, Low 50"
 const high = "High 60, High 67.5, High 75, High 82.5, High 90"
 
 // One student's rows, numbered straight through, for strips that have the grays of these scales.
-fn painted_as(student: Str, scales: [Str]) -> Text {
+fn painted_as(student: Str, scales: [Str]) -> setup.Group {
   steps = scales.join(", ").split_text(", ").list()
   colors = steps.map(step => "{step.words().last() else panic("a step has a lightness")} 0 0")
-  strip_rows(student, "", colors)
+  (student, numbered("", colors))
 }
 
-fn by_sample_id(rows: [Text]) -> Text { meter_table("STUDENT SAMPLE_ID", rows.join("\n")) }
-
 test "a strip that's scanned twice isn't graded as a scale twice as long" with scenarios {
-  scanned =
-    by_sample_id([painted_as("Ana", [five, five]), painted_as("Ben", [ten.replace("51.1", "75")])])
+  scanned = class_table(
+    [painted_as("Ana", [five, five]), painted_as("Ben", [ten.replace("51.1", "75")])],
+    "SAMPLE_ID",
+  )
   stdout = """
     Ana
       Five: the strip on lines 7-11
@@ -1021,13 +995,16 @@ test "nor are four scans of it taken for two passes over that scale" with scenar
       Ten: no strip found
 
     """
-  with_grays([ten, five], by_sample_id([painted_as("Ana", [five, five, five, five])]), () => {
-    expect run_command(command) == CommandResult { stdout }
-  })
+  with_grays(
+    [ten, five],
+    class_table([painted_as("Ana", [five, five, five, five])], "SAMPLE_ID"),
+    () => { expect run_command(command) == CommandResult { stdout } },
+  )
 }
 
 test "two strips are told from one longer scale if they fit clearly better" with scenarios {
-  scanned = by_sample_id([painted_as("Ana", [high, low]), painted_as("Ben", [low, high])])
+  scanned =
+    class_table([painted_as("Ana", [high, low]), painted_as("Ben", [low, high])], "SAMPLE_ID")
   stdout = """
     Ana
       High: the strip on lines 7-11
@@ -1052,7 +1029,7 @@ test "two strips are told from one longer scale if they fit clearly better" with
 
 // A table with no column of names, under this keyword line, which is its second.
 fn under_keyword(line: Str, colors: [Text]) -> Text {
-  meter_table("", colors.join("\n")).replace("CGATS.17\n", "CGATS.17\n{line}\n")
+  meter_table("", colors).replace("CGATS.17\n", "CGATS.17\n{line}\n")
 }
 
 test "a name whose number would be read as a comment is refused, in either input" with scenarios {
