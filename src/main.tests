@@ -3,35 +3,12 @@ import server/scenarios {
   CommandResult, check_all_or_nothing, check_concurrent, read_file, read_file_bytes, run_command,
   start_command, write_file,
 }
-import ./command/setup {
-  class_table, five_step_red, gray, labeled, lighter_gray, meter_table, named, red, repainted,
-}
 import ./samples { gray_rows, numbered, table_text, with_marks }
-
-const targets = table_text(
-  "SCALE LAB_L LAB_A LAB_B",
-  "Gray 20 0 0\nGray 50 0 0\nGray 80 0 0\nRed 30 40 30\nRed 50 48 36\nRed 70 24 18",
-)
-
-const command = "targets scans --out fixed"
-
-fn measured(rows: Str) -> Text { table_text("STUDENT SAMPLE_ID LAB_L LAB_A LAB_B", rows) }
-
-fn with_scans(contents: [u8], scene: fn()) {
-  scenarios.run(main, autostart: false, files: [("targets", targets), ("scans", contents)], scene)
+import ./command/setup {
+  assignment_of, class, class_table, command, five_and_four, five_step_red, five_step_scales,
+  four_step_gray, gray, gray_and_red, labeled, lighter_gray, measured, meter_table, named,
+  only_five, red, refusal, repainted, run_for, three_step_scales, with_files,
 }
-
-const class = measured("""
-  Ana A1 79.10 0 0
-  Ana A2 50.0 0 0
-  Ana A3 24.50 0 0
-  Ben A1 20 0 0
-  Ben A2 50 0 0
-  Ben A3 80 0 0
-  ana B1 30 40 30
-  ana B2 4.5E1 40 30
-  ana B3 70 24 18
-  """)
 
 test "each student is told which steps are off, and which strips were reversed" with scenarios {
   stdout = """
@@ -49,11 +26,13 @@ test "each student is told which steps are off, and which strips were reversed" 
       Red: no strip found
 
     """
-  with_scans(class, () => { expect run_command(command) == CommandResult { stdout } })
+  with_files(three_step_scales, class, () => {
+    expect run_command(command) == CommandResult { stdout }
+  })
 }
 
 test "options set the tolerances" with scenarios {
-  with_scans(class, () => {
+  with_files(three_step_scales, class, () => {
     expect not run_command("{command} --lightness 5 --chroma 10").stdout.contains("Step")
     expect run_command("{command} --lightness 0.5").stdout.contains("Step 3 is too dark")
     expect run_command("{command} --chroma=-1").exit_code == 2
@@ -62,7 +41,7 @@ test "options set the tolerances" with scenarios {
 
 test "without options, a step may be off by 3 in lightness and 5 in chroma" with scenarios {
   rows = "Ana A1 33 36 27\nAna A2 47 48 36\nAna A3 70 24 18"
-  with_scans(measured(rows), () => {
+  with_files(three_step_scales, measured(rows), () => {
     expect not run_command(command).stdout.contains("Step")
     write_file("scans", measured("Ana A1 33.01 36 26.99\nAna A2 46.99 48 36\nAna A3 70 24 18"))
     expect run_command(command).stdout.count("Step") == 3
@@ -82,7 +61,7 @@ test "a strip that can't be graded is reported, and the exit code is 1" with sce
       Red: no strip found
 
     """
-  with_scans(table_text("SAMPLE_ID SCALE LAB_L LAB_A LAB_B", rows), () => {
+  with_files(three_step_scales, table_text("SAMPLE_ID SCALE LAB_L LAB_A LAB_B", rows), () => {
     expect run_command(command) == CommandResult { exit_code: 1, stdout }
   })
 }
@@ -116,13 +95,13 @@ test "repeated scans are reported, and strips that differ are each graded" with 
       Red: no strip found
 
     """
-  with_scans(measured(rows), () => {
+  with_files(three_step_scales, measured(rows), () => {
     expect run_command(command) == CommandResult { exit_code: 1, stdout }
   })
 }
 
 test "a scan that read a patch twice isn't cut down to fit a shorter scale" with scenarios {
-  finer = "Fine 20 0 0\nFine 40 0 0\nFine 60 0 0\nFine 80 0 0"
+  finer = assignment_of([("Fine", gray_rows("20, 40, 60, 80"))])
   scanned = measured("Ana A1 80 0 0\nAna A2 58 0 0\nAna A3 35 0 0\nAna A3 35 0 0\nAna A4 20 0 0")
   stdout = """
     Ana
@@ -132,15 +111,16 @@ test "a scan that read a patch twice isn't cut down to fit a shorter scale" with
       Red: no strip found
 
     """
-  with_scans(scanned, () => {
-    write_file("targets", targets + table_text("SCALE LAB_L LAB_A LAB_B", finer))
+  with_files(three_step_scales, scanned, () => {
+    write_file("targets", assignment_of(three_step_scales) + finer)
     expect run_command(command) == CommandResult { exit_code: 1, stdout }
     expect read_file("fixed") == scanned
   })
 }
 
 test "a scan that read a patch twice is told so, even if it's like no scale" with scenarios {
-  with_scans(measured("Ana 1 50 -60 60\nAna 2 60 -60 60\nAna 2 60 -60 60\nAna 3 70 -60 60"), () => {
+  scanned = measured("Ana 1 50 -60 60\nAna 2 60 -60 60\nAna 2 60 -60 60\nAna 3 70 -60 60")
+  with_files(three_step_scales, scanned, () => {
     expect run_command(command).stdout.lines()[1..3] == [
       "  Unknown scale: the strip on lines 3-6",
       "    Not graded: patch 2 was read more than once. Scan it again.",
@@ -149,24 +129,16 @@ test "a scan that read a patch twice is told so, even if it's like no scale" wit
 }
 
 test "a strip whose direction is unclear is graded as scanned, with a warning" with scenarios {
-  with_scans(measured("Ana 1 52 0 0\nAna 2 50 0 0\nAna 3 48 0 0"), () => {
+  with_files(three_step_scales, measured("Ana 1 52 0 0\nAna 2 50 0 0\nAna 3 48 0 0"), () => {
     expect run_command(command).stdout.contains("Unknown scale")
   })
 
-  with_scans("SCALE gray\n" + measured("Ana 1 52 0 0\nAna 2 50 0 0\nAna 3 48 0 0"), () => {
+  scanned = "SCALE gray\n" + measured("Ana 1 52 0 0\nAna 2 50 0 0\nAna 3 48 0 0")
+  with_files(three_step_scales, scanned, () => {
     expect run_command(command).stdout.lines()[2..4] == [
       "    Left as scanned (average difference 21.33), but check its direction (backward, 18.67).",
       "    Step 1 is too light: lightness 52, target 20.",
     ]
-  })
-}
-
-const five = "Five 20, Five 37.5, Five 55, Five 72.5, Five 90"
-
-fn with_grays(scales: [Str], contents: Str, scene: fn()) {
-  with_scans(contents, () => {
-    write_file("targets", meter_table("SCALE", gray_rows(scales.join(", "))))
-    scene()
   })
 }
 
@@ -183,7 +155,7 @@ test "unnamed students in different tables each keep their work" with scenarios 
         No step is too light, too dark or too dull.
 
     """
-  with_grays([five], scanned, () => {
+  with_files(only_five, scanned, () => {
     expect run_command(command) == CommandResult { stdout }
     expect read_file("fixed") == scanned
   })
@@ -204,7 +176,7 @@ test "an unnamed scan is only repeated under its own strip name" with scenarios 
         No step is too light, too dark or too dull.
 
     """
-  with_grays([five], meter_table("SAMPLE_NAME", rows), () => {
+  with_files(only_five, meter_table("SAMPLE_NAME", rows), () => {
     expect run_command(command) == CommandResult { stdout }
   })
 }
@@ -220,7 +192,7 @@ test "a named student's scan is repeated in any table, under any strip name" wit
         No step is too light, too dark or too dull.
 
     """
-  with_grays([five], scanned, () => { expect run_command(command) == CommandResult { stdout } })
+  with_files(only_five, scanned, () => { expect run_command(command) == CommandResult { stdout } })
 }
 
 test "an unnamed miscount isn't excused by a scan that may be a classmate's" with scenarios {
@@ -239,7 +211,7 @@ test "an unnamed miscount isn't excused by a scan that may be a classmate's" wit
         Not graded: it has 4 patches for 5 steps. Scan it again.
 
     """
-  with_grays([five.replace("Five", "Gray")], scanned, () => {
+  with_files([("Gray", gray)], scanned, () => {
     expect run_command(command) == CommandResult { exit_code: 1, stdout }
   })
 }
@@ -250,12 +222,10 @@ test "only a named student's miscount is excused by a scan in another table" wit
   miscount = each("A1 20, A2 37.5, A3 55, A4 72.5", "A1 20, A2 37.5, A2 37.5, A3 55, A4 72.5")
   scanned = meter_table("SAMPLE_NAME", gray_rows(miscount), student)
     + meter_table("SAMPLE_NAME", numbered("B", gray), student)
-  with_grays([five], scanned, () => {
+  with_files(only_five, scanned, () => {
     expect run_command(command).stdout.lines()[2].ends_with(advice)
   })
 }
-
-const four = "Four 20, Four 43, Four 67, Four 90"
 
 test "a strip that skipped a patch isn't graded as a shorter scale" with scenarios {
   scanned = meter_table("SAMPLE_NAME", gray_rows("A1 20, A2 37.5, A4 72.5, A5 90"), "Ana")
@@ -266,18 +236,18 @@ test "a strip that skipped a patch isn't graded as a shorter scale" with scenari
       Four: no strip found
 
     """
-  with_grays([five, four], scanned, () => {
+  with_files(five_and_four, scanned, () => {
     expect run_command(command) == CommandResult { exit_code: 1, stdout }
     expect read_file("fixed") == scanned
   })
 }
 
 test "a gap is no miscount if it's even, under a SCALE label, or fits no scale" with scenarios {
-  nine = List.filled_by(9, step => "Nine {10 + 10 * step}").join(", ")
+  nine = List.filled_by(9, step => "{10 + 10 * step} 0 0")
   even = `"" N1 20, "" N3 37.5, "" N5 55, "" N7 72.5, "" N9 90`
-  labeled = `"Four" B1 20, "Four" B2 43, "Four" B4 67, "Four" B5 90`
+  under_label = `"Four" B1 20, "Four" B2 43, "Four" B4 67, "Four" B5 90`
   over_six = `"" A1 20, "" A2 37.5, "" A4 55, "" A5 72.5, "" A6 90`
-  scanned = meter_table("SCALE SAMPLE_NAME", gray_rows("{even}, {labeled}"), "Ana")
+  scanned = meter_table("SCALE SAMPLE_NAME", gray_rows("{even}, {under_label}"), "Ana")
     + meter_table("SCALE SAMPLE_NAME", gray_rows(over_six), "Ben")
   stdout = """
     Ana
@@ -294,7 +264,7 @@ test "a gap is no miscount if it's even, under a SCALE label, or fits no scale" 
       Nine: no strip found
 
     """
-  with_grays([five, four, nine], scanned, () => {
+  with_files(five_and_four + [("Nine", nine)], scanned, () => {
     expect run_command(command) == CommandResult { stdout }
   })
 }
@@ -313,15 +283,12 @@ test "names that count down to 1 keep their readings" with scenarios {
         Step 3 is too light: lightness 60, target 55.
 
     """
-  with_grays(
-    [five],
-    meter_table("SAMPLE_NAME", gray_rows("A5 90.0, A4 72.50, A3 60, A2 37.5, A1 20"), "Ana"),
-    () => {
-      expect run_command(command) == CommandResult { stdout }
-      expect read_file("fixed")
-        == reversed_into("SAMPLE_NAME", "A1 20, A2 37.5, A3 60, A4 72.50, A5 90.0")
-    },
-  )
+  scanned = meter_table("SAMPLE_NAME", gray_rows("A5 90.0, A4 72.50, A3 60, A2 37.5, A1 20"), "Ana")
+  with_files(only_five, scanned, () => {
+    expect run_command(command) == CommandResult { stdout }
+    expect read_file("fixed")
+      == reversed_into("SAMPLE_NAME", "A1 20, A2 37.5, A3 60, A4 72.50, A5 90.0")
+  })
 }
 
 test "steps that count down to 1 keep their readings" with scenarios {
@@ -333,32 +300,16 @@ test "steps that count down to 1 keep their readings" with scenarios {
         No step is too light, too dark or too dull.
 
     """
-  with_grays([five], scanned, () => {
+  with_files(only_five, scanned, () => {
     expect run_command(command) == CommandResult { stdout }
     expect read_file("fixed") == reversed_into("STEP", "1 20, 2 37.5, 3 55, 4 72.5, 5 90")
   })
 }
 
-// The assignment has the scales Gray and Red, and then any in the rows `others`.
-fn with_gray_and_red(others: [Text], contents: Str, scene: fn()) {
-  rows = gray.map(step => "Gray {step}") + red.map(step => "Red {step}")
-  with_scans(contents, () => {
-    write_file("targets", meter_table("SCALE", rows + others))
-    scene()
-  })
-}
-
 test "letters along a strip are its patch numbers" with scenarios {
-  ana = meter_table(
-    "SAMPLE_NAME",
-    named("A1 B1 C1 D1 E1 D2 C2 B2 A2", gray + red.reversed()),
-    "Ana",
-  )
-  ben = meter_table(
-    "SAMPLE_LOC",
-    named("1a 1b 1d 1e 2a 2b 2c 2d", gray[..2] + gray[3..] + red),
-    "Ben",
-  )
+  ana = named("A1 B1 C1 D1 E1 D2 C2 B2 A2", gray + red.reversed())
+  ben = named("1a 1b 1d 1e 2a 2b 2c 2d", gray[..2] + gray[3..] + red)
+  scanned = meter_table("SAMPLE_NAME", ana, "Ana") + meter_table("SAMPLE_LOC", ben, "Ben")
   stdout = """
     Ana
       Gray: strip 1 on lines 8-12
@@ -376,7 +327,7 @@ test "letters along a strip are its patch numbers" with scenarios {
       Four: no strip found
 
     """
-  with_gray_and_red(gray_rows(four), ana + ben, () => {
+  with_files(gray_and_red + [("Four", four_step_gray)], scanned, () => {
     expect run_command(command) == CommandResult { exit_code: 1, stdout }
     expect read_file("fixed")?.contains("A2 45 60 35\nB2 58 44 26\nC2 71 28 16\nD2 85 12 7") == true
   })
@@ -387,7 +338,7 @@ fn numbered_through(colors: [Text], student: Str) -> Text {
 }
 
 test "strips that are numbered straight through are found by their colors" with scenarios {
-  painted = gray[..2] + ["60.80 0 0"] + gray[3..]
+  painted = repainted(gray, 3, "60.80 0 0")
   stdout = """
     Ana
       Gray: the strip on lines 8-12
@@ -403,7 +354,7 @@ test "strips that are numbered straight through are found by their colors" with 
   fixed = numbered_through(painted + red, "Ana")
     .replace("\n1 ", "\n# swatch: found a strip of 5 rows by its colors\n1 ")
     .replace("\n6 ", "\n{reversal}\n6 ")
-  with_gray_and_red([], numbered_through(painted + red.reversed(), "Ana"), () => {
+  with_files(gray_and_red, numbered_through(painted + red.reversed(), "Ana"), () => {
     expect run_command(command) == CommandResult { stdout }
     expect read_file("fixed") == fixed
     again = run_command("targets fixed -o again")
@@ -431,7 +382,7 @@ test "strips that were found by their colors may repeat each other, or differ" w
         Step 2 is too dark: lightness 31, target 37.5.
 
     """
-  with_gray_and_red([], meter_table("", gray.reversed() + red + later), () => {
+  with_files(gray_and_red, meter_table("", gray.reversed() + red + later), () => {
     expect run_command(command) == CommandResult { stdout }
   })
 }
@@ -453,7 +404,7 @@ test "a run that can't be divided stays whole, and a long one is told how to mar
       Red: no strip found
 
     """
-  with_gray_and_red([], scanned, () => {
+  with_files(gray_and_red, scanned, () => {
     expect run_command(command) == CommandResult { exit_code: 1, stdout }
     expect read_file("fixed") == scanned
   })
@@ -463,15 +414,15 @@ test "that's told from two patches too many, even if it's like no scale, but onl
     with scenarios {
   colors: List<Text> = List.filled(7, each("55 0 0", "50 -60 60"))
   (names, is_told) = each(("1 2 3 4 5 6 7", true), ("1 2 3 3 4 5 6", false))
-  with_gray_and_red([], meter_table("SAMPLE_ID", named(names, colors), "Ana"), () => {
+  with_files(gray_and_red, meter_table("SAMPLE_ID", named(names, colors), "Ana"), () => {
     expect run_command(command).stdout.contains("If this is several strips") == is_told
   })
 }
 
 test "a patch may be exactly 20 from its step, in a strip that's found by its colors"
     with scenarios {
-  scanned = numbered_through(gray[..2] + ["75 0 0"] + gray[3..] + red, "Ana")
-    + numbered_through(gray[..2] + ["75.01 0 0"] + gray[3..] + red, "Ben")
+  scanned = numbered_through(repainted(gray, 3, "75 0 0") + red, "Ana")
+    + numbered_through(repainted(gray, 3, "75.01 0 0") + red, "Ben")
   stdout = """
     Ana
       Gray: the strip on lines 8-12
@@ -488,16 +439,14 @@ test "a patch may be exactly 20 from its step, in a strip that's found by its co
       Gray: no strip found
 
     """
-  with_gray_and_red([], scanned, () => {
+  with_files(gray_and_red, scanned, () => {
     expect run_command(command) == CommandResult { exit_code: 1, stdout }
   })
 }
 
 test "a run that could be divided two ways stays whole, unless it's marked by hand" with scenarios {
-  marked = numbered_through(gray + red, "Ben")
-    .replace("\n1 ", "\n# swatch: strip\n1 ")
-    .replace("\n6 ", "\n# swatch: strip\n6 ")
-  halves = gray_rows("Darks 20, Darks 37.5, Darks 55, Lights 72.5, Lights 90")
+  marked = with_marks(numbered_through(gray + red, "Ben"), ["1", "6"])
+  scales = gray_and_red + [("Darks", gray[..3]), ("Lights", gray[3..])]
   stdout = """
     Ana
       Red: the strip on lines 8-16
@@ -516,7 +465,7 @@ test "a run that could be divided two ways stays whole, unless it's marked by ha
       Lights: no strip found
 
     """
-  with_gray_and_red(halves, numbered_through(gray + red, "Ana") + marked, () => {
+  with_files(scales, numbered_through(gray + red, "Ana") + marked, () => {
     expect run_command(command) == CommandResult { exit_code: 1, stdout }
   })
 }
@@ -539,23 +488,19 @@ test "a strip that has a name isn't divided, and Munsell's hues name no strip" w
       Red: no strip found
 
     """
-  with_gray_and_red(hues.map(step => "Hues {step}"), scanned, () => {
+  with_files(gray_and_red + [("Hues", hues)], scanned, () => {
     expect run_command(command) == CommandResult { exit_code: 1, stdout }
   })
 }
 
 test "a name can't send codes to the terminal" with scenarios {
-  with_scans(measured("A\u{1b}[2J 1 20 0 0"), () => {
+  with_files(three_step_scales, measured("A\u{1b}[2J 1 20 0 0"), () => {
     expect run_command(command).stdout.starts_with("A\u{fffd}[2J\n")
   })
 }
 
-fn refusal(message: Str) -> CommandResult {
-  CommandResult { exit_code: 2, stderr: "swatch: {message}\n" }
-}
-
 test "a file that can't be used is named, with the line at fault" with scenarios {
-  with_scans(measured("Ana A1 20 0 0\nAna A2 ? 0 0"), () => {
+  with_files(three_step_scales, measured("Ana A1 20 0 0\nAna A2 ? 0 0"), () => {
     expect run_command(command)
       == refusal("scans:4: LAB_L is ?, which isn't a number from -1000 to 1000")
     expect run_command(command.replace("targets", "nothing"))
@@ -565,7 +510,7 @@ test "a file that can't be used is named, with the line at fault" with scenarios
 }
 
 test "a refusal names the input at fault, and leaves an earlier output alone" with scenarios {
-  with_scans(class.trim_suffix("END_DATA\n"), () => {
+  with_files(three_step_scales, class.trim_suffix("END_DATA\n"), () => {
     write_file("fixed", "earlier")
     expect run_command(command) == refusal("scans:11: the file ends where END_DATA is expected")
     write_file("targets", class)
@@ -576,14 +521,14 @@ test "a refusal names the input at fault, and leaves an earlier output alone" wi
 
 test "joined files are saved with one kind of line ending, and no byte order mark" with scenarios {
   (first, second) = (measured("Ana A1 20 0 0"), measured("Ben A1 20 0 0"))
-  with_scans("\u{feff}{first}\u{feff}{second.replace("\n", "\r\n")}", () => {
+  with_files(three_step_scales, "\u{feff}{first}\u{feff}{second.replace("\n", "\r\n")}", () => {
     _ = run_command(command)
     expect read_file("fixed") == (first + second).replace("\n", "\r\n")
   })
 }
 
 test "the corrected file is saved, and needs no more correcting" with scenarios {
-  with_scans(class, () => {
+  with_files(three_step_scales, class, () => {
     _ = run_command(command)
     expect read_file("fixed")?.contains("Ana A1 24.50 0 0\nAna A2 50.0 0 0\nAna A3 79.10 0 0\n")
       == true
@@ -594,7 +539,7 @@ test "the corrected file is saved, and needs no more correcting" with scenarios 
 
 test "a Latin-1 file keeps its bytes, and a UTF-16 one is refused" with scenarios {
   latin1 = concat(["STUDENT Zo", [0xeb], "\n", measured(`"" 1 50 0 0`)])
-  with_scans(latin1, () => {
+  with_files(three_step_scales, latin1, () => {
     expect run_command(command).stdout.starts_with("Zoë\n")
     expect read_file_bytes("fixed") == latin1
     write_file("scans", [0xff, 0xfe, 'C', 0])
@@ -605,7 +550,7 @@ test "a Latin-1 file keeps its bytes, and a UTF-16 one is refused" with scenario
 test "students keep their names and scans when UTF-8 and Latin-1 files are joined" with scenarios {
   strip = measured(`"" 1 20 0 0` + "\n" + `"" 2 50 0 0` + "\n" + `"" 3 80 0 0`)
   utf8 = "\u{feff}STUDENT Zoë\n{strip}\u{feff}STUDENT Ana\n{strip}"
-  with_scans(concat(["STUDENT Jos", [0xe9], "\n", strip, utf8]), () => {
+  with_files(three_step_scales, concat(["STUDENT Jos", [0xe9], "\n", strip, utf8]), () => {
     expect run_command(command).stdout.lines().filter(line => not line.starts_with(" "))
       == ["José", "", "Zoë", "", "Ana"]
     expect read_file("fixed") == "STUDENT José\n{strip}STUDENT Zoë\n{strip}STUDENT Ana\n{strip}"
@@ -614,14 +559,14 @@ test "students keep their names and scans when UTF-8 and Latin-1 files are joine
 
 test "an input is never overwritten" with scenarios {
   input = each("targets", "scans")
-  with_scans(class, () => {
+  with_files(three_step_scales, class, () => {
     expect run_command("targets scans -o ./{input}") == refusal("--out would overwrite {input}")
-    expect read_file("targets") == targets and read_file("scans") == class
+    expect read_file("targets") == assignment_of(three_step_scales) and read_file("scans") == class
   })
 }
 
 test "nothing is saved if the report can't be printed" with scenarios {
-  with_scans(class, () => {
+  with_files(three_step_scales, class, () => {
     process = start_command(command)
     process.close_output()
     expect process.wait_for_exit(1m) == 2
@@ -630,21 +575,20 @@ test "nothing is saved if the report can't be printed" with scenarios {
 }
 
 test "a file that can't be saved is an error" with scenarios {
-  with_scans(class, () => {
+  with_files(three_step_scales, class, () => {
     outcome = run_command("targets scans -o nowhere/fixed")
     expect outcome.exit_code == 2 and outcome.stderr.contains("couldn't be saved")
   })
 }
 
 test "whatever fails, the corrected file is whole or not there" with scenarios {
-  with_scans(class, () => check_all_or_nothing(command))
+  with_files(three_step_scales, class, () => check_all_or_nothing(command))
 }
 
 test "two runs with one output act as if one ran after the other" with scenarios {
-  with_scans(class, () => check_concurrent(command, "targets targets --out fixed"))
+  other = "targets targets --out fixed"
+  with_files(three_step_scales, class, () => check_concurrent(command, other))
 }
-
-fn run_for(name: Str) -> CommandResult { run_command("{command} --student '{name}'") }
 
 test "a student's own report has only their part, and the file has the whole class" with scenarios {
   scanned = class_table([
@@ -662,7 +606,7 @@ test "a student's own report has only their part, and the file has the whole cla
         Step 2 is too dull: chroma 39.00, target 51.11.
 
     """
-  with_gray_and_red([], scanned, () => {
+  with_files(gray_and_red, scanned, () => {
     expect run_for("Ana") == CommandResult { stdout }
     expect run_command("targets scans -o whole").exit_code == 0
     expect read_file("fixed") == read_file("whole")
@@ -671,12 +615,8 @@ test "a student's own report has only their part, and the file has the whole cla
 
 test "a student is found in every table, whatever the case and the spaces around" with scenarios {
   last = gray + repainted(red, 4, "80.25 12 7")
-  scanned = meter_table(
-    "SAMPLE_NAME",
-    gray_rows("A1 20.5, A2 37.5, A3 55, A4 72.5, A5 90"),
-    "Ana Ruiz",
-  )
-    + meter_table("SAMPLE_NAME", gray_rows("A1 20, A2 37.5, A3 55, A4 80, A5 90"), "Ana")
+  scanned = meter_table("SAMPLE_NAME", numbered("A", repainted(gray, 1, "20.5 0 0")), "Ana Ruiz")
+    + meter_table("SAMPLE_NAME", numbered("A", repainted(gray, 4, "80 0 0")), "Ana")
     + meter_table("SAMPLE_NAME", named("A1 A2 A3 A4 A5 B1 B2 B3 B4", last), "ANA RUIZ")
   stdout = """
     Ana Ruiz
@@ -688,7 +628,9 @@ test "a student is found in every table, whatever the case and the spaces around
         Step 4 is too dark: lightness 80.25, target 85.
 
     """
-  with_gray_and_red([], scanned, () => { expect run_for(" ana ruiz ") == CommandResult { stdout } })
+  with_files(gray_and_red, scanned, () => {
+    expect run_for(" ana ruiz ") == CommandResult { stdout }
+  })
 }
 
 test "only a student's own strips make their exit code 1" with scenarios {
@@ -712,7 +654,7 @@ test "only a student's own strips make their exit code 1" with scenarios {
         No step is too light, too dark or too dull.
 
     """
-  with_gray_and_red([], scanned, () => {
+  with_files(gray_and_red, scanned, () => {
     expect run_for("Ana") == CommandResult { stdout: ana }
     expect run_for("ben") == CommandResult { exit_code: 1, stdout: ben }
     write_file("scans", scanned + class_table([("Cy", numbered("A", ["50 -60 60"]))]))
@@ -734,7 +676,7 @@ test "options set the tolerances in a student's own report" with scenarios {
         Step 3 is too dull: chroma 30.00, target 32.25.
 
     """
-  with_gray_and_red([], scanned, () => {
+  with_files(gray_and_red, scanned, () => {
     expect run_command("{command} --student Ben --lightness 6 --chroma 2")
       == CommandResult { stdout }
   })
@@ -742,7 +684,7 @@ test "options set the tolerances in a student's own report" with scenarios {
 
 test "part of a name finds nobody, and nothing is saved" with scenarios {
   scanned = class_table([("Ana Ruiz", numbered("A", gray)), ("Ben", numbered("A", gray))])
-  with_gray_and_red([], scanned, () => {
+  with_files(gray_and_red, scanned, () => {
     expect run_for("Ana") == refusal("no student named Ana in scans")
     expect read_file("fixed") is none
   })
@@ -752,7 +694,8 @@ const unlabeled = meter_table("SAMPLE_NAME", numbered("A", gray))
 
 test "no name finds the strips that have no STUDENT label" with scenarios {
   name = each("Unnamed student", "", " ")
-  with_gray_and_red([], unlabeled + meter_table("SAMPLE_NAME", numbered("B", red), "Ben"), () => {
+  scanned = unlabeled + meter_table("SAMPLE_NAME", numbered("B", red), "Ben")
+  with_files(gray_and_red, scanned, () => {
     expect run_for(name) == refusal("no student named {name} in scans")
     expect read_file("fixed") is none
   })
@@ -766,7 +709,8 @@ test "a student who's labeled Unnamed student gets only the strips with that lab
       Gray: no strip found
 
     """
-  with_gray_and_red([], unlabeled + class_table([("Unnamed student", numbered("B", red))]), () => {
+  scanned = unlabeled + class_table([("Unnamed student", numbered("B", red))])
+  with_files(gray_and_red, scanned, () => {
     expect run_for("Unnamed student") == CommandResult { stdout }
   })
 }
@@ -776,7 +720,7 @@ test "a classmate's malformed row still has the file refused" with scenarios {
     ("Ana", numbered("A", gray)),
     ("Ben", numbered("A", repainted(gray, 3, "5x 0 0"))),
   ])
-  with_gray_and_red([], scanned, () => {
+  with_files(gray_and_red, scanned, () => {
     expect run_for("Ana")
       == refusal("scans:14: LAB_L is 5x, which isn't a number from -1000 to 1000")
     expect read_file("fixed") is none
@@ -784,7 +728,7 @@ test "a classmate's malformed row still has the file refused" with scenarios {
 }
 
 test "the help describes --student, which still needs --out" with scenarios {
-  with_scans(class, () => {
+  with_files(three_step_scales, class, () => {
     expect run_command("--help").stdout.contains("--student NAME")
     outcome = run_command("targets scans --student Ana")
     expect outcome.exit_code == 2 and outcome.stdout == "" and outcome.stderr.contains("--out")
@@ -813,7 +757,7 @@ test "classmates' corrections are told on standard error, without their grades" 
     swatch: reversed for Cy\u{fffd}[2J: strip B on lines 26-29
 
     """
-  with_gray_and_red([], scanned, () => {
+  with_files(gray_and_red, scanned, () => {
     expect run_for("Ana") == CommandResult { stdout, stderr }
     expect run_command("targets scans -o whole").stderr == ""
     expect read_file("fixed") == read_file("whole")
@@ -844,18 +788,10 @@ test "a pass goes by its own numbers, though an earlier one has an empty name" w
       Five: no strip found
 
     """
-  with_grays([five, "Four 20, Four 43.3, Four 66.7, Four 90"], scanned, () => {
+  with_files([("Five", gray), ("Four", gray_rows("20, 43.3, 66.7, 90"))], scanned, () => {
     expect run_command(command) == CommandResult { exit_code: 1, stdout }
     kept = labeled([("Ana", numbered("A", gray))]).join("\n")
     expect read_file("fixed")?.contains(kept) == true
-  })
-}
-
-fn with_five_step_red(contents: Str, scene: fn()) {
-  rows = gray.map(step => "Gray {step}") + five_step_red.map(step => "Red {step}")
-  with_scans(contents, () => {
-    write_file("targets", meter_table("SCALE", rows))
-    scene()
   })
 }
 
@@ -877,14 +813,16 @@ test "unnamed strips A and B are both kept beside a strip named 1 to 5" with sce
         No step is too light, too dark or too dull.
 
     """
-  with_five_step_red(scanned, () => { expect run_command(command) == CommandResult { stdout } })
+  with_files(five_step_scales, scanned, () => {
+    expect run_command(command) == CommandResult { stdout }
+  })
 }
 
 const b_and_paper = numbered("B", lighter_gray) + gray_rows("Paper 95")
 
 test "they're both kept beside a Paper row" with scenarios {
   scanned = meter_table("SAMPLE_NAME", numbered("A", gray) + b_and_paper)
-  with_grays([five], with_marks(scanned, ["Paper", each("A1", "B1")]), () => {
+  with_files(only_five, with_marks(scanned, ["Paper", each("A1", "B1")]), () => {
     expect run_command(command).stdout.count("may be different work, so each is kept") == 2
     expect read_file("fixed")?.contains("A1 20 0 0") == true
   })
@@ -892,7 +830,7 @@ test "they're both kept beside a Paper row" with scenarios {
 
 test "nor does unnamed strip B excuse strip A's miscount there" with scenarios {
   scanned = meter_table("SAMPLE_NAME", numbered("A", gray[..4]) + b_and_paper)
-  with_grays([five], with_marks(scanned, ["B1", "Paper"]), () => {
+  with_files(only_five, with_marks(scanned, ["B1", "Paper"]), () => {
     expect run_command(command).stdout.contains("4 patches for 5 steps. Scan it again.")
   })
 }
@@ -904,8 +842,7 @@ test "beside a Paper row, a scan and one that counts back are still two" with sc
     ("Cy", gray_rows("A5 90, A4 72.5, A3 {third}, A2 37.5, A1 20")),
     ("Studio", gray_rows("Paper 95")),
   ])
-  peak = "{five}, Five 90, Five 72.5, Five 55, Five 37.5, Five 20".replace("Five", "Peak")
-  with_grays([peak, five], scanned, () => {
+  with_files([("Peak", gray + gray.reversed()), ("Five", gray)], scanned, () => {
     outcome = run_for("Cy")
     expect outcome.exit_code == 0 and outcome.stdout.contains(remark)
     expect outcome.stdout.ends_with("Peak: no strip found\n")
@@ -939,29 +876,17 @@ test "a doubled patch isn't graded beside a classmate's unlike names" with scena
       Red: no strip found
 
     """
-  with_five_step_red(scanned, () => {
+  with_files(five_step_scales, scanned, () => {
     expect run_command(command) == CommandResult { exit_code: 1, stdout }
   })
 }
 
-const ten =
-  "Ten 20, Ten 27.8, Ten 35.6, Ten 43.3, Ten 51.1, Ten 58.9, Ten 66.7, Ten 74.4, Ten 82.2, Ten 90"
-
-const low = "Low 20, Low 27.5, Low 35, Low 42.5, Low 50"
-const high = "High 60, High 67.5, High 75, High 82.5, High 90"
-
-// One student's rows, numbered straight through, for strips that have the grays of these scales.
-fn painted_as(student: Str, scales: [Str]) -> setup.Group {
-  steps = scales.join(", ").split_text(", ").list()
-  colors = steps.map(step => "{step.words().last() else panic("a step has a lightness")} 0 0")
-  (student, numbered("", colors))
-}
+const ten_step_gray = gray_rows("20, 27.8, 35.6, 43.3, 51.1, 58.9, 66.7, 74.4, 82.2, 90")
 
 test "a strip that's scanned twice isn't graded as a scale twice as long" with scenarios {
-  scanned = class_table(
-    [painted_as("Ana", [five, five]), painted_as("Ben", [ten.replace("51.1", "75")])],
-    "SAMPLE_ID",
-  )
+  ana = numbered("", gray + gray)
+  ben = numbered("", repainted(ten_step_gray, 5, "75 0 0"))
+  scanned = class_table([("Ana", ana), ("Ben", ben)], "SAMPLE_ID")
   stdout = """
     Ana
       Five: the strip on lines 7-11
@@ -976,12 +901,13 @@ test "a strip that's scanned twice isn't graded as a scale twice as long" with s
       Five: no strip found
 
     """
-  with_grays([five, ten], scanned, () => {
+  with_files([("Five", gray), ("Ten", ten_step_gray)], scanned, () => {
     expect run_command(command) == CommandResult { stdout }
   })
 }
 
 test "nor are four scans of it taken for two passes over that scale" with scenarios {
+  scanned = class_table([("Ana", numbered("", gray + gray + gray + gray))], "SAMPLE_ID")
   stdout = """
     Ana
       Five: the strip on lines 7-11
@@ -995,16 +921,16 @@ test "nor are four scans of it taken for two passes over that scale" with scenar
       Ten: no strip found
 
     """
-  with_grays(
-    [ten, five],
-    class_table([painted_as("Ana", [five, five, five, five])], "SAMPLE_ID"),
-    () => { expect run_command(command) == CommandResult { stdout } },
-  )
+  with_files([("Ten", ten_step_gray), ("Five", gray)], scanned, () => {
+    expect run_command(command) == CommandResult { stdout }
+  })
 }
 
 test "two strips are told from one longer scale if they fit clearly better" with scenarios {
+  low = gray_rows("20, 27.5, 35, 42.5, 50")
+  high = gray_rows("60, 67.5, 75, 82.5, 90")
   scanned =
-    class_table([painted_as("Ana", [high, low]), painted_as("Ben", [low, high])], "SAMPLE_ID")
+    class_table([("Ana", numbered("", high + low)), ("Ben", numbered("", low + high))], "SAMPLE_ID")
   stdout = """
     Ana
       High: the strip on lines 7-11
@@ -1022,7 +948,7 @@ test "two strips are told from one longer scale if they fit clearly better" with
       High: no strip found
 
     """
-  with_grays([ten, low, high], scanned, () => {
+  with_files([("Ten", ten_step_gray), ("Low", low), ("High", high)], scanned, () => {
     expect run_command(command) == CommandResult { stdout }
   })
 }
@@ -1036,7 +962,7 @@ test "a name whose number would be read as a comment is refused, in either input
   advice = "would be read as a comment, so put the name in quotes"
   scanned =
     under_keyword("STUDENT Student #1", gray) + under_keyword("STUDENT Student #2", lighter_gray)
-  with_five_step_red(scanned, () => {
+  with_files(five_step_scales, scanned, () => {
     expect run_command(command) == refusal("scans:2: #1 {advice}")
     write_file("targets", under_keyword("SCALE Gray #2", gray))
     expect run_command(command) == refusal("targets:2: #2 {advice}")
@@ -1065,5 +991,7 @@ test "in quotes, such names are two students, and other comments stay comments" 
       Gray: no strip found
 
     """
-  with_five_step_red(scanned, () => { expect run_command(command) == CommandResult { stdout } })
+  with_files(five_step_scales, scanned, () => {
+    expect run_command(command) == CommandResult { stdout }
+  })
 }
