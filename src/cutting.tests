@@ -34,7 +34,7 @@ fn all_ways(pieces: [(Int, Int)], end: Int) -> List<List<Int>> {
   last_pieces.flat_map(piece => all_ways(pieces, piece.0).map(cuts => cuts + [end]))
 }
 
-test "it agrees with listing all the ways, for every choice of pieces in four rows" {
+test "only_way agrees with listing all the ways, for every choice of pieces in four rows" {
   possible = List.filled_by(5, end => List.filled_by(end, start => (start, end))).join([])
   for choice in 0..(1 << possible.size) {
     var pieces = List<(Int, Int)>()

@@ -410,7 +410,7 @@ test "a run that can't be divided stays whole, and a long one is told how to mar
   })
 }
 
-test "that's told from two patches too many, even if it's like no scale, but only to a run"
+test "only a run is told how to mark strips, from two patches too many, even if like no scale"
     with scenarios {
   colors: List<Text> = List.filled(7, each("55 0 0", "50 -60 60"))
   (names, is_told) = each(("1 2 3 4 5 6 7", true), ("1 2 3 3 4 5 6", false))
@@ -820,7 +820,7 @@ test "unnamed strips A and B are both kept beside a strip named 1 to 5" with sce
 
 const b_and_paper = numbered("B", lighter_gray) + gray_rows("Paper 95")
 
-test "they're both kept beside a Paper row" with scenarios {
+test "unnamed strips A and B are both kept beside a Paper row" with scenarios {
   scanned = meter_table("SAMPLE_NAME", numbered("A", gray) + b_and_paper)
   with_files(only_five, with_marks(scanned, ["Paper", each("A1", "B1")]), () => {
     expect run_command(command).stdout.count("may be different work, so each is kept") == 2
@@ -828,7 +828,7 @@ test "they're both kept beside a Paper row" with scenarios {
   })
 }
 
-test "nor does unnamed strip B excuse strip A's miscount there" with scenarios {
+test "beside a Paper row, unnamed strip B doesn't excuse strip A's miscount" with scenarios {
   scanned = meter_table("SAMPLE_NAME", numbered("A", gray[..4]) + b_and_paper)
   with_files(only_five, with_marks(scanned, ["B1", "Paper"]), () => {
     expect run_command(command).stdout.contains("4 patches for 5 steps. Scan it again.")
@@ -906,7 +906,7 @@ test "a strip that's scanned twice isn't graded as a scale twice as long" with s
   })
 }
 
-test "nor are four scans of it taken for two passes over that scale" with scenarios {
+test "four scans of a strip aren't taken for two of a scale twice as long" with scenarios {
   scanned = class_table([("Ana", numbered("", gray + gray + gray + gray))], "SAMPLE_ID")
   stdout = """
     Ana
@@ -970,7 +970,7 @@ test "a name whose number would be read as a comment is refused, in either input
   })
 }
 
-test "in quotes, such names are two students, and other comments stay comments" with scenarios {
+test "in quotes, Student #1 and Student #2 are two, and comments stay comments" with scenarios {
   scanned = under_keyword(`STUDENT "Student #1"`, gray)
     + under_keyword(`STUDENT "Student #2" #2nd period`, lighter_gray)
     + under_keyword("STUDENT Ana # 2 tries", repainted(five_step_red, 4, "75 13.42 15.238"))

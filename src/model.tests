@@ -366,12 +366,14 @@ fn check_class(sheets: [Sheet], line_ending: Str) {
   )
 }
 
-test "the report and the corrected file match a model" (first: Pass, others: List<Pass>)
-    with scenarios {
+test "the report and the corrected file match a model of the class" (
+  first: Pass,
+  others: List<Pass>,
+) with scenarios {
   check_class([Sheet { layout: Layout {}, first, others }], "\n")
 }
 
-test "they match it if letters run along the strips, or only colors tell them apart" (
+test "the outputs match the model if letters run along the strips, or only colors tell them apart" (
   first: Pass,
   others: List<Pass>,
 ) with scenarios {
@@ -388,7 +390,7 @@ test "rows that moved whole don't run on into the next strip when they're read a
 
 type Sheets = List<Sheet> where 1 <= it.size <= 4
 
-test "they match it for several tables, each laid out its own way" (
+test "the outputs match the model for several tables, each laid out its own way" (
   sheets: Sheets,
   is_windows: Bool,
 ) with scenarios {

@@ -15,12 +15,12 @@ test "passes over one strip are told apart, even with nothing to mark them" {
   expect outline([20, 50, 80, 81, 51, 21, 19, 50, 80]) == "3 false, 3 false, 3 true"
 }
 
-test "so are different strips, if each patch is within 20 of its step" {
+test "different strips with nothing to mark them are told apart, if each patch is within 20 of its step" {
   expect outline([20, 50, 80, 20, 60, 80]) == "3 true, 3 true"
   expect outline([20, 50, 80, 100, 70, 0]) == "3 true, 3 true"
 }
 
-test "any other long strip is left whole, and isn't graded" {
+test "a long strip that's neither passes nor pieces is left whole, and isn't graded" {
   expect outline([20, 20, 50, 50, 80, 80]) == "6 false"
   expect outline([20, 50, 80, 20, 71, 80]) == "6 false"
   expect outline([20, 50, 80, 20, 50]) == "5 false"
@@ -112,7 +112,7 @@ fn scans_beside(classmates: [Naming], names: [Text], has_row_ids: Bool) -> List<
   review_file(every_length, text).filter(scan => scan.strip.labels.student == "Ana")
 }
 
-test "no part of it is graded either, whatever a classmate's rows are named" (
+test "no part of a scan that read patches again is graded, whatever a classmate's rows are named" (
   steps: Steps,
   slips: Slips,
   counts_down: Bool,
@@ -288,7 +288,7 @@ fn scales_matched(assigned: Str, listed: Str) -> List<Int?> {
   review_file(gray_rows(assigned), text).map(scan => scan.scale())
 }
 
-test "passes replace it if they fit better by any amount, even under a name" {
+test "passes replace a scale that's matched whole if they fit any better, even under a name" {
   listed = "A1 10, A2 20, A3 10, A4 20"
   twice = "Two 10, Two 20, Four 10, Four 20, Four 10"
   expect scales_matched("{twice}, Four 20.000001", listed) == [0, 0]

@@ -41,7 +41,7 @@ test "where letters run along the strips, the numbers name them" {
     == "/1/3 /2/3 /2/3"
 }
 
-test "that takes an A, more shared numbers than letters, and no other kind of name" {
+test "letters only run along strips with an A, more shared numbers, and no other kind of name" {
   expect outline(named("A1 B1 C1 C2")) == "/1/3 /2/1"
   expect outline(named("A1 B1 B2")) == "/A/1 /B/2"
   expect outline(named("B1 C1 D1")) == "/B/1 /C/1 /D/1"
