@@ -1,8 +1,5 @@
 // These tests run the real main on a simulated machine.
-import server/scenarios {
-  CommandResult, check_all_or_nothing, check_concurrent, read_file, read_file_bytes, run_command,
-  start_command, write_file,
-}
+import server/scenarios { CommandResult, read_file, run_command, write_file }
 import ./samples { gray_rows, numbered, table_text, with_marks }
 import ./command/setup {
   assignment_of, class, class_table, command, five_and_four, five_step_red, five_step_scales,
@@ -499,97 +496,6 @@ test "a name can't send codes to the terminal" with scenarios {
   })
 }
 
-test "a file that can't be used is named, with the line at fault" with scenarios {
-  with_files(three_step_scales, measured("Ana A1 20 0 0\nAna A2 ? 0 0"), () => {
-    expect run_command(command)
-      == refusal("scans:4: LAB_L is ?, which isn't a number from -1000 to 1000")
-    expect run_command(command.replace("targets", "nothing"))
-      == refusal("\"nothing\": no such file or folder")
-    expect read_file("fixed") is none
-  })
-}
-
-test "a refusal names the input at fault, and leaves an earlier output alone" with scenarios {
-  with_files(three_step_scales, class.trim_suffix("END_DATA\n"), () => {
-    write_file("fixed", "earlier")
-    expect run_command(command) == refusal("scans:11: the file ends where END_DATA is expected")
-    write_file("targets", class)
-    expect run_command(command) == refusal("targets:3: the target has no SCALE name")
-    expect read_file("fixed") == "earlier"
-  })
-}
-
-test "joined files are saved with one kind of line ending, and no byte order mark" with scenarios {
-  (first, second) = (measured("Ana A1 20 0 0"), measured("Ben A1 20 0 0"))
-  with_files(three_step_scales, "\u{feff}{first}\u{feff}{second.replace("\n", "\r\n")}", () => {
-    _ = run_command(command)
-    expect read_file("fixed") == (first + second).replace("\n", "\r\n")
-  })
-}
-
-test "the corrected file is saved, and needs no more correcting" with scenarios {
-  with_files(three_step_scales, class, () => {
-    _ = run_command(command)
-    expect read_file("fixed")?.contains("Ana A1 24.50 0 0\nAna A2 50.0 0 0\nAna A3 79.10 0 0\n")
-      == true
-    expect not run_command("targets fixed -o again").stdout.contains("Reversed")
-    expect read_file("again") == read_file("fixed")
-  })
-}
-
-test "a Latin-1 file keeps its bytes, and a UTF-16 one is refused" with scenarios {
-  latin1 = concat(["STUDENT Zo", [0xeb], "\n", measured(`"" 1 50 0 0`)])
-  with_files(three_step_scales, latin1, () => {
-    expect run_command(command).stdout.starts_with("Zoë\n")
-    expect read_file_bytes("fixed") == latin1
-    write_file("scans", [0xff, 0xfe, 'C', 0])
-    expect run_command(command) == refusal("scans isn't text in UTF-8 or Latin-1")
-  })
-}
-
-test "students keep their names and scans when UTF-8 and Latin-1 files are joined" with scenarios {
-  strip = measured(`"" 1 20 0 0` + "\n" + `"" 2 50 0 0` + "\n" + `"" 3 80 0 0`)
-  utf8 = "\u{feff}STUDENT Zoë\n{strip}\u{feff}STUDENT Ana\n{strip}"
-  with_files(three_step_scales, concat(["STUDENT Jos", [0xe9], "\n", strip, utf8]), () => {
-    expect run_command(command).stdout.lines().filter(line => not line.starts_with(" "))
-      == ["José", "", "Zoë", "", "Ana"]
-    expect read_file("fixed") == "STUDENT José\n{strip}STUDENT Zoë\n{strip}STUDENT Ana\n{strip}"
-  })
-}
-
-test "an input is never overwritten" with scenarios {
-  input = each("targets", "scans")
-  with_files(three_step_scales, class, () => {
-    expect run_command("targets scans -o ./{input}") == refusal("--out would overwrite {input}")
-    expect read_file("targets") == assignment_of(three_step_scales) and read_file("scans") == class
-  })
-}
-
-test "nothing is saved if the report can't be printed" with scenarios {
-  with_files(three_step_scales, class, () => {
-    process = start_command(command)
-    process.close_output()
-    expect process.wait_for_exit(1m) == 2
-    expect read_file("fixed") is none
-  })
-}
-
-test "a file that can't be saved is an error" with scenarios {
-  with_files(three_step_scales, class, () => {
-    outcome = run_command("targets scans -o nowhere/fixed")
-    expect outcome.exit_code == 2 and outcome.stderr.contains("couldn't be saved")
-  })
-}
-
-test "whatever fails, the corrected file is whole or not there" with scenarios {
-  with_files(three_step_scales, class, () => check_all_or_nothing(command))
-}
-
-test "two runs with one output act as if one ran after the other" with scenarios {
-  other = "targets targets --out fixed"
-  with_files(three_step_scales, class, () => check_concurrent(command, other))
-}
-
 test "a student's own report has only their part, and the file has the whole class" with scenarios {
   scanned = class_table([
     ("Ben", numbered("A", repainted(gray, 2, "30.10 0 0"))),
@@ -949,49 +855,6 @@ test "two strips are told from one longer scale if they fit clearly better" with
 
     """
   with_files([("Ten", ten_step_gray), ("Low", low), ("High", high)], scanned, () => {
-    expect run_command(command) == CommandResult { stdout }
-  })
-}
-
-// A table with no column of names, under this keyword line, which is its second.
-fn under_keyword(line: Str, colors: [Text]) -> Text {
-  meter_table("", colors).replace("CGATS.17\n", "CGATS.17\n{line}\n")
-}
-
-test "a name whose number would be read as a comment is refused, in either input" with scenarios {
-  advice = "would be read as a comment, so put the name in quotes"
-  scanned =
-    under_keyword("STUDENT Student #1", gray) + under_keyword("STUDENT Student #2", lighter_gray)
-  with_files(five_step_scales, scanned, () => {
-    expect run_command(command) == refusal("scans:2: #1 {advice}")
-    write_file("targets", under_keyword("SCALE Gray #2", gray))
-    expect run_command(command) == refusal("targets:2: #2 {advice}")
-    expect read_file("fixed") is none
-  })
-}
-
-test "in quotes, Student #1 and Student #2 are two, and comments stay comments" with scenarios {
-  scanned = under_keyword(`STUDENT "Student #1"`, gray)
-    + under_keyword(`STUDENT "Student #2" #2nd period`, lighter_gray)
-    + under_keyword("STUDENT Ana # 2 tries", repainted(five_step_red, 4, "75 13.42 15.238"))
-  stdout = """
-    Student #1
-      Gray: the strip on lines 8-12
-        No step is too light, too dark or too dull.
-      Red: no strip found
-
-    Student #2
-      Gray: the strip on lines 21-25
-        No step is too light, too dark or too dull.
-      Red: no strip found
-
-    Ana
-      Red: the strip on lines 34-38
-        Step 4 is too dull: chroma 20.31, target 27.78.
-      Gray: no strip found
-
-    """
-  with_files(five_step_scales, scanned, () => {
     expect run_command(command) == CommandResult { stdout }
   })
 }

@@ -1,0 +1,56 @@
+// Saving the corrected file.
+import server/scenarios {
+  check_all_or_nothing, check_concurrent, read_file, run_command, start_command,
+}
+import ./setup { assignment_of, class, command, measured, refusal, three_step_scales, with_files }
+
+test "the corrected file is saved, and needs no more correcting" with scenarios {
+  with_files(three_step_scales, class, () => {
+    _ = run_command(command)
+    expect read_file("fixed")?.contains("Ana A1 24.50 0 0\nAna A2 50.0 0 0\nAna A3 79.10 0 0\n")
+      == true
+    expect not run_command("targets fixed -o again").stdout.contains("Reversed")
+    expect read_file("again") == read_file("fixed")
+  })
+}
+
+test "joined files are saved with one kind of line ending, and no byte order mark" with scenarios {
+  (first, second) = (measured("Ana A1 20 0 0"), measured("Ben A1 20 0 0"))
+  with_files(three_step_scales, "\u{feff}{first}\u{feff}{second.replace("\n", "\r\n")}", () => {
+    _ = run_command(command)
+    expect read_file("fixed") == (first + second).replace("\n", "\r\n")
+  })
+}
+
+test "an input is never overwritten" with scenarios {
+  input = each("targets", "scans")
+  with_files(three_step_scales, class, () => {
+    expect run_command("targets scans -o ./{input}") == refusal("--out would overwrite {input}")
+    expect read_file("targets") == assignment_of(three_step_scales) and read_file("scans") == class
+  })
+}
+
+test "nothing is saved if the report can't be printed" with scenarios {
+  with_files(three_step_scales, class, () => {
+    process = start_command(command)
+    process.close_output()
+    expect process.wait_for_exit(1m) == 2
+    expect read_file("fixed") is none
+  })
+}
+
+test "a file that can't be saved is an error" with scenarios {
+  with_files(three_step_scales, class, () => {
+    outcome = run_command("targets scans -o nowhere/fixed")
+    expect outcome.exit_code == 2 and outcome.stderr.contains("couldn't be saved")
+  })
+}
+
+test "whatever fails, the corrected file is whole or not there" with scenarios {
+  with_files(three_step_scales, class, () => check_all_or_nothing(command))
+}
+
+test "two runs with one output act as if one ran after the other" with scenarios {
+  other = "targets targets --out fixed"
+  with_files(three_step_scales, class, () => check_concurrent(command, other))
+}
