@@ -26,6 +26,7 @@ pub fn refusal(message: Str) -> CommandResult {
 pub const gray = gray_rows("20, 37.5, 55, 72.5, 90")
 pub const lighter_gray = gray_rows("21, 38.5, 56, 73.5, 91")  // It's near enough to be a repeat.
 pub const four_step_gray = gray_rows("20, 43, 67, 90")
+pub const ten_step_gray = gray_rows("20, 27.8, 35.6, 43.3, 51.1, 58.9, 66.7, 74.4, 82.2, 90")
 pub const red: List<Text> = ["45 60 35", "58 44 26", "71 28 16", "85 12 7"]
 pub const five_step_red: List<Text> = ["45 60 35", "55 48 28", "65 36 21", "75 24 14", "85 12 7"]
 
