@@ -201,6 +201,12 @@ test doubled_name {
   "Gray Gray 5R 5R"         => none
 }
 
+test "under one STRIP label, a number twice in a row is doubled, whatever its letters" {
+  rows = ["x A1", "x A2", "x B2", "x B3"]
+  found = read_strips(cgats.parse(labeled("STRIP SAMPLE_NAME", rows)))
+  expect found.map(strip => strip.doubled) == [Doubled { number: 2, is_mid_scan: true }]
+}
+
 test "any column may show a doubled patch, unless it only names the strips" {
   expect doubled_among(["A1 1", "A2 2", "A3 2", "A4 3"])?.number == 2
   expect doubled_among(["1 B1", "2 B1", "3 1", "4 1"])?.number == 1

@@ -1,8 +1,8 @@
-// Strips that aren't graded, as they have the wrong number of patches, or doubled or skipped one.
+// Strips that aren't graded, as they're miscounted, doubled or skipped a patch, or fit no scale.
 import server/scenarios { CommandResult, read_file, run_command, write_file }
 import ../samples { gray_rows, numbered, table_text, with_marks }
 import ./setup {
-  assignment_of, class_table, command, five_and_four, five_step_scales, gray, lighter_gray,
+  assignment_of, class_table, command, five_and_four, five_step_scales, gray, labeled, lighter_gray,
   measured, meter_table, named, only_five, three_step_scales, with_files,
 }
 
@@ -163,5 +163,29 @@ test "beside a Paper row, unnamed strip B doesn't excuse strip A's miscount" wit
   scanned = meter_table("SAMPLE_NAME", rows)
   with_files(only_five, with_marks(scanned, ["B1", "Paper"]), () => {
     expect run_command(command).stdout.contains("4 patches for 5 steps. Scan it again.")
+  })
+}
+
+test "a SCALE label decides whether a strip is graded, whatever its colors" with scenarios {
+  rows = labeled([
+    ("Gray", gray_rows("A1 52, A2 50, A3 48")),
+    ("Blue", gray_rows("B1 20, B2 50, B3 80")),
+    ("", ["C1 50 -60 60", "C2 50 -60 60", "C3 50 -60 60"]),
+  ])
+  scanned = meter_table("STUDENT SCALE SAMPLE_NAME", labeled([("Ana", rows)]))
+  stdout = """
+    Ana
+      Gray: strip A on lines 7-9
+        Left as scanned (average difference 21.33), but check its direction (backward, 18.67).
+        Step 1 is too light: lightness 52, target 20.
+        Step 3 is too dark: lightness 48, target 80.
+      Unknown scale: strip B on lines 10-12
+        Not graded: the assignment has no scale named Blue.
+      Unknown scale: strip C on lines 13-15
+        Not graded: with 3 patches, it looks like no scale. Give it a SCALE label.
+
+    """
+  with_files([("Gray", gray_rows("20, 50, 80"))], scanned, () => {
+    expect run_command(command) == CommandResult { exit_code: 1, stdout }
   })
 }

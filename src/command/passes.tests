@@ -91,3 +91,25 @@ test "beside a Paper row, a scan and one that counts back are still two" with sc
     expect outcome.stdout.ends_with("Peak: no strip found\n")
   })
 }
+
+test "a pass isn't divided again" with scenarios {
+  (low, high) = (gray_rows("30, 40"), gray_rows("50, 60"))
+  scanned = class_table([("Ana", numbered("", high + low + high + low))], "SAMPLE_ID")
+  stdout = """
+    Ana
+      Four: the strip on lines 7-10
+        Left out, as it was scanned backward, and repeated by the strip on lines 11-14.
+      Four: the strip on lines 11-14
+        Reversed, as it was scanned backward (average difference 10.00, not 20.00).
+        Step 1 is too light: lightness 40, target 30.
+        Step 2 is too dark: lightness 30, target 40.
+        Step 3 is too light: lightness 60, target 50.
+        Step 4 is too dark: lightness 50, target 60.
+      Low: no strip found
+      High: no strip found
+
+    """
+  with_files([("Four", low + high), ("Low", low), ("High", high)], scanned, () => {
+    expect run_command(command) == CommandResult { stdout }
+  })
+}
