@@ -1,6 +1,7 @@
 // Writes the corrected measurement file. It's the meter's own text with some lines changed, and no
 // value in it is ever printed from a number.
 import ./cgats { Document, Row, Table }
+import ./notes
 import ./scans { Scan }
 import ./strips { Strip }
 
@@ -146,19 +147,18 @@ fn changed_rows(document: Document, scan: Scan) -> List<List<Text>> {
   count = scan.strip.patches.size
   if scan.replaced_by is not none {
     var rows = List.filled(count, List<Text>())
-    counted = count.with_noun("row", "rows")
-    rows[0].push("{strips.note_prefix} left out a scan of {counted}, which a later scan repeats")
+    rows[0].push(notes.left_out(count))
     return rows
   }
 
   if scan.is_reversed() {
     var rows: List<List<Text>> = reversed_lines(document, scan.strip).map(line => [line])
-    rows[0].insert(0, "{strips.reversed_note_start}{count}{strips.reversed_note_end}")
+    rows[0].insert(0, notes.reversed(count))
     return rows
   }
 
   var rows: List<List<Text>> = scan.strip.patches.map(patch => [document.lines[patch.row.line - 1]])
-  rows[0].insert(0, "{strips.found_note_start}{count}{strips.found_note_end}")
+  rows[0].insert(0, notes.found_by_color(count))
   rows
 }
 

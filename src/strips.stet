@@ -4,23 +4,12 @@ import ./cgats { Document, Row, Table }
 import ./color { Lab }
 import ./doubling { Doubled }
 import ./lettering
+import ./notes
 import ./numbering
 import ./patches { Patch }
 
 // The columns that may say where a patch is, most specific first.
 pub const position_columns: List<Text> = ["SAMPLE_LOC", "SAMPLE_NAME", "SAMPLE_ID"]
-
-// Begins each comment that the corrected file gains. Such a comment also divides strips, or else
-// the two on either side of a scan that was left out could be read back as one.
-pub const note_prefix = "# swatch:"
-
-// The comment above a reversed strip has its number of rows between these.
-pub const reversed_note_start = "{note_prefix} scanned backward, so the readings of the next "
-pub const reversed_note_end = " rows were reversed"
-
-// So has the one above any other strip that was found by its colors, and kept.
-pub const found_note_start = "{note_prefix} found a strip of "
-pub const found_note_end = " rows by its colors"
 
 // Each is empty if the file doesn't give it.
 pub data Labels { student: Text, scale: Text, strip: Text }
@@ -209,20 +198,15 @@ fn Alone.new(name_columns: [NameColumn], rows: [Row]) -> Alone {
   Alone { doubled: doubling.find(names, positions else []), positions }
 }
 
+// A note ends a strip, or else the two on either side of a scan that was left out could be read
+// back as one.
 fn has_note_between(document: Document, above: Row, below: Row) -> Bool {
-  document.lines[above.line..below.line - 1].any(line => line.starts_with(note_prefix))
+  document.lines[above.line..below.line - 1].any(line => notes.is_note(line))
 }
 
-fn count_between(line: Str, start: Str, end: Str) -> Int? {
-  line.strip_prefix(start)?.strip_suffix(end)?.to_int()
-}
-
-// How many rows, from this one on, the comment just above it says were reversed or found.
+// How many rows, from this one on, the note just above it says were reversed or found.
 fn noted_count(document: Document, row: Row) -> Int? {
-  above = try document.lines.get(row.line - 2)
-  count = count_between(above, reversed_note_start, reversed_note_end)
-    else try count_between(above, found_note_start, found_note_end)
-  if count > 0 { count } else { none }
+  notes.row_count(try document.lines.get(row.line - 2))
 }
 
 // Returns each row's labels. A patch's name gives its strip one, if it has no other.
