@@ -1,6 +1,7 @@
 // Writes the corrected measurement file. It's the meter's own text with some lines changed, and no
 // value in it is ever printed from a number.
 import ./cgats { Document, Row, Table }
+import ./naming
 import ./notes
 import ./scans { Scan }
 import ./strips { Strip }
@@ -9,7 +10,7 @@ import ./strips { Strip }
 fn stays_in_place(column: Str) -> Bool {
   claim result == names_the_place(column)
 
-  strips.position_columns.has(column)
+  naming.position_columns.has(column)
     or column is "STUDENT" | "SCALE" | "STRIP" | "STEP"
     or column.starts_with("RGB_")
     or column.starts_with("CMYK_")

@@ -1,6 +1,6 @@
 // Finds a patch that was read twice in a row, from the names that one strip's own rows have.
 import unicode
-import ./strips { Position }
+import ./naming { Position }
 
 // Unless it's partway through a scan, it may only be where one scan ends and the next begins, as in
 // A1 A2 A3 A3 A2 A1.

@@ -3,13 +3,10 @@ import unicode
 import ./cgats { Document, Row, Table }
 import ./color { Lab }
 import ./doubling { Doubled }
-import ./lettering
+import ./naming { NameColumn, Position }
 import ./notes
 import ./numbering
 import ./patches { Patch }
-
-// The columns that may say where a patch is, most specific first.
-pub const position_columns: List<Text> = ["SAMPLE_LOC", "SAMPLE_NAME", "SAMPLE_ID"]
 
 // Each is empty if the file doesn't give it.
 pub data Labels { student: Text, scale: Text, strip: Text }
@@ -96,7 +93,7 @@ pub fn Strip.piece(self, start: Int, end: Int) -> Strip {
     patches: @patches[start..end],
     numbers: alone.positions.map(known => known.map(position => position.number)),
     doubled: alone.doubled,
-    name_alone: strip_name(alone.positions else []),
+    name_alone: naming.strip_name(alone.positions else []),
   }
 }
 
@@ -133,67 +130,12 @@ fn Labels.key(self) -> List<Text> {
   [@student, @scale, @strip].map(name => unicode.name_key(name))
 }
 
-// "B7" is patch 7 of strip B, and "7" is patch 7 of a strip with no name.
-pub data Position { strip: Text, number: Int }
-
-// The strip that these positions are in. If they're in several, it's all of those, so that it can't
-// be taken for any one of them. No strip's own name has a slash.
-fn strip_name(positions: [Position]) -> Text {
-  var names = positions.chunks_by(position => position.strip[..]).map(run => copy run[0].strip)
-  names.dedup_by(name => unicode.name_key(name))
-  names.join("/")
-}
-
-// A color's name, such as Munsell's "5R 4/12" or "N2.5", isn't a position.
-fn parse_position(text: Str) -> Position? {
-  if text.has('/') or text.has('.') { return none }
-  digits_start = (text.bytes.find_last_where(byte => not byte.is_digit()) else -1) + 1
-  number = try text[digits_start..].to_int()
-  Position { strip: text[..digits_start].trim_chars(ascii_set(" -_:")), number }
-}
-
-// One of a table's position columns. In a lettered one, "B7" is patch 2 of strip 7.
-pub type NameColumn { index: Int, is_lettered: Bool }
-
-fn NameColumn.new(index: Int, rows: [Row]) -> NameColumn {
-  names = rows.filter_map(row => lettering.parse(cgats.unquoted(row.cells[index])))
-  NameColumn { index, is_lettered: names.size == rows.size and lettering.runs_along_strips(names) }
-}
-
-// The column as it's read for just these rows. Letters that run along the whole table's strips do
-// so in any part of it, though that may have no A.
-fn NameColumn.narrowed_to(self, rows: [Row]) -> NameColumn {
-  if @is_lettered { self } else { NameColumn(@index, rows) }
-}
-
-fn NameColumn.position(self, row: Row) -> Position? {
-  text = cgats.unquoted(row.cells[@index])
-  if not @is_lettered { return parse_position(text) }
-  lettering.parse(text).map(name => Position { strip: name.number, number: name.letter })
-}
-
-// Returns a position for each of these rows, or none if no column gives them all one. A column that
-// names strips is preferred to one that only counts.
-fn read_positions(columns: [NameColumn], rows: [Row]) -> List<Position>? {
-  var counted: List<Position>? = none
-  for column in columns {
-    positions = rows.filter_map(row => column.position(row))
-    if positions.size < rows.size { continue }
-    if positions.all(position => not position.strip.is_empty()) { return positions }
-    if counted is none and positions.all(position => position.strip.is_empty()) {
-      counted = positions
-    }
-  }
-
-  counted
-}
-
 // What some rows' names would say, if their table had no other rows.
 type Alone { positions: List<Position>?, doubled: Doubled? }
 
 fn Alone.new(name_columns: [NameColumn], rows: [Row]) -> Alone {
   columns = name_columns.map(column => column.narrowed_to(rows))
-  positions = read_positions(columns, rows)
+  positions = naming.read_positions(columns, rows)
   names = columns.map(column => rows.map(row => column.position(row)))
   Alone { doubled: doubling.find(names, positions else []), positions }
 }
@@ -250,9 +192,8 @@ fn strips_in(document: Document, table_index: Int) -> List<Strip> {
   }
 
   source = document.tables[table_index]
-  indexes = position_columns.filter_map(name => source.column(name))
-  name_columns = indexes.map(index => NameColumn(index, source.rows))
-  positions = read_positions(name_columns, source.rows)
+  name_columns = naming.columns_of(source)
+  positions = naming.read_positions(name_columns, source.rows)
   numbers = positions.map(known => known.map(position => position.number))
   labels = read_labels(source, positions)
   all = patches.read_all(source)
@@ -277,7 +218,7 @@ fn strips_in(document: Document, table_index: Int) -> List<Strip> {
 
     // A row such as "Paper" elsewhere in the table doesn't hide the strip's own numbers.
     rows = source.rows[start..end]
-    own = read_positions(name_columns, rows)
+    own = naming.read_positions(name_columns, rows)
     alone = Alone(name_columns, rows)
     found.push(Strip {
       table_index,
@@ -286,7 +227,7 @@ fn strips_in(document: Document, table_index: Int) -> List<Strip> {
       patches: all[start..end],
       numbers: own.map(known => known.map(position => position.number)),
       doubled: doubled else alone.doubled,
-      name_alone: strip_name(alone.positions else []),
+      name_alone: naming.strip_name(alone.positions else []),
     })
 
     start = end
