@@ -1,4 +1,4 @@
-// Finds a patch that was read twice in a row, from the names that one strip's own rows have.
+// Finds a patch that was read twice in a row.
 import unicode
 import ./naming { Position }
 
@@ -32,9 +32,8 @@ fn only_names_strips(names: [Position?], all: [Visit]) -> Bool {
     and all.all(visit => visit.rows > 1 and visit.strip.is_empty() == all[0].strip.is_empty())
 }
 
-// `columns` has each position column's names for the strip's rows, and `used` has those that it
-// goes by. A patch that's doubled partway through a scan is returned before any other.
-pub fn find(columns: [List<Position?>], used: [Position]) -> Doubled? {
+// A patch that's doubled partway through a scan is returned before any other.
+fn doubled_name(columns: [List<Position?>], used: [Position]) -> Doubled? {
   var found: Doubled? = none
   for names in columns {
     all = visits(names)
@@ -50,4 +49,20 @@ pub fn find(columns: [List<Position?>], used: [Position]) -> Doubled? {
   }
 
   found
+}
+
+// These numbers were already taken for one scan, so a doubled one is partway through it.
+fn doubled_number(numbers: [Int]) -> Doubled? {
+  for at in 1..numbers.size {
+    if numbers[at] == numbers[at - 1] { return Doubled { number: numbers[at], is_mid_scan: true } }
+  }
+
+  none
+}
+
+// `scan_numbers` are the ones that showed where the strip ends, if any did. Only they find the 2 in
+// A1 A2 B2 B3, under one STRIP label. `columns` has each position column's names for the strip's
+// rows, and `used` has those that it goes by. Only they find a doubled patch beside a "Paper" row.
+pub fn find(scan_numbers: [Int], columns: [List<Position?>], used: [Position]) -> Doubled? {
+  doubled_number(scan_numbers) else doubled_name(columns, used)
 }

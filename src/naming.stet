@@ -9,6 +9,8 @@ pub const position_columns: List<Text> = ["SAMPLE_LOC", "SAMPLE_NAME", "SAMPLE_I
 // "B7" is patch 7 of strip B, and "7" is patch 7 of a strip with no name.
 pub data Position { strip: Text, number: Int }
 
+pub fn numbers(positions: [Position]) -> List<Int> { positions.map(position => position.number) }
+
 // The strip that these positions are in. If they're in several, it's all of those, so that it can't
 // be taken for any one of them. No strip's own name has a slash.
 pub fn strip_name(positions: [Position]) -> Text {

@@ -1,4 +1,4 @@
-// Tells from the numbers of patches where each scan ends, and whether it doubled or skipped any.
+// Tells from the numbers of patches where each scan ends, and whether it skipped any.
 
 // How many of these numbers, from the first on, keep counting the same way, up or down. A number
 // that comes again at once is part of the run only if the count goes on after it.
@@ -40,15 +40,6 @@ pub fn first_scan_size(numbers: [Int]) -> Int {
   } else {
     size
   }
-}
-
-// The first of a scan's patches that it read more than once.
-pub fn doubled_patch(numbers: [Int]) -> Int? {
-  for at in 1..numbers.size {
-    if numbers[at] == numbers[at - 1] { return numbers[at] }
-  }
-
-  none
 }
 
 // How many patches there are from a scan's lowest number to its highest, if its numbers go up or

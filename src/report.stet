@@ -132,7 +132,7 @@ fn read_again(doubled: Doubled) -> Text { "patch {doubled.number} was read more 
 fn unrecognized_line(strip: Strip) -> Text {
   if not strip.labels.scale.is_empty() {
     "Not graded: the assignment has no scale named {strip.labels.scale}."
-  } else if strip.doubled is some(doubled) {
+  } else if strip.names.doubled is some(doubled) {
     "Not graded: {read_again(doubled)}. Scan it again."
   } else {
     "Not graded: with {patch_count(strip)}, it looks like no scale. Give it a SCALE label."
@@ -142,7 +142,7 @@ fn unrecognized_line(strip: Strip) -> Text {
 fn miscounted_line(scale: Scale, strip: Strip, has_graded_scan: Bool) -> Text {
   steps = scale.steps.size.with_noun("step", "steps")
   advice = if has_graded_scan { "Another scan of this scale was graded." } else { "Scan it again." }
-  if strip.doubled is some(doubled) { return "Not graded: {read_again(doubled)}. {advice}" }
+  if strip.names.doubled is some(doubled) { return "Not graded: {read_again(doubled)}. {advice}" }
   "Not graded: it has {patch_count(strip)} for {steps}. {advice}"
 }
 

@@ -72,8 +72,13 @@ pub spec fn Scan.painted(self) -> [Patch] {
 
 // A strip with no name goes by the one that it would have with the table to itself.
 spec fn has_same_name(first: Strip, second: Strip) -> Bool {
-  first_name = if first.labels.strip.is_empty() { first.name_alone } else { first.labels.strip }
-  second_name = if second.labels.strip.is_empty() { second.name_alone } else { second.labels.strip }
+  first_name = if first.labels.strip.is_empty() { first.names.alone } else { first.labels.strip }
+  second_name = if second.labels.strip.is_empty() {
+    second.names.alone
+  } else {
+    second.labels.strip
+  }
+
   unicode.name_key(first_name) == unicode.name_key(second_name)
 }
 
@@ -117,13 +122,13 @@ fn skipped_scale(strip: Strip, targets: [List<Lab>]) -> Int? {
   // strip's own colors.
   claim if result is some(scale) {
     strip.labels.scale.is_empty()
-      and strip.numbers is some(numbers)
+      and strip.names.numbers is some(numbers)
       and numbering.uneven_span(numbers) is some(steps)
       and matching.likeliest_with_steps(targets, strip.colors(), steps) == scale
   }
 
-  if not strip.labels.scale.is_empty() or strip.doubled is not none { return none }
-  steps = try numbering.uneven_span(try strip.numbers)
+  if not strip.labels.scale.is_empty() or strip.names.doubled is not none { return none }
+  steps = try numbering.uneven_span(try strip.names.numbers)
   matching.likeliest_with_steps(targets, strip.colors(), steps)
 }
 
@@ -133,7 +138,7 @@ fn verdict_for(strip: Strip, scales: [Scale], targets: [List<Lab>]) -> Verdict {
   }
 
   spec colors = strip.patches.map(patch => patch.color)
-  claim if strip.doubled is not none {
+  claim if strip.names.doubled is not none {
     result is not :matched(_, _)
   } else if skipped_scale(strip, targets) is some(skipped) {
     result == :miscounted(skipped)
@@ -149,13 +154,13 @@ fn verdict_for(strip: Strip, scales: [Scale], targets: [List<Lab>]) -> Verdict {
 
   // A strip with a doubled patch is a miscount, even if that makes it as long as some scale.
   if strip.labels.scale.is_empty() {
-    if strip.doubled is none { return matching.recognize(targets, strip.colors()) }
+    if strip.names.doubled is none { return matching.recognize(targets, strip.colors()) }
     likely = matching.likeliest_scale(targets, strip.colors()) else return :unrecognized
     return :miscounted(likely)
   }
 
   scale = assignment.find_scale(scales, strip.labels.scale) else return :unrecognized
-  if strip.doubled is not none { return :miscounted(scale) }
+  if strip.names.doubled is not none { return :miscounted(scale) }
   matching.compare_with(targets, scale, strip.colors())
 }
 
@@ -497,7 +502,7 @@ pub fn review(scales: [Scale], found: [Strip]) -> List<Scan> {
 
   // One that read a patch twice in a row is never graded, reversed or left out.
   claim every scan in result {
-    if scan.strip.doubled is not none {
+    if scan.strip.names.doubled is not none {
       scan.verdict is not :matched(_, _) and not scan.is_changed()
     }
   }

@@ -16,17 +16,48 @@ pub data Strip {
   name_columns: List<NameColumn>,  // That table's position columns.
   labels: Labels,
   patches: List<Patch>,
+  names: Names,
+}
+
+// What a strip's patch names say about it.
+pub data Names {
   numbers: List<Int>?,  // Each patch's number, if they all have one.
   doubled: Doubled?,
-  name_alone: Text,  // What its patch names would call it, if it had the table to itself.
+  alone: Text,  // What they would call the strip, if it had the table to itself.
+}
+
+// Either the file marks a strip off, or it's cut out of one that is, as a pass or a piece. Beside a
+// row such as "Paper", no numbers show where a scan ends, so `scan_numbers` is empty.
+type Origin = marked_off(scan_numbers: [Int]) | cut_out
+
+// Reads these rows' names as if their table had no other rows, so that a classmate's can't hide
+// what they show. The one exception is in `numbers`.
+fn read_names(table_columns: [NameColumn], rows: [Row], origin: Origin) -> Names {
+  columns = table_columns.map(column => column.narrowed_to(rows))
+  alone = naming.read_positions(columns, rows)
+
+  // For a strip that's marked off, the table's whole column decides whether letters are its patch
+  // numbers. So beside a "Paper" row, A1 B1 D1 E1 is numbered 1 1 1 1, and shows no skipped patch.
+  // A pass or a piece with those names is numbered 1 2 4 5.
+  positions = if origin is :cut_out { alone } else { naming.read_positions(table_columns, rows) }
+
+  scan_numbers: [Int] = if origin is :marked_off(numbers) { numbers } else { [] }
+  by_column = columns.map(column => rows.map(row => column.position(row)))
+  Names {
+    numbers: positions.map(known => naming.numbers(known)),
+    doubled: doubling.find(scan_numbers, by_column, alone else []),
+    alone: naming.strip_name(alone else []),
+  }
 }
 
 // Such a strip isn't divided, since no part of it can be trusted to be a whole scan.
-pub fn Strip.is_doubled_mid_scan(self) -> Bool { @doubled is some(found) and found.is_mid_scan }
+pub fn Strip.is_doubled_mid_scan(self) -> Bool {
+  @names.doubled is some(found) and found.is_mid_scan
+}
 
 // A classmate's row can take a strip's name away, but mustn't make it the same strip as another.
 pub fn Strip.name_for_repeats(self) -> Text {
-  unicode.name_key(if @labels.strip.is_empty() { @name_alone } else { @labels.strip })
+  unicode.name_key(if @labels.strip.is_empty() { @names.alone } else { @labels.strip })
 }
 
 pub fn Strip.colors(self) -> List<Lab> {
@@ -75,8 +106,8 @@ pub fn Strip.divided(self, size: Int) -> List<Strip> {
   parts
 }
 
-fn Strip.read_alone(self, start: Int, end: Int) -> Alone {
-  Alone(@name_columns, @patches[start..end].map(patch => patch.row))
+fn Strip.rows_between(self, start: Int, end: Int) -> List<Row> {
+  @patches[start..end].map(patch => patch.row)
 }
 
 // Some of its patches, as a strip with their own numbers.
@@ -85,25 +116,24 @@ pub fn Strip.piece(self, start: Int, end: Int) -> Strip {
   claim result.patches == @patches[start..end] and result.labels == @labels
   claim result.labeled_patches() == @labeled_patches()[start..end]
 
-  alone = @read_alone(start, end)
   Strip {
     table_index: @table_index,
     name_columns: @name_columns,
     labels: @labels,
     patches: @patches[start..end],
-    numbers: alone.positions.map(known => known.map(position => position.number)),
-    doubled: alone.doubled,
-    name_alone: naming.strip_name(alone.positions else []),
+    names: read_names(@name_columns, @rows_between(start, end), :cut_out),
   }
 }
 
 // Whether some of its patches would be taken for one strip, if their table had no other rows. A row
 // such as "Paper" may be all that keeps their names from dividing them.
 pub fn Strip.holds_together(self, start: Int, end: Int) -> Bool {
-  known = @read_alone(start, end).positions else return true
+  rows = @rows_between(start, end)
+  columns = @name_columns.map(column => column.narrowed_to(rows))
+  known = naming.read_positions(columns, rows) else return true
   name = unicode.name_key(known[0].strip)
   known.all(position => unicode.name_key(position.strip) == name)
-    and numbering.first_scan_size(known.map(position => position.number)) == known.size
+    and numbering.first_scan_size(naming.numbers(known)) == known.size
 }
 
 // Whether its numbers count down by ones to 1. They're those of the STEP column if its table has
@@ -115,7 +145,7 @@ pub fn Strip.counts_down_to_one(self, source: Table) -> Bool {
       color.parse_number(cgats.unquoted(patch.row.cells[column])) == F64(size - at)
     }
   } else {
-    @numbers is some(known) and every at, number in known { number == size - at }
+    @names.numbers is some(known) and every at, number in known { number == size - at }
   }
 }
 
@@ -128,16 +158,6 @@ pub fn Strip.line_range(self) -> Text {
 // Labels that differ only in case are the same label.
 fn Labels.key(self) -> List<Text> {
   [@student, @scale, @strip].map(name => unicode.name_key(name))
-}
-
-// What some rows' names would say, if their table had no other rows.
-type Alone { positions: List<Position>?, doubled: Doubled? }
-
-fn Alone.new(name_columns: [NameColumn], rows: [Row]) -> Alone {
-  columns = name_columns.map(column => column.narrowed_to(rows))
-  positions = naming.read_positions(columns, rows)
-  names = columns.map(column => rows.map(row => column.position(row)))
-  Alone { doubled: doubling.find(names, positions else []), positions }
 }
 
 // A note ends a strip, or else the two on either side of a scan that was left out could be read
@@ -194,7 +214,7 @@ fn strips_in(document: Document, table_index: Int) -> List<Strip> {
   source = document.tables[table_index]
   name_columns = naming.columns_of(source)
   positions = naming.read_positions(name_columns, source.rows)
-  numbers = positions.map(known => known.map(position => position.number))
+  numbers = positions.map(known => naming.numbers(known))
   labels = read_labels(source, positions)
   all = patches.read_all(source)
   var found = List<Strip>(), start = 0, section_end = 0
@@ -206,28 +226,21 @@ fn strips_in(document: Document, table_index: Int) -> List<Strip> {
       section_end += section_size(document, source.rows[start..], labels[start..])
     }
 
-    var end = section_end, doubled: Doubled? = none
+    var end = section_end
     if numbers is some(known) {
       // A strip ends where its note says, though the next may count on from it.
       rest = known[start..section_end]
       limit = noted_count(document, source.rows[start]) else rest.size
       end = start + numbering.first_scan_size(rest.first_items(limit))
-      doubled = numbering.doubled_patch(known[start..end])
-        .map(number => Doubled { number, is_mid_scan: true })
     }
 
-    // A row such as "Paper" elsewhere in the table doesn't hide the strip's own numbers.
-    rows = source.rows[start..end]
-    own = naming.read_positions(name_columns, rows)
-    alone = Alone(name_columns, rows)
+    scan_numbers: [Int] = if numbers is some(known) { known[start..end] } else { [] }
     found.push(Strip {
       table_index,
       name_columns,
       labels: labels[start],
       patches: all[start..end],
-      numbers: own.map(known => known.map(position => position.number)),
-      doubled: doubled else alone.doubled,
-      name_alone: naming.strip_name(alone.positions else []),
+      names: read_names(name_columns, source.rows[start..end], :marked_off(scan_numbers)),
     })
 
     start = end

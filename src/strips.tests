@@ -52,10 +52,10 @@ test "letters only run along strips with an A, more shared numbers, and no other
 
 test "a strip is read as its whole column is, whatever its own names are like" {
   lettered = read_strips(cgats.parse(named("A1 B1 B1 C1 B2 C2 E2")))
-  expect lettered[0].doubled?.number == 2 and lettered[1].numbers == [2, 3, 5]
+  expect lettered[0].names.doubled?.number == 2 and lettered[1].names.numbers == [2, 3, 5]
 
   rows = ["x A1", "x B1", "x D1", "y Paper"]
-  expect read_strips(cgats.parse(labeled("STRIP SAMPLE_NAME", rows)))[0].numbers == [1, 1, 1]
+  expect read_strips(cgats.parse(labeled("STRIP SAMPLE_NAME", rows)))[0].names.numbers == [1, 1, 1]
 }
 
 test "a strip's numbers may count down" {
@@ -166,7 +166,7 @@ test "a piece is read as its rows would be alone, even beside a row such as Pape
     expect run.holds_together(1, 1 + size) == (alone.size == 1)
     piece = run.piece(1, 1 + size)
     if alone is [only] {
-      expect piece.numbers == only.numbers and piece.doubled == only.doubled
+      expect piece.names.numbers == only.names.numbers and piece.names.doubled == only.names.doubled
     }
   }
 }
@@ -179,7 +179,7 @@ fn doubled_among(cells: [Str]) -> Doubled? {
     "STUDENT SAMPLE_LOC SAMPLE_NAME LAB_L LAB_A LAB_B",
     rows.join(" 50 0 0\n") + " 50 0 0",
   )
-  read_strips(cgats.parse(text))[0].doubled
+  read_strips(cgats.parse(text))[0].names.doubled
 }
 
 fn doubled_name(listed: Str) -> Doubled? {
@@ -204,7 +204,7 @@ test doubled_name {
 test "under one STRIP label, a number twice in a row is doubled, whatever its letters" {
   rows = ["x A1", "x A2", "x B2", "x B3"]
   found = read_strips(cgats.parse(labeled("STRIP SAMPLE_NAME", rows)))
-  expect found.map(strip => strip.doubled) == [Doubled { number: 2, is_mid_scan: true }]
+  expect found.map(strip => strip.names.doubled) == [Doubled { number: 2, is_mid_scan: true }]
 }
 
 test "any column may show a doubled patch, unless it only names the strips" {
