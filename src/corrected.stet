@@ -129,7 +129,7 @@ spec fn is_row_corrected(written: [Text], document: Document, scan: Scan, at: In
     written.size == notes + 1
       and (at > 0 or written[0].starts_with("# swatch: scanned backward"))
       and is_reversed_row(written[notes], document, scan.strip, at)
-  } else if scan.division is :piece(_) {
+  } else if scan.kind is :piece(_) {
     written.size == notes + 1
       and (at > 0 or written[0].starts_with("# swatch: found a strip"))
       and document.lines.get(own.row.line - 1) is some(original)

@@ -1,8 +1,8 @@
 // Tells from the numbers of patches where each scan ends, and whether it skipped any.
 
 // How many of these numbers, from the first on, keep counting the same way, up or down. A number
-// that comes again at once is part of the run only if the count goes on after it.
-fn run_size(numbers: [Int]) -> Int {
+// that comes again at once is part of the sequence only if the count goes on after it.
+fn sequence_size(numbers: [Int]) -> Int {
   claim min(numbers.size, 1) <= result <= numbers.size
 
   [first, second, ..] = numbers else return numbers.size
@@ -17,11 +17,11 @@ fn run_size(numbers: [Int]) -> Int {
   size
 }
 
-// A run is more complete if it covers more patches, or as many in fewer readings.
-fn completeness(run: [Int]) -> (Int, Int) { (Set.of(run).size, -run.size) }
+// A sequence is more complete if it covers more patches, or as many in fewer readings.
+fn completeness(sequence: [Int]) -> (Int, Int) { (Set.of(sequence).size, -sequence.size) }
 
-fn begins_evenly(run: [Int]) -> Bool {
-  run is [first, second, third, ..] and second - first == third - second
+fn begins_evenly(sequence: [Int]) -> Bool {
+  sequence is [first, second, third, ..] and second - first == third - second
 }
 
 // How many of these patches, from the first on, are one scan. A number where the count turns round
@@ -31,12 +31,12 @@ pub fn first_scan_size(numbers: [Int]) -> Int {
   require numbers.size > 0
   claim 1 <= result <= numbers.size
 
-  size = run_size(numbers)
+  size = sequence_size(numbers)
   if size == 1 { return 1 }
   rest = numbers[size - 1..]
-  next = rest[..run_size(rest)]
+  next = rest[..sequence_size(rest)]
   if begins_evenly(next) and completeness(next) > completeness(numbers[..size]) {
-    run_size(numbers[..size - 1])
+    sequence_size(numbers[..size - 1])
   } else {
     size
   }

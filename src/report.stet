@@ -149,7 +149,7 @@ fn miscounted_line(scale: Scale, strip: Strip, has_graded_scan: Bool) -> Text {
 // A run that's just one patch too long is likelier to be a miscount.
 fn long_run_lines(scales: [Scale], scan: Scan) -> List<Text> {
   is_long = scales.all(scale => scan.strip.patches.size - scale.steps.size >= 2)
-  if scan.division is :whole_run and is_long { [how_to_mark] } else { [] }
+  if scan.kind is :unmatched_run and is_long { [how_to_mark] } else { [] }
 }
 
 fn repeat_line(scan: Scan, later: Scan) -> Text {
@@ -186,7 +186,7 @@ fn detail_lines(
     result[0].starts_with("Reversed, ")
   } else if scan.verdict is not :matched(_, _) {
     result[0].starts_with("Not graded: ")
-      and if scan.division is :whole_run
+      and if scan.kind is :unmatched_run
           and every scale in scales { scan.strip.patches.size >= scale.steps.size + 2 } {
             result[1..] == [how_to_mark]
           } else {
@@ -194,7 +194,7 @@ fn detail_lines(
           }
   }
 
-  claim if scan.is_graded() and scan.division is :piece(run_lines) {
+  claim if scan.is_graded() and scan.kind is :piece(run_lines) {
     result.get(direction_remarks(scan)) is some(line)
       and line == "Found by its colors in {run_lines}."
   }
@@ -209,7 +209,7 @@ fn detail_lines(
   match scan.verdict {
     :matched(fit, direction) => {
       var lines = direction_lines(fit, direction)
-      if scan.division is :piece(run_lines) { lines.push("Found by its colors in {run_lines}.") }
+      if scan.kind is :piece(run_lines) { lines.push("Found by its colors in {run_lines}.") }
       count = graded.counts[fit.scale]
       if count > 1 {
         why = if scan.is_unnamed() { "may be different work" } else { "differ" }
@@ -245,7 +245,7 @@ pub spec fn tells_of(lines: [Text], scan: Scan) -> Bool {
   any at in 1..lines.size {
     is_heading(lines[at - 1], scan.strip)
       and tells_outcome(lines[at], scan)
-      and if scan.is_graded() and scan.division is :piece(run_lines) {
+      and if scan.is_graded() and scan.kind is :piece(run_lines) {
         lines.get(at + direction_remarks(scan)) is some(line)
           and line == "    Found by its colors in {run_lines}."
       }

@@ -14,19 +14,14 @@ import ./strips { Labels, Strip }
 // A strip is only found by its colors if none of its patches is further than this from its step.
 const piece_limit: Units = 20
 
-// A run is a strip with no name, which may be several. One that's graded whole counts as `no_run`.
-pub type Division =
-  | no_run
-  | whole_run               // It matches no scale, and its colors give no one way to divide it.
-  | piece(run_lines: Text)  // It was found by its colors.
+// A run is a strip with no name, which its colors may show to be several.
+pub type Kind =
+  | ordinary                // It's a pass, a run that's matched whole, or a strip that's no run.
+  | unmatched_run           // It matches no scale, and its colors give no one way to divide it.
+  | piece(run_lines: Text)  // It was found in a run by its colors.
 
 // `replaced_by` is the position of the later scan of the same paint that counts in its place.
-pub data Scan {
-  strip: Strip,
-  verdict: Verdict,
-  division: Division = :no_run,
-  replaced_by: Int? = none,
-}
+pub data Scan { strip: Strip, verdict: Verdict, kind: Kind = :ordinary, replaced_by: Int? = none }
 
 pub fn Scan.student_key(self) -> Text { unicode.name_key(@strip.labels.student) }
 
@@ -44,7 +39,7 @@ pub fn Scan.is_reversed(self) -> Bool { @verdict is :matched(_, :reversed(_)) }
 
 // Whether its rows differ in the corrected file, or have a comment above them there.
 pub fn Scan.is_changed(self) -> Bool {
-  @replaced_by is not none or @is_reversed() or @division is :piece(_)
+  @replaced_by is not none or @is_reversed() or @kind is :piece(_)
 }
 
 pub fn Scan.is_graded(self) -> Bool { @verdict is :matched(_, _) and @replaced_by is none }
@@ -182,9 +177,7 @@ spec fn is_judged(scan: Scan, scales: [Scale], targets: [List<Lab>]) -> Bool {
 fn repeated_passes(strip: Strip, size: Int, scales: [Scale], targets: [List<Lab>]) -> List<Scan>? {
   claim if result is some(found) { labeled_patches(found) == strip.labeled_patches() }
   claim if result is some(found) {
-    every pass in found {
-      is_judged(pass, scales, targets) and pass.division is :no_run
-    }
+    every pass in found { is_judged(pass, scales, targets) and pass.kind is :ordinary }
   }
 
   claim if result is some(found) {
@@ -283,7 +276,7 @@ fn is_piece(run: Strip, start: Int, end: Int, scales: [Scale], targets: [List<La
     == (run.holds_together(start, end)
       and fits_closely(
         run.patches[start..end],
-        verdict_for(run.piece(start, end), scales, targets),
+        verdict_for(run.part(start, end), scales, targets),
         targets,
       ))
   claim if result { end - start <= most_steps(targets) }
@@ -297,7 +290,7 @@ fn is_piece(run: Strip, start: Int, end: Int, scales: [Scale], targets: [List<La
 
   patches.size >= 2
     and is_near_some_scale
-    and verdict_for(run.piece(start, end), scales, targets) is :matched(fit, direction)
+    and verdict_for(run.part(start, end), scales, targets) is :matched(fit, direction)
     and is_near_each_step(targets[fit.scale], patches, direction is :reversed(_))
     and run.holds_together(start, end)
 }
@@ -325,7 +318,7 @@ fn found_by_color(run: Strip, scales: [Scale], targets: [List<Lab>]) -> List<Sca
     every scan in found {
       is_judged(scan, scales, targets)
         and scan.strip.labels == run.labels
-        and scan.division == :piece(run.line_range())
+        and scan.kind == :piece(run.line_range())
         and fits_closely(scan.strip.patches, scan.verdict, targets)
     }
   }
@@ -336,9 +329,9 @@ fn found_by_color(run: Strip, scales: [Scale], targets: [List<Lab>]) -> List<Sca
   for at in 0..cuts.size - 1 {
     invariant labeled_patches(pieces) == run.labeled_patches()[..cuts[at]]
 
-    strip = run.piece(cuts[at], cuts[at + 1])
+    strip = run.part(cuts[at], cuts[at + 1])
     verdict = verdict_for(strip, scales, targets)
-    pieces.push(Scan { strip, verdict, division: :piece(run.line_range()) })
+    pieces.push(Scan { strip, verdict, kind: :piece(run.line_range()) })
   }
 
   pieces
@@ -376,15 +369,15 @@ fn scans_of(strip: Strip, scales: [Scale], targets: [List<Lab>]) -> List<Scan> {
     }
 
   claim every scan in result {
-    match scan.division {
-      :no_run => not is_found and (is_matched or not is_run)
-      :whole_run => is_run and not is_matched and not is_found and scan.strip == strip
+    match scan.kind {
+      :ordinary => not is_found and (is_matched or not is_run)
+      :unmatched_run => is_run and not is_matched and not is_found and scan.strip == strip
       :piece(run_lines) => is_found and run_lines == strip.line_range()
     }
   }
 
   claim every scan in result {
-    if scan.division is :piece(_) {
+    if scan.kind is :piece(_) {
       scan.strip.labels.strip.is_empty() and fits_closely(scan.strip.patches, scan.verdict, targets)
     }
   }
@@ -400,7 +393,7 @@ fn scans_of(strip: Strip, scales: [Scale], targets: [List<Lab>]) -> List<Scan> {
 
   // Otherwise a strip stays whole, unless its last pass repeats every other.
   claim (result is [only] and only.strip == strip)
-    or (every scan in result { scan.division is :piece(_) })
+    or (every scan in result { scan.kind is :piece(_) })
     or (every pass in result { is_repeat(pass, result[result.size - 1]) })
 
   // Work that could be graded whole is never cut up into parts that fit no better.
@@ -424,7 +417,7 @@ fn scans_of(strip: Strip, scales: [Scale], targets: [List<Lab>]) -> List<Scan> {
   if not strip.labels.strip.is_empty() { return undivided }
   if verdict is not :matched(_, _) {
     return found_by_color(strip, scales, targets)
-      else [Scan { strip, verdict, division: :whole_run }]
+      else [Scan { strip, verdict, kind: :unmatched_run }]
   }
 
   // Most strips fit so well that even perfect pieces wouldn't be clearly better.
@@ -457,7 +450,7 @@ fn mark_repeats(edit all: List<Scan>) {
   claim every at, scan in all {
     scan.strip == (old all)[at].strip
       and scan.verdict == (old all)[at].verdict
-      and scan.division == (old all)[at].division
+      and scan.kind == (old all)[at].kind
   }
 
   claim has_repeats_marked(all)
@@ -517,7 +510,7 @@ pub fn review(scales: [Scale], found: [Strip]) -> List<Scan> {
   // A strip that has a name is never divided by color, and no patch is made to stand for a step
   // that it's far from.
   claim every scan in result {
-    if scan.division is :piece(_) {
+    if scan.kind is :piece(_) {
       scan.strip.labels.strip.is_empty()
         and fits_closely(scan.strip.patches, scan.verdict, scales.map(scale => scale.targets()))
     }
@@ -539,7 +532,7 @@ pub fn review(scales: [Scale], found: [Strip]) -> List<Scan> {
   for strip in found {
     // Without this, the claim on pieces takes a much longer search.
     invariant every scan in all {
-      if scan.division is :piece(_) {
+      if scan.kind is :piece(_) {
         scan.strip.labels.strip.is_empty()
           and fits_closely(scan.strip.patches, scan.verdict, targets)
       }

@@ -215,7 +215,7 @@ test "the widest gap that numbers can have spans no scale" {
 fn piece_sizes(assigned: Str, listed: Str, keyword: Str = "") -> List<Int> {
   text = "{keyword}\n" + color_table("SAMPLE_ID", gray_rows(listed))
   reviewed = review_file(gray_rows(assigned), text)
-  reviewed.filter(scan => scan.division is :piece(_)).map(scan => scan.strip.patches.size)
+  reviewed.filter(scan => scan.kind is :piece(_)).map(scan => scan.strip.patches.size)
 }
 
 const dark_and_light = "Dark 10, Dark 20, Dark 30, Light 80, Light 90"

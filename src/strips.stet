@@ -99,7 +99,7 @@ pub fn Strip.divided(self, size: Int) -> List<Strip> {
   var parts = List<Strip>(), start = 0
   while start < @patches.size {
     end = start + min(size, @patches.size - start)
-    parts.push(@piece(start, end))
+    parts.push(@part(start, end))
     start = end
   }
 
@@ -110,8 +110,8 @@ fn Strip.rows_between(self, start: Int, end: Int) -> List<Row> {
   @patches[start..end].map(patch => patch.row)
 }
 
-// Some of its patches, as a strip with their own numbers.
-pub fn Strip.piece(self, start: Int, end: Int) -> Strip {
+// Some of its patches, as a strip with their own numbers. Passes and pieces are both made so.
+pub fn Strip.part(self, start: Int, end: Int) -> Strip {
   require 0 <= start <= end <= @patches.size
   claim result.patches == @patches[start..end] and result.labels == @labels
   claim result.labeled_patches() == @labeled_patches()[start..end]

@@ -164,7 +164,7 @@ test "a piece is read as its rows would be alone, even beside a row such as Pape
   for size in 1..=min(names.size, 6) {
     alone = read_strips(cgats.parse(named(names[..size].join(" "))))
     expect run.holds_together(1, 1 + size) == (alone.size == 1)
-    piece = run.piece(1, 1 + size)
+    piece = run.part(1, 1 + size)
     if alone is [only] {
       expect piece.names.numbers == only.names.numbers and piece.names.doubled == only.names.doubled
     }
