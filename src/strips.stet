@@ -39,12 +39,15 @@ fn read_names(table_columns: [NameColumn], rows: [Row], origin: Origin) -> Names
   // For a strip that's marked off, the table's whole column decides whether letters are its patch
   // numbers. So beside a "Paper" row, A1 B1 D1 E1 is numbered 1 1 1 1, and shows no skipped patch.
   // A pass or a piece with those names is numbered 1 2 4 5.
-  positions = if origin is :cut_out { alone } else { naming.read_positions(table_columns, rows) }
+  numbers = match origin {
+    :marked_off(_) => naming.read_positions(table_columns, rows).map(known => naming.numbers(known))
+    :cut_out => alone.map(known => naming.numbers(known))
+  }
 
-  scan_numbers: [Int] = if origin is :marked_off(numbers) { numbers } else { [] }
+  scan_numbers: [Int] = if origin is :marked_off(counted) { counted } else { [] }
   by_column = columns.map(column => rows.map(row => column.position(row)))
   Names {
-    numbers: positions.map(known => naming.numbers(known)),
+    numbers,
     doubled: doubling.find(scan_numbers, by_column, alone else []),
     alone: naming.strip_name(alone else []),
   }
