@@ -10,6 +10,9 @@ const miscount_margin: Units = 5
 // A strip that fits better backward by no more than this isn't worth a warning.
 const doubt_margin: Units = 1
 
+// A fit is only clearly better if its average falls by at least this.
+const clear_margin: Units = 2
+
 // `average` is the mean distance from a step's target to its patch.
 pub data Fit { scale: Int, average: Units }
 
@@ -67,9 +70,15 @@ fn best_fit(scales: [List<Lab>], colors: [Lab]) -> Fit? {
   best
 }
 
-// The ratio keeps a badly painted strip as it is, and the margin a nearly symmetric one.
-fn is_clearly_better(backward: Units, forward: Units) -> Bool {
-  backward * 3 <= forward * 2 and forward - backward >= 2
+// Whether reversing or dividing a strip gains enough. The differences are averages, or else totals
+// over `patches`. The ratio keeps a badly painted strip as it is, and the margin one that fits
+// nearly as well either way.
+pub fn is_clearly_better(proposed: Units, current: Units, patches: Int = 1) -> Bool {
+  claim result
+    == (3 * proposed.units <= 2 * current.units
+      and proposed.units + 2_000_000 * patches <= current.units)
+
+  proposed * 3 <= current * 2 and current - proposed >= clear_margin * patches
 }
 
 // The two directions compete over all the scales. So if the assignment has a scale and its mirror

@@ -337,14 +337,6 @@ fn found_by_color(run: Strip, scales: [Scale], targets: [List<Lab>]) -> List<Sca
   pieces
 }
 
-// Whether the average over this many patches falls to at most two thirds, and by at least 2.
-fn falls_clearly(whole: Units, divided: Units, patches: Int) -> Bool {
-  claim result
-    == (3 * divided.units <= 2 * whole.units and divided.units + 2_000_000 * patches <= whole.units)
-
-  divided * 3 <= whole * 2 and (whole - divided).units >= 2_000_000 * patches
-}
-
 fn scans_of(strip: Strip, scales: [Scale], targets: [List<Lab>]) -> List<Scan> {
   claim labeled_patches(result) == strip.labeled_patches()
   claim every scan in result { is_judged(scan, scales, targets) }
@@ -361,9 +353,9 @@ fn scans_of(strip: Strip, scales: [Scale], targets: [List<Lab>]) -> List<Scan> {
     and has_one_way(strip, scales, targets)
     and if is_matched {
       found_by_color(strip, scales, targets) is some(pieces)
-        and falls_clearly(
-          total_difference([whole], targets),
+        and matching.is_clearly_better(
           total_difference(pieces, targets),
+          total_difference([whole], targets),
           strip.patches.size,
         )
     }
@@ -423,9 +415,9 @@ fn scans_of(strip: Strip, scales: [Scale], targets: [List<Lab>]) -> List<Scan> {
   // Most strips fit so well that even perfect pieces wouldn't be clearly better.
   difference = total_difference(undivided, targets)
   size = strip.patches.size
-  if falls_clearly(difference, 0, size)
+  if matching.is_clearly_better(0, difference, size)
       and found_by_color(strip, scales, targets) is some(pieces)
-      and falls_clearly(difference, total_difference(pieces, targets), size) {
+      and matching.is_clearly_better(total_difference(pieces, targets), difference, size) {
     return pieces
   }
 
