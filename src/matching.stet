@@ -96,8 +96,9 @@ fn orient(scales: [List<Lab>], colors: [Lab]) -> (Fit, Direction)? {
 }
 
 // How unlike a scale some colors are, whatever their order and number: the average distance from
-// a patch to its nearest target, or from a target to its nearest patch, whichever is more. It only
-// serves to name the scale of a strip that won't be graded.
+// a patch to its nearest target, or from a target to its nearest patch, whichever is more. It names
+// the scale of a strip that isn't graded. It also decides whether a strip that's as long as some
+// scale is graded, or is a miscount of another.
 fn unlikeness(targets: [Lab], colors: [Lab]) -> Units {
   claim result >= 0
 
@@ -108,25 +109,27 @@ fn unlikeness(targets: [Lab], colors: [Lab]) -> Units {
   max(mean(from_patches), mean(from_targets))
 }
 
-// The scale that some colors are most like, whatever their order and number, if they're like any.
-pub fn likeliest_scale(scales: [List<Lab>], colors: [Lab]) -> Int? {
-  scale = try scales.find_min_by(targets => unlikeness(targets, colors))
-  if unlikeness(scales[scale], colors) <= match_limit { scale } else { none }
+spec fn is_candidate(targets: [Lab], steps: Int?) -> Bool {
+  if steps is some(count) { targets.size == count } else { true }
 }
 
-// The same, among only the scales with this many steps.
-pub fn likeliest_with_steps(scales: [List<Lab>], colors: [Lab], steps: Int) -> Int? {
-  claim (result is none)
-    == every targets in scales { targets.size != steps or unlikeness(targets, colors) > 20 }
+// The scale that some colors are most like, whatever their order and number, if they're like any.
+// With `steps`, only the scales that have that many are tried.
+pub fn likeliest_scale(scales: [List<Lab>], colors: [Lab], steps: Int? = none) -> Int? {
+  claim (result is none) == every targets in scales {
+    not is_candidate(targets, steps) or unlikeness(targets, colors) > 20
+  }
 
   // No other is more like them, and no earlier one is as like.
   claim if result is some(scale) {
-    0 <= scale < scales.size and scales[scale].size == steps and every other, targets in scales {
-      if targets.size == steps {
-        unlikeness(scales[scale], colors) <= unlikeness(targets, colors)
-          and (other >= scale or unlikeness(scales[scale], colors) < unlikeness(targets, colors))
+    0 <= scale < scales.size
+      and is_candidate(scales[scale], steps)
+      and every other, targets in scales {
+        if is_candidate(targets, steps) {
+          unlikeness(scales[scale], colors) <= unlikeness(targets, colors)
+            and (other >= scale or unlikeness(scales[scale], colors) < unlikeness(targets, colors))
+        }
       }
-    }
   }
 
   var best: (Int, Units)? = none
@@ -136,7 +139,7 @@ pub fn likeliest_with_steps(scales: [List<Lab>], colors: [Lab], steps: Int) -> I
     }
 
     invariant every other in 0..scale {
-      if scales[other].size == steps {
+      if is_candidate(scales[other], steps) {
         match best {
           none => unlikeness(scales[other], colors) > match_limit
           some((chosen, least)) => least <= unlikeness(scales[other], colors)
@@ -145,7 +148,7 @@ pub fn likeliest_with_steps(scales: [List<Lab>], colors: [Lab], steps: Int) -> I
       }
     }
 
-    if targets.size != steps { continue }
+    if steps is some(count) and targets.size != count { continue }
     distance = unlikeness(targets, colors)
     if distance > match_limit or (best is some((_, least)) and least <= distance) { continue }
     best = (scale, distance)

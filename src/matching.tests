@@ -74,8 +74,8 @@ test "a miscount has to be 5 units more alike, and within 20" {
 
 test "of the scales with some number of steps, the most like is taken, and the first on a tie" {
   scales = [grays([50]), grays([40, 40]), grays([55, 55]), grays([45, 45])]
-  expect likeliest_with_steps(scales, grays([50]), 2) == 2
-  expect likeliest_with_steps(scales, grays([50]), 3) is none
-  expect likeliest_with_steps(scales, grays([75]), 2) == 2
-  expect likeliest_with_steps(scales, grays([75.01]), 2) is none
+  expect likeliest_scale(scales, grays([50]), 2) == 2
+  expect likeliest_scale(scales, grays([50]), 3) is none
+  expect likeliest_scale(scales, grays([75]), 2) == 2
+  expect likeliest_scale(scales, grays([75.01]), 2) is none
 }

@@ -4,6 +4,10 @@ import ./color { Lab, Units }
 // Brushwork makes two readings of one patch differ, but not by more than this.
 pub const repeat_limit: Units = 3
 
+// Readings whose lightness differs by more than this are past that limit too. It's a little over 3
+// because a distance is worked out in floats, and color.distance's claim leaves room for rounding.
+const sure_lightness_gap: Units = 3.1
+
 // Whose work a scan is, as far as the file shows. With no student's name, that's only whoever
 // painted the strip of that name in that table.
 pub type Owner = named(student: Text) | unnamed(table_index: Int, strip: Text)
@@ -17,7 +21,9 @@ fn is_same_paint(earlier: [Lab], later: [Lab]) -> Bool {
 
   // A long run may hold thousands of one owner's strips. Lightness alone tells most pairs apart.
   earlier.size == later.size
-    and every at in 0..later.size { (later[at].lightness - earlier[at].lightness).abs() <= 3.1 }
+    and every at in 0..later.size {
+      (later[at].lightness - earlier[at].lightness).abs() <= sure_lightness_gap
+    }
     and every at in 0..later.size { color.distance(later[at], earlier[at]) <= repeat_limit }
 }
 

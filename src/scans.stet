@@ -119,12 +119,12 @@ fn skipped_scale(strip: Strip, targets: [List<Lab>]) -> Int? {
     strip.labels.scale.is_empty()
       and strip.names.numbers is some(numbers)
       and numbering.uneven_span(numbers) is some(steps)
-      and matching.likeliest_with_steps(targets, strip.colors(), steps) == scale
+      and matching.likeliest_scale(targets, strip.colors(), steps) == scale
   }
 
   if not strip.labels.scale.is_empty() or strip.names.doubled is not none { return none }
   steps = try numbering.uneven_span(try strip.names.numbers)
-  matching.likeliest_with_steps(targets, strip.colors(), steps)
+  matching.likeliest_scale(targets, strip.colors(), steps)
 }
 
 fn verdict_for(strip: Strip, scales: [Scale], targets: [List<Lab>]) -> Verdict {
