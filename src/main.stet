@@ -12,6 +12,7 @@ import ./grading { Tolerance, Tolerances }
 import ./report { Audience }
 import ./scans
 import ./strips
+import ./reviewing
 
 // Compares students' painted scales, as a color meter measured them, with their targets.
 data Options {
@@ -101,7 +102,7 @@ fn run(options: Options) -> Bool {
       and file.path() == options.measurements.path()
       and last strips.read_strips(divided) returned strips_read
       and divided == document
-      and last scans.review(given_scales, given_strips) returned all
+      and last reviewing.review(given_scales, given_strips) returned all
       and given_strips == strips_read
       and scans.are_from(all, document)
       and saved == encoding.encode(corrected.write(document, all), written_as)
@@ -117,7 +118,7 @@ fn run(options: Options) -> Bool {
   }
 
   // The strips are compared with the assignment's scales.
-  claim before scans.review(given_scales, _) {
+  claim before reviewing.review(given_scales, _) {
     last assignment.read_scales(source) returned scales_read
       and given_scales == scales_read
       and any read_document(file) returned (document, _) {
@@ -133,7 +134,7 @@ fn run(options: Options) -> Bool {
 
   (measured, written_in) = read_document(options.measurements)
   found = strips.read_strips(measured) catch problem { fail located(options.measurements, problem) }
-  reviewed = scans.review(scales, found)
+  reviewed = reviewing.review(scales, found)
   proof agreement.scans_are_from_file(measured, found, reviewed)
 
   audience = options.audience()

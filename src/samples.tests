@@ -5,6 +5,7 @@ import ./cgats
 import ./color { Coordinate, Lab }
 import ./scans { Scan }
 import ./strips
+import ./reviewing
 
 // The first row is on line 3.
 pub fn table_text(columns: Str, rows: Str) -> Text {
@@ -44,7 +45,7 @@ pub const three_grays: List<Text> = gray_rows("Gray 20, Gray 50, Gray 80")
 // Reviews a measurement file. `targets` has the assignment's rows, which begin with their scale.
 pub fn review_file(targets: [Text], text: Str) -> List<Scan> {
   scales = assignment.read_scales(cgats.parse(color_table("SCALE", targets)))
-  scans.review(scales, strips.read_strips(cgats.parse(text)))
+  reviewing.review(scales, strips.read_strips(cgats.parse(text)))
 }
 
 pub fn grays(lightnesses: [Coordinate]) -> List<Lab> {

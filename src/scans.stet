@@ -66,7 +66,7 @@ pub spec fn Scan.painted(self) -> [Patch] {
 }
 
 // A strip with no name goes by the one that it would have with the table to itself.
-spec fn has_same_name(first: Strip, second: Strip) -> Bool {
+pub spec fn has_same_name(first: Strip, second: Strip) -> Bool {
   first_name = if first.labels.strip.is_empty() { first.names.alone } else { first.labels.strip }
   second_name = if second.labels.strip.is_empty() {
     second.names.alone
@@ -98,7 +98,7 @@ pub spec fn is_repeat(earlier: Scan, later: Scan) -> Bool {
     }
 }
 
-fn Scan.reading(self) -> Reading? {
+pub fn Scan.reading(self) -> Reading? {
   claim (result is not none) == (@verdict is :matched(_, _))
   claim if result is some(reading) and @verdict is :matched(fit, _) {
     reading.owner == @owner()
@@ -112,7 +112,7 @@ fn Scan.reading(self) -> Reading? {
 }
 
 // The scale that a strip's numbers show it to have skipped patches of.
-fn skipped_scale(strip: Strip, targets: [List<Lab>]) -> Int? {
+pub fn skipped_scale(strip: Strip, targets: [List<Lab>]) -> Int? {
   // A SCALE label is never overruled. The scale has a step for each number, and is chosen by the
   // strip's own colors.
   claim if result is some(scale) {
@@ -127,7 +127,7 @@ fn skipped_scale(strip: Strip, targets: [List<Lab>]) -> Int? {
   matching.likeliest_scale(targets, strip.colors(), steps)
 }
 
-fn verdict_for(strip: Strip, scales: [Scale], targets: [List<Lab>]) -> Verdict {
+pub fn verdict_for(strip: Strip, scales: [Scale], targets: [List<Lab>]) -> Verdict {
   claim if result is :matched(fit, _) {
     0 <= fit.scale < targets.size and targets[fit.scale].size == strip.patches.size
   }
@@ -164,7 +164,7 @@ pub spec fn labeled_patches(all: [Scan]) -> List<(Int, Labels, Patch)> {
 }
 
 // Its verdict is the one for its own strip, and only pairs patches with steps one to one.
-spec fn is_judged(scan: Scan, scales: [Scale], targets: [List<Lab>]) -> Bool {
+pub spec fn is_judged(scan: Scan, scales: [Scale], targets: [List<Lab>]) -> Bool {
   verdict_for(scan.strip, scales, targets) returns _
     and scan.verdict == verdict_for(scan.strip, scales, targets)
     and if scan.verdict is :matched(fit, _) {
@@ -210,7 +210,7 @@ fn repeated_passes(strip: Strip, size: Int, scales: [Scale], targets: [List<Lab>
 // How far the patches of the matched scans are from their steps, all together. Two ways to divide
 // one strip have as many patches, so their totals compare as their averages would, with no
 // rounding.
-fn total_difference(all: [Scan], targets: [List<Lab>]) -> Units {
+pub fn total_difference(all: [Scan], targets: [List<Lab>]) -> Units {
   claim result >= 0
 
   var total: Units = 0
@@ -225,7 +225,7 @@ fn total_difference(all: [Scan], targets: [List<Lab>]) -> Units {
 }
 
 // Of the ways to make passes, returns the one that fits best, and the first scale's on a tie.
-fn best_passes(strip: Strip, scales: [Scale], targets: [List<Lab>]) -> List<Scan>? {
+pub fn best_passes(strip: Strip, scales: [Scale], targets: [List<Lab>]) -> List<Scan>? {
   claim (result is none)
     == every steps in targets { repeated_passes(strip, steps.size, scales, targets) is none }
   claim if result is some(best) {
@@ -261,7 +261,7 @@ fn most_steps(targets: [List<Lab>]) -> Size {
 }
 
 // It has at least two patches, and is matched. Each is within 20 of the step that it's graded as.
-spec fn fits_closely(patches: [Patch], verdict: Verdict, targets: [List<Lab>]) -> Bool {
+pub spec fn fits_closely(patches: [Patch], verdict: Verdict, targets: [List<Lab>]) -> Bool {
   :matched(fit, direction) = verdict else return false
   steps = targets.get(fit.scale) else return false
   painted = if direction is :reversed(_) { patches.reversed() } else { patches }
@@ -306,12 +306,12 @@ Run is cutting.Rows {
   }
 }
 
-spec fn has_one_way(run: Strip, scales: [Scale], targets: [List<Lab>]) -> Bool {
+pub spec fn has_one_way(run: Strip, scales: [Scale], targets: [List<Lab>]) -> Bool {
   cutting.way_count(Run { strip: run, scales, targets }, 0, run.patches.size) == 1
 }
 
 // Returns the run's pieces, if there's just one way to make whole strips of all its rows.
-fn found_by_color(run: Strip, scales: [Scale], targets: [List<Lab>]) -> List<Scan>? {
+pub fn found_by_color(run: Strip, scales: [Scale], targets: [List<Lab>]) -> List<Scan>? {
   claim (result is not none) == has_one_way(run, scales, targets)
   claim if result is some(found) { labeled_patches(found) == run.labeled_patches() }
   claim if result is some(found) {
@@ -335,206 +335,6 @@ fn found_by_color(run: Strip, scales: [Scale], targets: [List<Lab>]) -> List<Sca
   }
 
   pieces
-}
-
-fn scans_of(strip: Strip, scales: [Scale], targets: [List<Lab>]) -> List<Scan> {
-  claim labeled_patches(result) == strip.labeled_patches()
-  claim every scan in result { is_judged(scan, scales, targets) }
-
-  spec whole = Scan { strip, verdict: verdict_for(strip, scales, targets) }
-  spec is_matched = whole.verdict is :matched(_, _)
-  spec is_refused = strip.is_doubled_mid_scan() or skipped_scale(strip, targets) is not none
-  spec is_run =
-    strip.labels.strip.is_empty() and not is_refused and best_passes(strip, scales, targets) is none
-
-  // Only a run is divided by color, and it is exactly when there's one way. If it matches a scale
-  // whole, that way also has to fit clearly better.
-  spec is_found = is_run
-    and has_one_way(strip, scales, targets)
-    and if is_matched {
-      found_by_color(strip, scales, targets) is some(pieces)
-        and matching.is_clearly_better(
-          total_difference(pieces, targets),
-          total_difference([whole], targets),
-          strip.patches.size,
-        )
-    }
-
-  claim every scan in result {
-    match scan.kind {
-      :ordinary => not is_found and (is_matched or not is_run)
-      :unmatched_run => is_run and not is_matched and not is_found and scan.strip == strip
-      :piece(run_lines) => is_found and run_lines == strip.line_range()
-    }
-  }
-
-  claim every scan in result {
-    if scan.kind is :piece(_) {
-      scan.strip.labels.strip.is_empty() and fits_closely(scan.strip.patches, scan.verdict, targets)
-    }
-  }
-
-  // The best passes are always taken, unless it fits a scale as well whole.
-  claim if not is_refused and best_passes(strip, scales, targets) is some(passes) {
-    if is_matched and total_difference([whole], targets) <= total_difference(passes, targets) {
-      result == [whole]
-    } else {
-      result == passes
-    }
-  }
-
-  // Otherwise a strip stays whole, unless its last pass repeats every other.
-  claim (result is [only] and only.strip == strip)
-    or (every scan in result { scan.kind is :piece(_) })
-    or (every pass in result { is_repeat(pass, result[result.size - 1]) })
-
-  // Work that could be graded whole is never cut up into parts that fit no better.
-  claim if is_matched and strip.patches.size > 0 {
-    result == [whole] or total_difference(result, targets) < total_difference([whole], targets)
-  }
-
-  // One that skipped patches, or doubled one partway through a scan, always stays whole.
-  claim if is_refused { result is [only] and only.strip == strip }
-
-  verdict = verdict_for(strip, scales, targets)
-  undivided: List<Scan> = [Scan { strip, verdict }]
-  if strip.is_doubled_mid_scan() or skipped_scale(strip, targets) is not none { return undivided }
-
-  if best_passes(strip, scales, targets) is some(passes) {
-    is_better = verdict is not :matched(_, _)
-      or total_difference(passes, targets) < total_difference(undivided, targets)
-    return if is_better { passes } else { undivided }
-  }
-
-  if not strip.labels.strip.is_empty() { return undivided }
-  if verdict is not :matched(_, _) {
-    return found_by_color(strip, scales, targets)
-      else [Scan { strip, verdict, kind: :unmatched_run }]
-  }
-
-  // Most strips fit so well that even perfect pieces wouldn't be clearly better.
-  difference = total_difference(undivided, targets)
-  size = strip.patches.size
-  if matching.is_clearly_better(0, difference, size)
-      and found_by_color(strip, scales, targets) is some(pieces)
-      and matching.is_clearly_better(total_difference(pieces, targets), difference, size) {
-    return pieces
-  }
-
-  undivided
-}
-
-// A scan is left out exactly when a later one that's kept repeats it.
-pub spec fn has_repeats_marked(all: [Scan]) -> Bool {
-  every at, scan in all {
-    match scan.replaced_by {
-      some(later) =>
-        at < later < all.size and all[later].replaced_by is none and is_repeat(scan, all[later])
-      none => every later in at + 1..all.size {
-        if all[later].replaced_by is none { not is_repeat(scan, all[later]) }
-      }
-    }
-  }
-}
-
-fn mark_repeats(edit all: List<Scan>) {
-  claim all.size == old all.size
-  claim every at, scan in all {
-    scan.strip == (old all)[at].strip
-      and scan.verdict == (old all)[at].verdict
-      and scan.kind == (old all)[at].kind
-  }
-
-  claim has_repeats_marked(all)
-
-  readings = all.map(scan => scan.reading())
-  replacements = repeats.replacements(readings)
-  prove every at, scan in all {
-    if replacements[at] is some(later) { is_repeat(scan, all[later]) }
-  }
-
-  prove every later, kept in all {
-    every at in 0..later {
-      if replacements[at] is none and replacements[later] is none { not is_repeat(all[at], kept) }
-    }
-  }
-
-  for at, replacement in replacements {
-    invariant every index in 0..at { all[index].replaced_by == replacements[index] }
-
-    all[at].replaced_by = replacement
-  }
-}
-
-// Returns the scans in the order of the file.
-pub fn review(scales: [Scale], found: [Strip]) -> List<Scan> {
-  // Every patch is in just one scan, in its order and with its labels.
-  claim labeled_patches(result) == found.flat_map(strip => strip.labeled_patches())
-
-  // No strip is cut up, except under the rule on `scans_of`.
-  claim every scan in result {
-    any strip in found {
-      any part in scans_of(strip, scales, scales.map(scale => scale.targets())) {
-        part.strip == scan.strip
-      }
-    }
-  }
-
-  // Each is judged by its own colors.
-  claim every scan in result {
-    is_judged(scan, scales, scales.map(scale => scale.targets()))
-  }
-
-  // One that read a patch twice in a row is never graded, reversed or left out.
-  claim every scan in result {
-    if scan.strip.names.doubled is not none {
-      scan.verdict is not :matched(_, _) and not scan.is_changed()
-    }
-  }
-
-  // Nor is one that skipped patches, which is a miscount of the scale that it skipped them in.
-  claim every scan in result {
-    if skipped_scale(scan.strip, scales.map(scale => scale.targets())) is some(skipped) {
-      scan.verdict == :miscounted(skipped) and not scan.is_changed()
-    }
-  }
-
-  // A strip that has a name is never divided by color, and no patch is made to stand for a step
-  // that it's far from.
-  claim every scan in result {
-    if scan.kind is :piece(_) {
-      scan.strip.labels.strip.is_empty()
-        and fits_closely(scan.strip.patches, scan.verdict, scales.map(scale => scale.targets()))
-    }
-  }
-
-  claim has_repeats_marked(result)
-
-  // A scan with no STUDENT label never gives way to one that may be a classmate's.
-  claim every scan in result {
-    if scan.strip.labels.student.is_empty() and scan.replaced_by is some(later) {
-      result.get(later) is some(kept)
-        and kept.strip.table_index == scan.strip.table_index
-        and has_same_name(kept.strip, scan.strip)
-    }
-  }
-
-  targets = scales.map(scale => scale.targets())
-  var all = List<Scan>()
-  for strip in found {
-    // Without this, the claim on pieces takes a much longer search.
-    invariant every scan in all {
-      if scan.kind is :piece(_) {
-        scan.strip.labels.strip.is_empty()
-          and fits_closely(scan.strip.patches, scan.verdict, targets)
-      }
-    }
-
-    all.append(scans_of(strip, scales, targets))
-  }
-
-  mark_repeats(edit all)
-  all
 }
 
 // Each patch is a row of its scan's table, on a line that no other patch or keyword is on.
