@@ -1,25 +1,25 @@
 // Turns a file's strips into scans, and marks those that are left out as repeats.
-import ./assignment
+import ./assignment { Scale }
+import ./dividing { scans_of }
+import ./pieces { fits_closely }
 import ./repeats
-import ./scans
-import ./strips
-import ./dividing
+import ./scans { Scan, has_same_name, is_judged, is_repeat, labeled_patches, skipped_scale }
+import ./strips { Strip }
 
 // A scan is left out exactly when a later one that's kept repeats it.
-pub spec fn has_repeats_marked(all: [scans.Scan]) -> Bool {
+pub spec fn has_repeats_marked(all: [Scan]) -> Bool {
   every at, scan in all {
     match scan.replaced_by {
-      some(later) => at < later < all.size
-        and all[later].replaced_by is none
-        and scans.is_repeat(scan, all[later])
+      some(later) =>
+        at < later < all.size and all[later].replaced_by is none and is_repeat(scan, all[later])
       none => every later in at + 1..all.size {
-        if all[later].replaced_by is none { not scans.is_repeat(scan, all[later]) }
+        if all[later].replaced_by is none { not is_repeat(scan, all[later]) }
       }
     }
   }
 }
 
-fn mark_repeats(edit all: List<scans.Scan>) {
+fn mark_repeats(edit all: List<Scan>) {
   claim all.size == old all.size
   claim every at, scan in all {
     scan.strip == (old all)[at].strip
@@ -32,14 +32,12 @@ fn mark_repeats(edit all: List<scans.Scan>) {
   readings = all.map(scan => scan.reading())
   replacements = repeats.replacements(readings)
   prove every at, scan in all {
-    if replacements[at] is some(later) { scans.is_repeat(scan, all[later]) }
+    if replacements[at] is some(later) { is_repeat(scan, all[later]) }
   }
 
   prove every later, kept in all {
     every at in 0..later {
-      if replacements[at] is none and replacements[later] is none {
-        not scans.is_repeat(all[at], kept)
-      }
+      if replacements[at] is none and replacements[later] is none { not is_repeat(all[at], kept) }
     }
   }
 
@@ -51,14 +49,14 @@ fn mark_repeats(edit all: List<scans.Scan>) {
 }
 
 // Returns the scans in the order of the file.
-pub fn review(scales: [assignment.Scale], found: [strips.Strip]) -> List<scans.Scan> {
+pub fn review(scales: [Scale], found: [Strip]) -> List<Scan> {
   // Every patch is in just one scan, in its order and with its labels.
-  claim scans.labeled_patches(result) == found.flat_map(strip => strip.labeled_patches())
+  claim labeled_patches(result) == found.flat_map(strip => strip.labeled_patches())
 
   // No strip is cut up, except under the rule on `scans_of`.
   claim every scan in result {
     any strip in found {
-      any part in dividing.scans_of(strip, scales, scales.map(scale => scale.targets())) {
+      any part in scans_of(strip, scales, scales.map(scale => scale.targets())) {
         part.strip == scan.strip
       }
     }
@@ -66,7 +64,7 @@ pub fn review(scales: [assignment.Scale], found: [strips.Strip]) -> List<scans.S
 
   // Each is judged by its own colors.
   claim every scan in result {
-    scans.is_judged(scan, scales, scales.map(scale => scale.targets()))
+    is_judged(scan, scales, scales.map(scale => scale.targets()))
   }
 
   // One that read a patch twice in a row is never graded, reversed or left out.
@@ -78,7 +76,7 @@ pub fn review(scales: [assignment.Scale], found: [strips.Strip]) -> List<scans.S
 
   // Nor is one that skipped patches, which is a miscount of the scale that it skipped them in.
   claim every scan in result {
-    if scans.skipped_scale(scan.strip, scales.map(scale => scale.targets())) is some(skipped) {
+    if skipped_scale(scan.strip, scales.map(scale => scale.targets())) is some(skipped) {
       scan.verdict == :miscounted(skipped) and not scan.is_changed()
     }
   }
@@ -88,11 +86,7 @@ pub fn review(scales: [assignment.Scale], found: [strips.Strip]) -> List<scans.S
   claim every scan in result {
     if scan.kind is :piece(_) {
       scan.strip.labels.strip.is_empty()
-        and scans.fits_closely(
-          scan.strip.patches,
-          scan.verdict,
-          scales.map(scale => scale.targets()),
-        )
+        and fits_closely(scan.strip.patches, scan.verdict, scales.map(scale => scale.targets()))
     }
   }
 
@@ -103,22 +97,22 @@ pub fn review(scales: [assignment.Scale], found: [strips.Strip]) -> List<scans.S
     if scan.strip.labels.student.is_empty() and scan.replaced_by is some(later) {
       result.get(later) is some(kept)
         and kept.strip.table_index == scan.strip.table_index
-        and scans.has_same_name(kept.strip, scan.strip)
+        and has_same_name(kept.strip, scan.strip)
     }
   }
 
   targets = scales.map(scale => scale.targets())
-  var all = List<scans.Scan>()
+  var all = List<Scan>()
   for strip in found {
     // Without this, the claim on pieces takes a much longer search.
     invariant every scan in all {
       if scan.kind is :piece(_) {
         scan.strip.labels.strip.is_empty()
-          and scans.fits_closely(scan.strip.patches, scan.verdict, targets)
+          and fits_closely(scan.strip.patches, scan.verdict, targets)
       }
     }
 
-    all.append(dividing.scans_of(strip, scales, targets))
+    all.append(scans_of(strip, scales, targets))
   }
 
   mark_repeats(edit all)

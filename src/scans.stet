@@ -4,15 +4,11 @@ import unicode
 import ./assignment { Scale }
 import ./cgats { Document }
 import ./color { Lab, Units }
-import ./cutting
 import ./matching { Verdict }
 import ./numbering
 import ./patches { Patch }
 import ./repeats { Owner, Reading }
 import ./strips { Labels, Strip }
-
-// A strip is only found by its colors if none of its patches is further than this from its step.
-const piece_limit: Units = 20
 
 // A run is a strip with no name, which its colors may show to be several.
 pub type Kind =
@@ -172,41 +168,6 @@ pub spec fn is_judged(scan: Scan, scales: [Scale], targets: [List<Lab>]) -> Bool
     }
 }
 
-// A meter that numbers its rows straight through doesn't show where a second pass begins. This
-// returns the passes, but only if they're all whole scans of the same paint.
-fn repeated_passes(strip: Strip, size: Int, scales: [Scale], targets: [List<Lab>]) -> List<Scan>? {
-  claim if result is some(found) { labeled_patches(found) == strip.labeled_patches() }
-  claim if result is some(found) {
-    every pass in found { is_judged(pass, scales, targets) and pass.kind is :ordinary }
-  }
-
-  claim if result is some(found) {
-    every pass in found { is_repeat(pass, found[found.size - 1]) }
-  }
-
-  if size < 2 or size >= strip.patches.size or strip.patches.size % size != 0 { return none }
-
-  // The first patch has to be read again at one end of the last pass. This rules most strips out,
-  // and costs far less than their verdicts.
-  first = strip.patches[0].color
-  ends = [strip.patches.size - size, strip.patches.size - 1]
-  if ends.all(at => color.distance(strip.patches[at].color, first) > repeats.repeat_limit) {
-    return none
-  }
-
-  parts = strip.divided(size)
-  passes = parts.map(part => Scan { strip: part, verdict: verdict_for(part, scales, targets) })
-  proof flat_map_same(
-    passes,
-    pass => pass.strip.labeled_patches(),
-    parts,
-    part => part.labeled_patches(),
-  )
-
-  last = passes[passes.size - 1].reading()
-  if passes.all(pass => repeats.is_repeated_by(pass.reading(), last)) { passes } else { none }
-}
-
 // How far the patches of the matched scans are from their steps, all together. Two ways to divide
 // one strip have as many patches, so their totals compare as their averages would, with no
 // rounding.
@@ -222,119 +183,6 @@ pub fn total_difference(all: [Scan], targets: [List<Lab>]) -> Units {
   }
 
   total
-}
-
-// Of the ways to make passes, returns the one that fits best, and the first scale's on a tie.
-pub fn best_passes(strip: Strip, scales: [Scale], targets: [List<Lab>]) -> List<Scan>? {
-  claim (result is none)
-    == every steps in targets { repeated_passes(strip, steps.size, scales, targets) is none }
-  claim if result is some(best) {
-    any steps in targets { repeated_passes(strip, steps.size, scales, targets) == best }
-  }
-
-  claim if result is some(best) {
-    every steps in targets {
-      if repeated_passes(strip, steps.size, scales, targets) is some(other) {
-        total_difference(best, targets) <= total_difference(other, targets)
-      }
-    }
-  }
-
-  sizes = Set.of(targets.map(steps => steps.size)).keys()
-  ways = sizes.filter_map(size => repeated_passes(strip, size, scales, targets))
-  ways.min_by(
-    passes => (total_difference(passes, targets), passes[0].scale() else panic("a pass is matched"))
-  )
-}
-
-fn is_near_each_step(steps: [Lab], patches: [Patch], is_reversed: Bool) -> Bool {
-  steps.size == patches.size and every step, target in steps {
-    at = if is_reversed { patches.size - 1 - step } else { step }
-    color.distance(target, patches[at].color) <= piece_limit
-  }
-}
-
-fn most_steps(targets: [List<Lab>]) -> Size {
-  claim every steps in targets { steps.size <= result }
-
-  targets.map(steps => steps.size).max() else 0
-}
-
-// It has at least two patches, and is matched. Each is within 20 of the step that it's graded as.
-pub spec fn fits_closely(patches: [Patch], verdict: Verdict, targets: [List<Lab>]) -> Bool {
-  :matched(fit, direction) = verdict else return false
-  steps = targets.get(fit.scale) else return false
-  painted = if direction is :reversed(_) { patches.reversed() } else { patches }
-  patches.size >= 2
-    and steps.size == patches.size
-    and every step, target in steps { color.distance(target, painted[step].color) <= 20 }
-}
-
-// Whether these patches of a run could be a whole strip.
-fn is_piece(run: Strip, start: Int, end: Int, scales: [Scale], targets: [List<Lab>]) -> Bool {
-  claim result
-    == (run.holds_together(start, end)
-      and fits_closely(
-        run.patches[start..end],
-        verdict_for(run.part(start, end), scales, targets),
-        targets,
-      ))
-  claim if result { end - start <= most_steps(targets) }
-
-  patches = run.patches[start..end]
-
-  // This rules most pieces out, and costs far less than a verdict.
-  is_near_some_scale = targets.any(steps => {
-    is_near_each_step(steps, patches, false) or is_near_each_step(steps, patches, true)
-  })
-
-  patches.size >= 2
-    and is_near_some_scale
-    and verdict_for(run.part(start, end), scales, targets) is :matched(fit, direction)
-    and is_near_each_step(targets[fit.scale], patches, direction is :reversed(_))
-    and run.holds_together(start, end)
-}
-
-type Run { strip: read Strip, scales: [Scale], targets: [List<Lab>] }
-
-Run is cutting.Rows {
-  fn count(self) -> Size { @strip.patches.size }
-  fn longest_piece(self) -> Size { most_steps(@targets) }
-  fn is_piece(self, start: Int, end: Int) -> Bool {
-    // The whole isn't a way to divide it.
-    end - start < @strip.patches.size and is_piece(@strip, start, end, @scales, @targets)
-  }
-}
-
-pub spec fn has_one_way(run: Strip, scales: [Scale], targets: [List<Lab>]) -> Bool {
-  cutting.way_count(Run { strip: run, scales, targets }, 0, run.patches.size) == 1
-}
-
-// Returns the run's pieces, if there's just one way to make whole strips of all its rows.
-pub fn found_by_color(run: Strip, scales: [Scale], targets: [List<Lab>]) -> List<Scan>? {
-  claim (result is not none) == has_one_way(run, scales, targets)
-  claim if result is some(found) { labeled_patches(found) == run.labeled_patches() }
-  claim if result is some(found) {
-    every scan in found {
-      is_judged(scan, scales, targets)
-        and scan.strip.labels == run.labels
-        and scan.kind == :piece(run.line_range())
-        and fits_closely(scan.strip.patches, scan.verdict, targets)
-    }
-  }
-
-  cuts = try cutting.only_way(Run { strip: run, scales, targets })
-
-  var pieces = List<Scan>()
-  for at in 0..cuts.size - 1 {
-    invariant labeled_patches(pieces) == run.labeled_patches()[..cuts[at]]
-
-    strip = run.part(cuts[at], cuts[at + 1])
-    verdict = verdict_for(strip, scales, targets)
-    pieces.push(Scan { strip, verdict, kind: :piece(run.line_range()) })
-  }
-
-  pieces
 }
 
 // Each patch is a row of its scan's table, on a line that no other patch or keyword is on.
