@@ -4,10 +4,9 @@ import ./color { Lab }
 import ./matching
 import ./passes { best_passes }
 import ./pieces { fits_closely, found_by_color, has_one_way }
-import ./scans {
-  Scan, is_judged, is_repeat, labeled_patches, skipped_scale, total_difference, verdict_for,
-}
+import ./scans { Scan, is_repeat, labeled_patches, total_difference }
 import ./strips { Strip }
+import ./verdicts { is_judged, skipped_scale, verdict_for }
 
 pub fn scans_of(strip: Strip, scales: [Scale], targets: [List<Lab>]) -> List<Scan> {
   claim labeled_patches(result) == strip.labeled_patches()

@@ -2,8 +2,9 @@
 import ./assignment { Scale }
 import ./color { Lab }
 import ./repeats
-import ./scans { Scan, is_judged, is_repeat, labeled_patches, total_difference, verdict_for }
+import ./scans { Scan, is_repeat, labeled_patches, total_difference }
 import ./strips { Strip }
+import ./verdicts { is_judged, verdict_for }
 
 // A meter that numbers its rows straight through doesn't show where a second pass begins. This
 // returns the passes, but only if they're all whole scans of the same paint.

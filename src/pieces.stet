@@ -4,8 +4,9 @@ import ./color { Lab, Units }
 import ./cutting
 import ./matching { Verdict }
 import ./patches { Patch }
-import ./scans { Scan, is_judged, labeled_patches, verdict_for }
+import ./scans { Scan, labeled_patches }
 import ./strips { Strip }
+import ./verdicts { is_judged, verdict_for }
 
 // A strip is only found by its colors if none of its patches is further than this from its step.
 const piece_limit: Units = 20

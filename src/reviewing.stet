@@ -3,8 +3,9 @@ import ./assignment { Scale }
 import ./dividing { scans_of }
 import ./pieces { fits_closely }
 import ./repeats
-import ./scans { Scan, has_same_name, is_judged, is_repeat, labeled_patches, skipped_scale }
+import ./scans { Scan, has_same_name, is_repeat, labeled_patches }
 import ./strips { Strip }
+import ./verdicts { is_judged, skipped_scale }
 
 // A scan is left out exactly when a later one that's kept repeats it.
 pub spec fn has_repeats_marked(all: [Scan]) -> Bool {
