@@ -8,6 +8,35 @@ import ./scans { Scan, is_repeat, labeled_patches, total_difference }
 import ./strips { Strip }
 import ./verdicts { is_judged, skipped_scale, verdict_for }
 
+// No part of a strip that skipped patches, or doubled one mid-scan, is sure to be a whole scan.
+fn must_stay_whole(strip: Strip, targets: [List<Lab>]) -> Bool {
+  strip.is_doubled_mid_scan() or skipped_scale(strip, targets) is not none
+}
+
+// Passes replace a strip that's matched whole if they fit better by any amount.
+fn passes_or_whole(take passes: List<Scan>, take whole: Scan, targets: [List<Lab>]) -> List<Scan> {
+  is_better =
+    not whole.is_matched() or total_difference(passes, targets) < whole.difference(targets)
+  if is_better { passes } else { [whole] }
+}
+
+// Pieces only replace a run that's matched whole if they fit clearly better.
+fn pieces_or_whole(take run: Scan, scales: [Scale], targets: [List<Lab>]) -> List<Scan> {
+  (difference, size) = (run.difference(targets), run.strip.patches.size)
+
+  // Most strips fit so well that even perfect pieces wouldn't be clearly better.
+  if run.is_matched() and not matching.is_clearly_better(0, difference, size) { return [run] }
+
+  if found_by_color(run.strip, scales, targets) is some(pieces) {
+    is_better = not run.is_matched()
+      or matching.is_clearly_better(total_difference(pieces, targets), difference, size)
+    if is_better { return pieces }
+  }
+
+  if not run.is_matched() { run.kind = :unmatched_run }
+  [run]
+}
+
 pub fn scans_of(strip: Strip, scales: [Scale], targets: [List<Lab>]) -> List<Scan> {
   claim labeled_patches(result) == strip.labeled_patches()
   claim every scan in result { is_judged(scan, scales, targets) }
@@ -26,7 +55,7 @@ pub fn scans_of(strip: Strip, scales: [Scale], targets: [List<Lab>]) -> List<Sca
       found_by_color(strip, scales, targets) is some(pieces)
         and matching.is_clearly_better(
           total_difference(pieces, targets),
-          total_difference([whole], targets),
+          whole.difference(targets),
           strip.patches.size,
         )
     }
@@ -47,7 +76,7 @@ pub fn scans_of(strip: Strip, scales: [Scale], targets: [List<Lab>]) -> List<Sca
 
   // The best passes are always taken, unless it fits a scale as well whole.
   claim if not is_refused and best_passes(strip, scales, targets) is some(passes) {
-    if is_matched and total_difference([whole], targets) <= total_difference(passes, targets) {
+    if is_matched and whole.difference(targets) <= total_difference(passes, targets) {
       result == [whole]
     } else {
       result == passes
@@ -61,36 +90,20 @@ pub fn scans_of(strip: Strip, scales: [Scale], targets: [List<Lab>]) -> List<Sca
 
   // Work that could be graded whole is never cut up into parts that fit no better.
   claim if is_matched and strip.patches.size > 0 {
-    result == [whole] or total_difference(result, targets) < total_difference([whole], targets)
+    result == [whole] or total_difference(result, targets) < whole.difference(targets)
   }
 
   // One that skipped patches, or doubled one partway through a scan, always stays whole.
   claim if is_refused { result is [only] and only.strip == strip }
 
-  verdict = verdict_for(strip, scales, targets)
-  undivided: List<Scan> = [Scan { strip, verdict }]
-  if strip.is_doubled_mid_scan() or skipped_scale(strip, targets) is not none { return undivided }
-
-  if best_passes(strip, scales, targets) is some(passes) {
-    is_better = verdict is not :matched(_, _)
-      or total_difference(passes, targets) < total_difference(undivided, targets)
-    return if is_better { passes } else { undivided }
+  undivided = Scan { strip, verdict: verdict_for(strip, scales, targets) }
+  if must_stay_whole(strip, targets) {
+    [undivided]
+  } else if best_passes(strip, scales, targets) is some(passes) {
+    passes_or_whole(passes, undivided, targets)
+  } else if strip.labels.strip.is_empty() {
+    pieces_or_whole(undivided, scales, targets)
+  } else {
+    [undivided]
   }
-
-  if not strip.labels.strip.is_empty() { return undivided }
-  if verdict is not :matched(_, _) {
-    return found_by_color(strip, scales, targets)
-      else [Scan { strip, verdict, kind: :unmatched_run }]
-  }
-
-  // Most strips fit so well that even perfect pieces wouldn't be clearly better.
-  difference = total_difference(undivided, targets)
-  size = strip.patches.size
-  if matching.is_clearly_better(0, difference, size)
-      and found_by_color(strip, scales, targets) is some(pieces)
-      and matching.is_clearly_better(total_difference(pieces, targets), difference, size) {
-    return pieces
-  }
-
-  undivided
 }

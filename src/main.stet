@@ -154,7 +154,7 @@ fn run(options: Options) -> Bool {
     fail Failure { message: "the corrected file couldn't be saved: {e}" }
   }
 
-  reviewed.all(scan => scan.verdict is :matched(_, _) or not audience.sees(scan))
+  reviewed.all(scan => scan.is_matched() or not audience.sees(scan))
 }
 
 fn main() -> u8 {

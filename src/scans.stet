@@ -29,6 +29,8 @@ pub fn Scan.owner(self) -> Owner {
   }
 }
 
+pub fn Scan.is_matched(self) -> Bool { @verdict is :matched(_, _) }
+
 pub fn Scan.is_reversed(self) -> Bool { @verdict is :matched(_, :reversed(_)) }
 
 // Whether its rows differ in the corrected file, or have a comment above them there.
@@ -36,7 +38,7 @@ pub fn Scan.is_changed(self) -> Bool {
   @replaced_by is not none or @is_reversed() or @kind is :piece(_)
 }
 
-pub fn Scan.is_graded(self) -> Bool { @verdict is :matched(_, _) and @replaced_by is none }
+pub fn Scan.is_graded(self) -> Bool { @is_matched() and @replaced_by is none }
 
 // The scale that it's taken for an attempt at, whether or not it's graded.
 pub fn Scan.scale(self) -> Int? {
@@ -109,21 +111,23 @@ pub spec fn labeled_patches(all: [Scan]) -> List<(Int, Labels, Patch)> {
   all.flat_map(scan => scan.strip.labeled_patches())
 }
 
-// How far the patches of the matched scans are from their steps, all together. Two ways to divide
-// one strip have as many patches, so their totals compare as their averages would, with no
-// rounding.
+// How far its patches are from their steps, all together, or 0 if it isn't matched.
+pub fn Scan.difference(self, targets: [List<Lab>]) -> Units {
+  claim result >= 0
+
+  :matched(fit, _) = @verdict else return 0
+  var total: Units = 0
+  for step, target in targets[fit.scale] { total += color.distance(target, @patch_for(step).color) }
+
+  total
+}
+
+// Two ways to divide one strip have as many patches, so their totals compare as their averages
+// would, with no rounding.
 pub fn total_difference(all: [Scan], targets: [List<Lab>]) -> Units {
   claim result >= 0
 
-  var total: Units = 0
-  for scan in all {
-    :matched(fit, _) = scan.verdict else continue
-    for step, target in targets[fit.scale] {
-      total += color.distance(target, scan.patch_for(step).color)
-    }
-  }
-
-  total
+  all.sum(scan => scan.difference(targets))
 }
 
 // Each patch is a row of its scan's table, on a line that no other patch or keyword is on.
