@@ -42,6 +42,13 @@ pub fn with_marks(text: Str, first_cells: [Text]) -> Text {
 
 pub const three_grays: List<Text> = gray_rows("Gray 20, Gray 50, Gray 80")
 
+// A gray scale of each length from 2 to 12, so that any part of a strip has one to fit.
+pub const every_length: List<Text> = List
+  .filled_by(11, index => {
+    List.filled_by(index + 2, step => "Gray{index + 2} {40 + 3 * step} 0 0")
+  })
+  .join([])
+
 // Reviews a measurement file. `targets` has the assignment's rows, which begin with their scale.
 pub fn review_file(targets: [Text], text: Str) -> List<Scan> {
   scales = assignment.read_scales(cgats.parse(color_table("SCALE", targets)))
