@@ -1,8 +1,8 @@
-import ./samples { table_text }
+import ./samples { color_table }
 
 // Gives each row the same color.
 fn labeled(columns: Str, rows: [Str]) -> Text {
-  table_text("{columns} LAB_L LAB_A LAB_B", rows.map(row => "{row} 50 0 0").join("\n"))
+  color_table(columns, rows.map(row => "{row} 50 0 0"))
 }
 
 // Each strip as student/name/size.
@@ -95,8 +95,8 @@ test "a strip that was reversed has no more rows than its note says" {
 
 // The strips of a file whose patches have these numbers. The first is on line 3.
 fn numbered(numbers: [Int]) -> List<Strip> {
-  rows = numbers.map(number => "A{number} 50 0 0").join("\n")
-  read_strips(cgats.parse(table_text("SAMPLE_NAME LAB_L LAB_A LAB_B", rows)))
+  rows = numbers.map(number => "A{number} 50 0 0")
+  read_strips(cgats.parse(color_table("SAMPLE_NAME", rows)))
 }
 
 type Steps = Int where 3 <= it <= 9
@@ -175,10 +175,7 @@ test "a piece is read as its rows would be alone, even beside a row such as Pape
 // row.
 fn doubled_among(cells: [Str]) -> Doubled? {
   rows = cells.map(names => "Ana {names}") + ["Studio Paper Paper"]
-  text = table_text(
-    "STUDENT SAMPLE_LOC SAMPLE_NAME LAB_L LAB_A LAB_B",
-    rows.join(" 50 0 0\n") + " 50 0 0",
-  )
+  text = color_table("STUDENT SAMPLE_LOC SAMPLE_NAME", rows.map(row => "{row} 50 0 0"))
   read_strips(cgats.parse(text))[0].names.doubled
 }
 
