@@ -12,7 +12,7 @@ test "passes over one strip are told apart, even with nothing to mark them" {
   expect outline([20, 50, 80, 81, 51, 21, 19, 50, 80]) == "3 false, 3 false, 3 true"
 }
 
-test "different strips with nothing to mark them are told apart, if each patch is within 20 of its step" {
+test "different unmarked strips are told apart, if each patch is within 20 of its step" {
   expect outline([20, 50, 80, 20, 60, 80]) == "3 true, 3 true"
   expect outline([20, 50, 80, 100, 70, 0]) == "3 true, 3 true"
 }

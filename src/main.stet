@@ -10,9 +10,9 @@ import ./corrected
 import ./encoding { Encoding }
 import ./grading { Tolerance, Tolerances }
 import ./report { Audience }
+import ./reviewing
 import ./scans
 import ./strips
-import ./reviewing
 
 // Compares students' painted scales, as a color meter measured them, with their targets.
 data Options {

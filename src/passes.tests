@@ -1,9 +1,9 @@
+import ./matching { Verdict }
 import ./samples { Naming, color_table, every_length, gray_rows, review_file }
-import ./matching
 
 // The verdicts on Ana's grays of these numbers and lightnesses, as in "1 40, 2 43", among scales of
 // 3, 4 and 7 steps.
-fn numbered_verdicts(listed: Str) -> List<matching.Verdict> {
+fn numbered_verdicts(listed: Str) -> List<Verdict> {
   targets = every_length.filter(row => row.cut(' ').0 is "Gray3" | "Gray4" | "Gray7")
   text = "STUDENT Ana\n" + color_table("SAMPLE_ID", gray_rows(listed))
   review_file(targets, text).map(scan => scan.verdict)

@@ -3,9 +3,9 @@
 import ./assignment
 import ./cgats
 import ./color { Coordinate, Lab }
+import ./reviewing
 import ./scans { Scan }
 import ./strips
-import ./reviewing
 
 // The first row is on line 3.
 pub fn table_text(columns: Str, rows: Str) -> Text {
