@@ -59,6 +59,12 @@ pub fn best_passes(strip: Strip, scales: [Scale], targets: [List<Lab>]) -> List<
 
   sizes = Set.of(targets.map(steps => steps.size)).keys()
   ways = sizes.filter_map(size => repeated_passes(strip, size, scales, targets))
+
+  // Without this, the last claim takes a much longer search.
+  prove every steps in targets {
+    if repeated_passes(strip, steps.size, scales, targets) is some(way) { ways.has(way) }
+  }
+
   ways.min_by(
     passes => (total_difference(passes, targets), passes[0].scale() else panic("a pass is matched"))
   )
