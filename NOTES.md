@@ -79,7 +79,6 @@ README.md explains the words "pass", "run" and "piece".
 - A long run that stays whole gets the advice on "# swatch: strip" even if it's like no scale, or
   its SCALE label names none. "Long" goes by the assignment's longest scale, whatever the label.
 - A scale that a student has no strip for is reported, and doesn't change the exit code.
-- A wrong hue, or a step that's too vivid, isn't told.
 - A chroma is shown to the nearest hundredth. An exact tie goes the way of its nearest binary float,
   so 20.305 is shown as 20.30, and 20.125 as 20.13.
 - `--student "Unnamed student"` finds only the strips whose STUDENT label has those very words.
