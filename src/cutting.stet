@@ -80,8 +80,10 @@ pub fn only_way<R: Rows>(rows: R) -> List<Int>? {
   size = rows.count()
   var ways: List<Ways> = [:one(0)]
   for done in 0..size {
-    // Each cut so far has an entry, which agrees with the full count.
+    // Each cut so far has an entry.
     invariant ways.size == done + 1
+
+    // Each entry agrees with the full count.
     invariant every cut, known in ways { known.is_right(rows, cut) }
 
     ways.push(next_ways(rows, ways))
