@@ -153,8 +153,8 @@ short strip. A script runs files of 100,000 rows. No file from a real meter was 
 - A `STUDENT` line covers only the next table, even in a joined file. So does any other keyword.
 - An unquoted `Student #1` at the end of a data row loses its number, which is read as a comment. So
   two students may become one.
-- Strips with no `STUDENT` label are all reported together. If two unnamed students share a table and
-  a strip name, one's scan may be left out as a repeat of the other's.
+- Strips with no `STUDENT` label are all reported together. If two unnamed students share a table
+  and a strip name, one's scan may be left out as a repeat of the other's.
 - Windows-1252 names such as O’Neil are garbled in the report.
 - Scales with the same targets need `SCALE` labels in the measurements, or every strip goes to the
   first of them.
